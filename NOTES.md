@@ -1,0 +1,21 @@
+# Notes
+
+## Open questions about the spec
+- **Must every dip below the reserve start a trace?** The spec says "only when" and "occasional", so
+  no. A program whose live objects reach into the reserve would otherwise pay for a trace at each
+  allocation. After a trace, allocation also waits until half of the free space has been used.
+- **Do objects differ in size?** The spec doesn't say. All objects of one heap have the same shape,
+  which its owner chooses. With mixed sizes, fragmentation could refuse an allocation while free
+  space was above the reserve, where no trace may start.
+- **Does an object with few references get a spare place in the table?** No. The table is for counts
+  of seven or more, so after a trace it holds the most referenced of those, and may have room left.
+
+## Rules that must always hold
+1. An object that my variables can reach is never freed, and keeps what I stored in it.
+2. A count sticks only when the table is full. It then stays as it is until a trace, and never causes
+   its object to be freed.
+3. A count that isn't stuck is the true number of references, after a trace and between traces.
+4. A trace frees everything that my variables can't reach.
+5. After a trace, the table holds the most referenced objects, and the report names them.
+6. A trace starts only when free space is below the reserve that I chose.
+7. Counting costs three bits an object and the fixed table, even during a trace.
