@@ -13,7 +13,8 @@ const per_word = 21
 // The lowest bit of each code in a word.
 const low_bits: u64 = 0x1249_2492_4924_9249
 
-pub type Codes { words: List<u64>, size: u32 }
+pub type Codes { words: List<u64>, pub readonly size: u32 }
+  claim @size <= @words.size * per_word
 
 // Every code starts at 0.
 pub fn Codes.new(size: u32) -> Codes {
@@ -25,6 +26,7 @@ pub fn Codes.get(self, object: u32) -> Code {
 }
 
 pub fn Codes.set(edit self, object: u32, code: Code) {
+  claim @size == old @size and @words.size == old @words.size
   claim @get(object) == code
   claim every other in 0..@size { other == object or @get(other) == (old self).get(other) }
 

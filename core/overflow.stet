@@ -7,12 +7,15 @@
 data Bucket { object: u32 = 0, count: u32 = 0 }
 
 pub type Table { buckets: List<Bucket>, pub readonly places: Size, pub readonly used: Size }
+  claim @buckets.size == 2 * @places + 1
 
 pub fn Table.new(places: Size) -> Table {
   Table { buckets: List.filled(2 * places + 1, Bucket {}), places, used: 0 }
 }
 
 pub fn Table.get(self, object: u32) -> u32? {
+  claim never panics
+
   count = @buckets[@bucket_for(object)].count
   if count == 0 { none } else { count }
 }
