@@ -1,0 +1,62 @@
+// The heap's words. The objects come first, each as its data and then its fields, and the variables
+// come last. A slot is the position of a word. A field or a variable holds an object's number or
+// nil.
+
+pub const nil: u32 = 0xffff_ffff
+
+// A trace stores a slot and one more bit in a word.
+pub const max_words = 1 << 31
+
+pub type Memory {
+  pub words: List<u32>,
+  pub readonly objects: u32,
+  pub readonly data_words: u32,
+  pub readonly fields: u32,
+}
+
+pub fn Memory.new(objects: u32, data_words: u32, fields: u32, variables: Size) -> Memory {
+  size = Int(objects) * (data_words + fields) + variables
+  Memory { words: List.filled(size, nil), objects, data_words, fields }
+}
+
+// The slot of an object's first data word. The heap keeps its own links there while the program
+// can't look: once the object is free, and during a trace.
+pub fn Memory.head(self, object: u32) -> Size { object * @stride() }
+
+pub fn Memory.first_field(self, object: u32) -> Size { @head(object) + @data_words }
+
+// The slot after an object's last field.
+pub fn Memory.end(self, object: u32) -> Size { @head(object) + @stride() }
+
+pub fn Memory.first_variable(self) -> Size { @head(@objects) }
+
+pub fn Memory.variables(self) -> Int { @words.size - @first_variable() }
+
+pub fn Memory.data(self, object: u32) -> edit [u32] { @words[@head(object)..@first_field(object)] }
+
+// Zeroes an object's data and empties its fields.
+pub fn Memory.reset(edit self, object: u32) {
+  @data(object).fill(0)
+  @words[@first_field(object)..@end(object)].fill(nil)
+}
+
+pub fn Memory.bytes(self) -> Int { @words.size * 4 }
+
+fn Memory.stride(self) -> u32 { @data_words + @fields }
+
+// A stack of dead objects that's linked through their heads, and so needs no memory of its own.
+pub type Stack { top: u32 }
+
+pub fn Stack.new() -> Stack { Stack { top: nil } }
+
+pub fn Stack.push(edit self, edit memory: Memory, object: u32) {
+  memory.words[memory.head(object)] = @top
+  @top = object
+}
+
+pub fn Stack.pop(edit self, memory: Memory) -> u32? {
+  if @top == nil { return none }
+  object = @top
+  @top = memory.words[memory.head(object)]
+  object
+}

@@ -1,0 +1,38 @@
+import sim
+import tasks
+import threebit { Config, Heap }
+
+type Mistake =
+  | nothing
+  | store_freed
+  | read_freed_field
+  | write_freed_data
+  | past_the_variables
+  | past_the_fields
+  | past_the_data
+
+fn make(mistake: Mistake) {
+  var heap = Heap.new(Config { objects: 3, variables: 2 })
+  live = heap.allocate(:variable(0))
+  freed = heap.allocate(:variable(1))
+  heap.set(:variable(1), none)
+  match mistake {
+    :nothing => {}
+    :store_freed => heap.set(:variable(0), freed)
+    :read_freed_field => _ = heap.get(:field(freed, 0))
+    :write_freed_data => heap.data(freed)[0] = 1
+    :past_the_variables => heap.set(:variable(2), live)
+    :past_the_fields => heap.set(:field(live, 2), live)
+    :past_the_data => heap.data(live)[1] = 1
+  }
+}
+
+test "a caller's mistake panics instead of damaging the heap" {
+  sim.allow_panics(1)
+  mistake = each(Mistake.all)
+  if mistake is :nothing {
+    expect tasks.isolated(() => make(mistake)) succeeds
+  } else {
+    expect tasks.isolated(() => make(mistake)) fails tasks.StopReport { .. }
+  }
+}
