@@ -2,7 +2,7 @@
 //
 // An object whose code is the maximum has its count in the table. If it isn't there, it's stuck.
 
-import ./codes { Codes, max_code }
+import ./codes { Code, Codes, max_code }
 import ./overflow { Table }
 
 // The largest count that fits in an object's own bits.
@@ -70,6 +70,28 @@ pub fn Counts.decrement(edit self, object: u32) -> Bool {
 
   @codes.set(object, code - 1)
   code == 1
+}
+
+// Starts a recount, in which every object is free until a reference to it is found.
+pub fn Counts.clear(edit self) {
+  @codes.clear()
+  @table.clear()
+}
+
+// Counts a reference as if the table were full, so that no place goes to whichever object happens
+// to be found first. Returns the code that the object had before.
+pub fn Counts.recount(edit self, object: u32) -> Code {
+  code = @codes.get(object)
+  if code < max_code { @codes.set(object, code + 1) }
+  code
+}
+
+// Visits the objects whose counts have outgrown their bits, in order.
+pub fn Counts.each_large(self, visit: fn(u32)) { @codes.each_maximum(visit) }
+
+// Gives a stuck object its true count, and one of the places that `clear` emptied.
+pub fn Counts.unstick(edit self, object: u32, references: u32) {
+  if not @table.insert(object, references) { panic("there are no more winners than places") }
 }
 
 pub fn Counts.bytes(self) -> Int { @codes.bytes() + @table.bytes() }

@@ -28,6 +28,9 @@ pub fn Memory.first_field(self, object: u32) -> Size { @head(object) + @data_wor
 // The slot after an object's last field.
 pub fn Memory.end(self, object: u32) -> Size { @head(object) + @stride() }
 
+// The object that a field belongs to.
+pub fn Memory.owner(self, slot: u32) -> u32 { slot / @stride() }
+
 pub fn Memory.first_variable(self) -> Size { @head(@objects) }
 
 pub fn Memory.variables(self) -> Int { @words.size - @first_variable() }

@@ -1,0 +1,99 @@
+// The backup trace.
+//
+// Ranking objects takes their exact counts, but a scratch counter for each would spend the memory
+// that three-bit counts save, and so would a mark stack. So the trace keeps both in the heap's own
+// words, and puts every word back before it returns.
+//
+// - The way back up is kept in the fields that led down, as in Deutsch-Schorr-Waite marking.
+// - An object's first six references are counted in its bits. Any more are threaded, as in
+//   Jonkers's compactor: the object's head links to the latest such slot, that slot to the one
+//   before, and the earliest holds the head's data. The length of that chain is the rest of the
+//   count.
+//
+// The two never meet in one slot, since the walk only goes down an object's first reference.
+// There's no sweep: an object that isn't reached keeps a count of 0, and so is free.
+
+import ./counts { Counts, max_small }
+import ./memory { Memory, nil }
+import ./ranking { Ranking, Tally }
+
+pub data Totals { live: Size, stuck: Size }
+
+// Counts every reference that the variables can reach, and gives the table's places to the most
+// referenced objects. Those are left in `ranking`.
+pub fn recount(edit memory: Memory, edit counts: Counts, edit ranking: Ranking) -> Totals {
+  counts.clear()
+  var live = 0
+  for slot in memory.first_variable()..memory.words.size {
+    root = count_reference(edit memory, edit counts, slot) else continue
+    live += walk(edit memory, edit counts, root)
+  }
+
+  ranking.clear()
+  var large = 0
+  counts.each_large(object => {
+    ranking.offer(Tally { object, references: max_small + unthread(edit memory, object) })
+    large += 1
+  })
+
+  ranking.finish()
+  for winner in ranking.winners() { counts.unstick(winner.object, winner.references) }
+  Totals { live, stuck: large - ranking.winners().size }
+}
+
+// Counts the fields of a newly found object, and of each new object that they lead to. Returns how
+// many objects that was.
+fn walk(edit memory: Memory, edit counts: Counts, root: u32) -> Int {
+  // `back` is the field that led to `object`. For now, it holds the field that led to its own
+  // object.
+  var object = root, slot = memory.first_field(root), back = nil, found = 1
+  loop {
+    if slot == memory.end(object) {
+      if back == nil { return found }
+      field = back
+      back = replace(edit memory.words[field], object)
+      object = memory.owner(field)
+      slot = field + 1
+    } else if count_reference(edit memory, edit counts, slot) is some(child) {
+      memory.words[slot] = back
+      back = u32(slot)
+      object = child
+      slot = memory.first_field(child)
+      found += 1
+    } else {
+      slot += 1
+    }
+  }
+}
+
+// Counts the reference in a slot, if it has one. Returns its target if this is the first to reach
+// it.
+fn count_reference(edit memory: Memory, edit counts: Counts, slot: Size) -> u32? {
+  target = memory.words[slot]
+  if target == nil { return none }
+  earlier = counts.recount(target)
+  if earlier >= max_small {
+    thread(edit memory, target, slot, is_earliest: earlier == max_small)
+  }
+
+  if earlier == 0 { target } else { none }
+}
+
+// Data can look like any link, so a link's lowest bit says whether its slot holds the data.
+fn thread(edit memory: Memory, object: u32, slot: Size, is_earliest: Bool) {
+  link = u32(slot * 2 + Int(is_earliest))
+  head = memory.head(object)
+  memory.words[slot] = replace(edit memory.words[head], link)
+}
+
+// Restores an object's data and the slots in its chain. Returns how many slots there were.
+fn unthread(edit memory: Memory, object: u32) -> u32 {
+  head = memory.head(object)
+  var length: u32 = 0
+  loop {
+    link = memory.words[head]
+    memory.words[head] = replace(edit memory.words[link / 2], object)
+    length += 1
+    if link % 2 == 1 { return length }
+  }
+}
