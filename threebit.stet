@@ -1,12 +1,15 @@
 // A fixed-size heap whose reference counts take three bits an object.
 //
-// A count above six spills into a small table, and sticks if the table is full. The heap takes all
-// of its memory when it's made, and nothing in it recurses.
+// A count above six spills into a small table, and sticks if the table is full. When free space
+// runs low, a trace recounts everything, and frees what cycles and stuck counts have stranded. The
+// heap takes all of its memory when it's made.
 
 pub module
 
 import ./core/counts { Counts }
 import ./core/memory { Memory, Stack, max_words, nil }
+import ./core/ranking { Ranking }
+import ./core/recount { recount }
 
 pub type Count = counts.Count
 
@@ -14,8 +17,10 @@ pub type Count = counts.Count
 pub type DataWords = Size where it >= 1
 
 pub data Config {
-  objects: Size,              // How many objects the heap can hold.
-  variables: Size,            // How many variables the program has. They're the roots.
+  objects: Size,    // How many objects the heap can hold.
+  variables: Size,  // How many variables the program has. They're the roots.
+  // A trace can start only when fewer objects than this are free. With 0, none does.
+  reserve: Size,
   fields: Size = 2,           // The references in each object.
   data_words: DataWords = 1,  // The 32-bit words of data in each object.
   table_places: Size = 16,    // How many counts can be above six without sticking.
@@ -54,26 +59,47 @@ pub type Heap {
   pub readonly free: Size,
   recycled: Stack = Stack.new(),
   cursor: u32 = 0,
+  reserve: Size,
+  // An allocation starts a trace if it finds fewer free objects than this.
+  threshold: Size,
+  // How many traces have run.
+  pub readonly traces: Size = 0,
+  ranking: Ranking,
 }
+  claim @threshold <= @reserve
+  claim every pub method except [data] {
+    @reserve == old @reserve and (@traces == old @traces or old @free < @reserve)
+  }
 
 // Makes a heap whose objects are all free, and whose variables are all empty.
 pub fn Heap.new(config: Config) -> Heap fails TooLarge {
-  Config { objects, variables, fields, data_words, table_places } = config
+  claim if succeeds { result.reserve == config.reserve and result.traces == 0 }
+
+  Config { objects, variables, reserve, fields, data_words, table_places } = config
   stride = data_words + fields
   if stride > max_words or i128(objects) * stride + variables > max_words { fail TooLarge {} }
 
+  places = min(table_places, objects)  // Any more could never be used.
   Heap {
     memory: Memory.new(u32(objects), u32(data_words), u32(fields), variables),
-    counts: Counts.new(u32(objects), table_places),
+    counts: Counts.new(u32(objects), places),
     free: objects,
+    reserve,
+    threshold: reserve,
+    ranking: Ranking.new(places),
   }
 }
 
 // Makes an object with empty fields and zeroed data, and puts its first reference in a place. What
 // the place held is released afterward, so it's still there if this fails.
+//
+// It may trace first, which frees any object that no variable can reach.
 pub fn Heap.allocate(edit self, place: Place) -> ignorable Object fails Full {
   claim never allocates
 
+  if @free < @threshold { @run_trace() }
+
+  // This follows the trace, to catch a field of an object that the trace has freed.
   slot = @slot_of(place)
   if @free == 0 { fail Full {} }
 
@@ -107,6 +133,33 @@ pub fn Heap.count(self, object: Object) -> Count {
 
   @counts.get(object.index)
 }
+
+// Traces now if free space is below the reserve, and returns whether it did. A program can call
+// this when it's idle, to take the pause then.
+pub fn Heap.trace_if_low(edit self) -> ignorable Bool {
+  claim never allocates
+  claim result == (old @free < @reserve)
+  claim @traces == old @traces + Int(result)
+
+  if @free >= @reserve { return false }
+  @run_trace()
+  true
+}
+
+fn Heap.run_trace(edit self) {
+  proved require @free < @reserve
+
+  totals = recount(edit @memory, edit @counts, edit @ranking)
+  @free = @memory.objects - totals.live
+  @recycled = Stack.new()
+  @cursor = 0
+  @threshold = threshold_for(@free, @reserve)
+  @traces += 1
+}
+
+// Puts off the next trace until half of the free space is used. Otherwise a program that lives near
+// its reserve would trace at almost every allocation, and gain next to nothing each time.
+fn threshold_for(free: Size, reserve: Size) -> Size { min(reserve, free / 2 + 1) }
 
 fn Heap.index_of(self, object: Object) -> u32 {
   if @counts.is_free(object.index) { panic("the object has been freed") }
@@ -152,6 +205,8 @@ fn Heap.reclaim(edit self, first: u32) {
 
     @recycled.push(edit @memory, dead)
     @free += 1
-    dead = waiting.pop(@memory) else return
+    dead = waiting.pop(@memory) else break
   }
+
+  @threshold = max(@threshold, threshold_for(@free, @reserve))
 }

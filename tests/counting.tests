@@ -1,6 +1,8 @@
 import threebit { Config, Full, Heap, TooLarge }
 
-fn small_heap(objects: Size) -> Heap { Heap.new(Config { objects, variables: 8, table_places: 0 }) }
+fn small_heap(objects: Size) -> Heap {
+  Heap.new(Config { objects, variables: 8, reserve: 0, table_places: 0 })
+}
 
 test "losing the last reference frees an object, and whatever only it referred to" {
   var heap = small_heap(3)
@@ -61,11 +63,18 @@ test "a list that's deeper than any stack is freed" {
 }
 
 test "a heap that its references couldn't address is refused" {
-  expect Heap.new(Config { objects: 1 << 30, variables: 1, fields: 1 }) fails TooLarge {}
-  expect Heap.new(Config { objects: 0, variables: (1 << 31) + 1 }) fails TooLarge {}
+  expect Heap.new(Config {
+    objects: 1 << 30,
+    variables: 1,
+    reserve: 0,
+    fields: 1,
+  }) fails TooLarge {}
+
+  expect Heap.new(Config { objects: 0, variables: (1 << 31) + 1, reserve: 0 }) fails TooLarge {}
   expect Heap.new(Config {
     objects: each(0, 1 << 56),
     variables: 0,
+    reserve: 0,
     fields: 1 << 56,
   }) fails TooLarge {}
 }

@@ -7,12 +7,13 @@ type Mistake =
   | store_freed
   | read_freed_field
   | write_freed_data
+  | allocate_in_stranded
   | past_the_variables
   | past_the_fields
   | past_the_data
 
 fn make(mistake: Mistake) {
-  var heap = Heap.new(Config { objects: 3, variables: 2 })
+  var heap = Heap.new(Config { objects: 3, variables: 2, reserve: 1 })
   live = heap.allocate(:variable(0))
   freed = heap.allocate(:variable(1))
   heap.set(:variable(1), none)
@@ -21,6 +22,12 @@ fn make(mistake: Mistake) {
     :store_freed => heap.set(:variable(0), freed)
     :read_freed_field => _ = heap.get(:field(freed, 0))
     :write_freed_data => heap.data(freed)[0] = 1
+    :allocate_in_stranded => {
+      heap.set(:field(live, 0), live)
+      heap.allocate(:field(live, 1))
+      heap.allocate(:variable(0))
+      heap.allocate(:field(live, 1))
+    }
     :past_the_variables => heap.set(:variable(2), live)
     :past_the_fields => heap.set(:field(live, 2), live)
     :past_the_data => heap.data(live)[1] = 1

@@ -1,0 +1,100 @@
+import threebit { Config, Full, Heap }
+
+// Leaves an object that only refers to itself. It uses variable 0.
+fn strand(edit heap: Heap) {
+  object = heap.allocate(:variable(0))
+  heap.set(:field(object, 0), object)
+  heap.set(:variable(0), none)
+}
+
+// Adds objects to the front of the list in variable 1. It uses variable 0.
+fn keep(edit heap: Heap, objects: Int) {
+  for _ in 0..objects {
+    object = heap.allocate(:variable(0))
+    heap.set(:field(object, 0), heap.get(:variable(1)))
+    heap.set(:variable(1), object)
+    heap.set(:variable(0), none)
+  }
+}
+
+test "the first allocation to find free space below the reserve starts a trace" {
+  reserve = each(1, 3, 10)
+  var heap = Heap.new(Config { objects: 10, variables: 1, reserve })
+  while heap.free >= reserve {
+    expect not heap.trace_if_low()
+    strand(edit heap)
+    expect heap.traces == 0
+  }
+
+  heap.allocate(:variable(0))
+  expect heap.traces == 1 and heap.free == 9
+}
+
+test "with no reserve there's never a trace" {
+  var heap = Heap.new(Config { objects: 1, variables: 1, reserve: 0 })
+  strand(edit heap)
+  expect heap.allocate(:variable(0)) fails Full {}
+  expect not heap.trace_if_low()
+}
+
+test "a heap isn't called full until a trace has found nothing" {
+  var heap = Heap.new(Config { objects: 4, variables: 2, reserve: 1 })
+  keep(edit heap, 4)
+  expect heap.allocate(:variable(0)) fails Full {}
+  expect heap.traces == 1
+
+  head = try heap.get(:variable(1))
+  heap.set(:field(head, 1), head)
+  heap.set(:variable(1), none)
+  heap.allocate(:variable(0))
+  expect heap.traces == 2 and heap.free == 3
+}
+
+test "traces stay occasional when live objects reach into the reserve" {
+  var heap = Heap.new(Config { objects: 1000, variables: 2, reserve: 200 })
+  keep(edit heap, 900)
+  expect heap.trace_if_low()
+  before = heap.traces
+
+  // Each trace leaves 100 objects free, so allocations 51, 101 and so on start another.
+  for _ in 0..501 { strand(edit heap) }
+  expect heap.traces == before + 10
+}
+
+test "the whole reserve applies again once counting has freed enough" {
+  var heap = Heap.new(Config { objects: 100, variables: 2, reserve: 20 })
+  keep(edit heap, 100)
+  heap.set(:variable(1), none)
+  before = heap.traces
+  for _ in 0..81 { strand(edit heap) }
+  expect heap.traces == before
+  strand(edit heap)
+  expect heap.traces == before + 1
+}
+
+test "a trace restores a stuck count, and counting then frees its object" {
+  var heap = Heap.new(Config { objects: 1, variables: 8, reserve: 1, table_places: 0 })
+  object = heap.allocate(:variable(0))
+  for number in 1..8 { heap.set(:variable(number), object) }
+  for number in 1..8 { heap.set(:variable(number), none) }
+  expect heap.count(object) == :stuck
+
+  heap.trace_if_low()
+  expect heap.count(object) == :small(1)
+  heap.set(:variable(0), none)
+  expect heap.count(object) == :free
+}
+
+test "a list that's deeper than any stack survives a trace" {
+  var heap = Heap.new(Config { objects: 200_000, variables: 2, reserve: 1 })
+  keep(edit heap, 200_000)
+  expect heap.trace_if_low()
+  expect heap.free == 0
+  heap.set(:variable(1), none)
+  expect heap.free == 200_000
+}
+
+test "a heap may have no objects" {
+  var heap = Heap.new(Config { objects: 0, variables: 1, reserve: 1 })
+  expect heap.allocate(:variable(0)) fails Full {}
+}
