@@ -7,11 +7,13 @@
 pub module
 
 import ./core/counts { Counts }
+import ./core/handles { object_at }
 import ./core/memory { Memory, Stack, max_words, nil }
 import ./core/ranking { Ranking }
 import ./core/recount { recount }
 
 pub type Count = counts.Count
+pub type Tally = ranking.Tally
 
 // An object has at least one word of data, which the heap borrows in place of a header.
 pub type DataWords = Size where it >= 1
@@ -29,12 +31,28 @@ pub data Config {
 // Names an object, without counting as a reference to it. It's good for as long as a variable can
 // reach the object, and only in the heap that it came from. Using a freed object panics, until its
 // index is given to a new object.
-pub type Object { pub readonly index: u32 }
-
-Object is Equal
+pub type Object = handles.Object
 
 // Somewhere that can hold a reference. Variables and fields are numbered from 0.
 pub type Place = variable(Size) | field(Object, Size)
+
+// What a trace found. It describes that moment, so an object in it may have been freed since.
+pub data Report {
+  free_before: Size,  // How many objects were free when it started.
+  freed: Size,        // How many stranded objects it freed.
+  stuck: Size,        // How many counts it left stuck, for want of a place in the table.
+  // The objects that got the table's places, most referenced first. A tie goes to the lower index.
+  placed: [Tally],
+}
+
+// The bytes that a heap took when it was made.
+pub data Footprint {
+  objects: Size,  // The objects' data and fields, and the variables.
+  counts: Size,   // Three bits an object.
+  table: Size,    // The overflow table, and the report of who's in it.
+}
+
+data Outcome { free_before: Size, freed: Size, stuck: Size }
 
 // The objects and variables would take more than 2^31 words, which is 8 GiB.
 pub data TooLarge {}
@@ -64,6 +82,7 @@ pub type Heap {
   threshold: Size,
   // How many traces have run.
   pub readonly traces: Size = 0,
+  outcome: Outcome? = none,
   ranking: Ranking,
 }
   claim @threshold <= @reserve
@@ -106,14 +125,14 @@ pub fn Heap.allocate(edit self, place: Place) -> ignorable Object fails Full {
   index = @take_free()
   @memory.reset(index)
   @store(slot, index)
-  Object { index }
+  object_at(index)
 }
 
 pub fn Heap.get(self, place: Place) -> Object? {
   claim never allocates
 
   index = @memory.words[@slot_of(place)]
-  if index == nil { none } else { Object { index } }
+  if index == nil { none } else { object_at(index) }
 }
 
 // Makes a place refer to an object, or to nothing. If the place held the last reference to an
@@ -146,11 +165,29 @@ pub fn Heap.trace_if_low(edit self) -> ignorable Bool {
   true
 }
 
+// The report of the latest trace, or none if there hasn't been one.
+pub fn Heap.last_trace(self) -> Report? {
+  claim never allocates
+
+  Outcome { free_before, freed, stuck } = try @outcome
+  Report { free_before, freed, stuck, placed: @ranking.winners() }
+}
+
+pub fn Heap.footprint(self) -> Footprint {
+  Footprint {
+    objects: @memory.bytes(),
+    counts: @counts.code_bytes(),
+    table: @counts.table_bytes() + @ranking.bytes(),
+  }
+}
+
 fn Heap.run_trace(edit self) {
   proved require @free < @reserve
 
   totals = recount(edit @memory, edit @counts, edit @ranking)
-  @free = @memory.objects - totals.live
+  free = @memory.objects - totals.live
+  @outcome = Outcome { free_before: @free, freed: free - @free, stuck: totals.stuck }
+  @free = free
   @recycled = Stack.new()
   @cursor = 0
   @threshold = threshold_for(@free, @reserve)

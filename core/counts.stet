@@ -94,4 +94,6 @@ pub fn Counts.unstick(edit self, object: u32, references: u32) {
   if not @table.insert(object, references) { panic("there are no more winners than places") }
 }
 
-pub fn Counts.bytes(self) -> Int { @codes.bytes() + @table.bytes() }
+pub fn Counts.code_bytes(self) -> Int { @codes.bytes() }
+
+pub fn Counts.table_bytes(self) -> Int { @table.bytes() }

@@ -1,14 +1,16 @@
 // Picks the most referenced objects out of any number, in memory for just the winners.
 
 import sorted
+import ./handles { Object, object_at }
 
-pub data Tally { object: u32 = 0, references: u32 = 0 }
+// An object, and the exact number of references to it.
+pub data Tally { object: Object, references: u32 }
 
 // Until it's sorted, the first `size` tallies are a binary heap with the weakest on top.
 pub type Ranking { tallies: List<Tally>, size: Size }
 
 pub fn Ranking.new(places: Size) -> Ranking {
-  Ranking { tallies: List.filled(places, Tally {}), size: 0 }
+  Ranking { tallies: List.filled(places, Tally { object: object_at(0), references: 0 }), size: 0 }
 }
 
 pub fn Ranking.clear(edit self) { @size = 0 }
@@ -30,7 +32,7 @@ pub fn Ranking.winners(self) -> [Tally] { @tallies[..@size] }
 pub fn Ranking.bytes(self) -> Int { @tallies.size * 8 }
 
 fn outranks(a: Tally, b: Tally) -> Bool {
-  a.references > b.references or (a.references == b.references and a.object < b.object)
+  a.references > b.references or (a.references == b.references and a.object.index < b.object.index)
 }
 
 fn Ranking.add(edit self, tally: Tally) {

@@ -14,6 +14,7 @@
 // There's no sweep: an object that isn't reached keeps a count of 0, and so is free.
 
 import ./counts { Counts, max_small }
+import ./handles { object_at }
 import ./memory { Memory, nil }
 import ./ranking { Ranking, Tally }
 
@@ -32,12 +33,13 @@ pub fn recount(edit memory: Memory, edit counts: Counts, edit ranking: Ranking) 
   ranking.clear()
   var large = 0
   counts.each_large(object => {
-    ranking.offer(Tally { object, references: max_small + unthread(edit memory, object) })
+    references = max_small + unthread(edit memory, object)
+    ranking.offer(Tally { object: object_at(object), references })
     large += 1
   })
 
   ranking.finish()
-  for winner in ranking.winners() { counts.unstick(winner.object, winner.references) }
+  for winner in ranking.winners() { counts.unstick(winner.object.index, winner.references) }
   Totals { live, stuck: large - ranking.winners().size }
 }
 
