@@ -1,0 +1,146 @@
+// Runs random programs on the real heap and the plain one, and compares all of both after each
+// step.
+
+import random { Rng }
+import threebit { Config, Count, Heap, Object, Place }
+import ./plain { PlainHeap, PlainObject, PlainReport }
+
+type Objects = Int where 1 <= it <= 25
+type Variables = Int where 1 <= it <= 24
+type Few = Int where 0 <= it <= 4
+type Reserve = Int where 0 <= it <= 26
+
+type Both {
+  config: Config,
+  heap: Heap,
+  plain: PlainHeap,
+  rng: Rng,
+  // Every object that was ever handed out, including the ones that are now free or stranded.
+  seen: List<Object> = [],
+}
+
+fn Both.new(config: Config, seed: u32) -> Both {
+  variables = List<Int?>.filled(config.variables, none)
+  plain = PlainHeap { capacity: config.objects, table_places: config.table_places, variables }
+  Both { config, heap: Heap.new(config), plain, rng: random.new(seed) }
+}
+
+fn id_of(object: Object?) -> Int? { Int((try object).index) }
+
+fn Both.any_place(edit self) -> Place {
+  live = @plain.reachable()
+  owner = @rng.choice(@seen.filter(object => live.has(object.index)))
+  if owner is some(object) and @config.fields > 0 and @rng.chance(0.6) {
+    return :field(object, @rng.below(@config.fields))
+  }
+
+  :variable(@rng.below(@config.variables))
+}
+
+// Usually one of three favorites, so that they compete for the table. It may be a stranded object.
+fn Both.any_target(edit self) -> Object? {
+  in_use = @seen.filter(object => @plain.objects.has(object.index))
+  @rng.choice(in_use.first_items(if @rng.chance(0.8) { 3 } else { in_use.size }))
+}
+
+fn Both.store_plainly(edit self, place: Place, target: Object?) {
+  match place {
+    :variable(number) => @plain.store(none, number, id_of(target))
+    :field(owner, number) => @plain.store(id_of(owner), number, id_of(target))
+  }
+}
+
+fn Both.set(edit self, target: Object?) {
+  place = @any_place()
+  @heap.set(place, target)
+  @store_plainly(place, target)
+}
+
+fn Both.allocate(edit self) {
+  place = @any_place()
+  is_low = @plain.free() < @config.reserve
+  made = some(@heap.allocate(place)) catch _ { none }
+
+  // A low heap may put a trace off, unless it's the first one or the heap is full.
+  traced = @heap.traces > @plain.reports.size
+  if not is_low or @plain.free() == 0 or @plain.reports.is_empty() { expect traced == is_low }
+  if traced { @plain.run_trace() }
+
+  expect (made is none) == (@plain.free() == 0)
+  object = made else return
+  expect not @plain.objects.has(object.index) and @heap.data(object).all(word => word == 0)
+  @seen.push_unique(object)
+
+  data = List.filled_by(@config.data_words, _ => u32.wrap(@rng.next()) >> @rng.below(32))
+  @heap.data(object).copy_from(data)
+  @plain.objects[object.index] = PlainObject { data, fields: List.filled(@config.fields, none) }
+  @store_plainly(place, object)
+}
+
+fn Both.trace_if_low(edit self) {
+  is_low = @plain.free() < @config.reserve
+  expect @heap.trace_if_low() == is_low
+  if is_low { @plain.run_trace() }
+}
+
+fn expected_count(plain: PlainHeap, id: Int) -> Count {
+  if not plain.objects.has(id) { return :free }
+  if plain.stuck.has(id) { return :stuck }
+  if plain.table.has(id) { :spilled(plain.references(id)) } else { :small(plain.references(id)) }
+}
+
+fn Both.compare(self) {
+  expect @heap.free == @plain.free() and @heap.traces == @plain.reports.size
+  for number, target in @plain.variables { expect id_of(@heap.get(:variable(number))) == target }
+  for object in @seen {
+    expect @heap.count(object) == expected_count(@plain, object.index)
+    twin = @plain.objects.get(object.index) else continue
+    expect @heap.data(object) == twin.data
+    for number, target in twin.fields { expect id_of(@heap.get(:field(object, number))) == target }
+  }
+
+  report = @heap.last_trace().map(last => PlainReport {
+    free_before: last.free_before,
+    freed: last.freed,
+    stuck: last.stuck,
+    placed: last.placed.map(tally => (Int(tally.object.index), Int(tally.references))),
+  })
+
+  expect report == @plain.reports.last()
+}
+
+// Spells of building up alternate with spells of tearing down, so counts cross seven both ways.
+fn Both.run(edit self, steps: Int) {
+  for step in 0..steps {
+    if step % 150 == 0 { @rng.shuffle(edit @seen) }
+    match @rng.below(20) {
+      0 => @trace_if_low()
+      1..=4 => @allocate()
+      else => @set(if step % 150 < 100 { @any_target() } else { none })
+    }
+
+    @compare()
+  }
+}
+
+test "a heap of any shape agrees with the plain one" (
+  objects: Objects,
+  variables: Variables,
+  reserve: Reserve,
+  fields: Few,
+  table_places: Few,
+  seed: u32,
+) {
+  data_words = 1 + seed % 3
+  var both =
+    Both.new(Config { objects, variables, reserve, fields, data_words, table_places }, seed)
+  both.run(300)
+}
+
+test "they agree through a long run in which the table is fought over" {
+  config = Config { objects: 25, variables: 20, reserve: 15, fields: 4, table_places: 2 }
+  var both = Both.new(config, 1)
+  both.run(10_000)
+  expect both.plain.reports.count(report => report.stuck > 0) >= 10
+  expect both.plain.reports.count(report => report.freed > 0) >= 10
+}

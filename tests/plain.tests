@@ -1,0 +1,72 @@
+// A plain heap, written from SPEC.md and NOTES.md. It shares no code with the real one, and keeps
+// no counts: it finds one by looking at every reference there is.
+
+pub data PlainObject { data: List<u32>, fields: List<Int?> }
+
+pub data PlainReport { free_before: Int, freed: Int, stuck: Int, placed: List<(Int, Int)> }
+
+pub data PlainHeap {
+  capacity: Int,
+  table_places: Size,
+  variables: List<Int?>,
+  objects: Map<Int, PlainObject> = Map(),
+  table: List<Int> = [],
+  stuck: List<Int> = [],
+  reports: List<PlainReport> = [],
+}
+
+pub fn PlainHeap.free(self) -> Int { @capacity - @objects.size }
+
+pub fn PlainHeap.object(self, id: Int) -> edit PlainObject {
+  @objects.get(id) else panic("the object has been freed")
+}
+
+pub fn PlainHeap.references(self, id: Int) -> Int {
+  var total = @variables.count(target => target == id)
+  for _, object in @objects { total += object.fields.count(target => target == id) }
+  total
+}
+
+pub fn PlainHeap.reachable(self) -> Set<Int> {
+  var found = Set<Int>(), waiting = copy @variables
+  while waiting.pop() is some(target) {
+    if target is some(id) and found.add(id) { waiting.extend(@object(id).fields) }
+  }
+
+  found
+}
+
+// Stores in a field of `owner`, or in a variable if there's no owner.
+pub fn PlainHeap.store(edit self, owner: Int?, number: Size, target: Int?) {
+  if target is some(id) and @references(id) + 1 == 7 and not @stuck.has(id) {
+    if @table.size < @table_places { @table.push(id) } else { @stuck.push(id) }
+  }
+
+  if owner is some(id) { @object(id).fields[number] = target } else { @variables[number] = target }
+
+  while @unreferenced() is some(id) { _ = @objects.swap_remove(id) }
+  @table = @table.filter(id => @references(id) >= 7)
+}
+
+fn PlainHeap.unreferenced(self) -> Int? {
+  var kept = Set.of(@stuck + @variables.filter_map(target => target))
+  for _, object in @objects { kept.extend(object.fields.filter_map(target => target)) }
+  @objects.keys().first_where(id => not kept.has(id))
+}
+
+pub fn PlainHeap.run_trace(edit self) {
+  free_before = @free()
+  live = @reachable()
+  @objects.retain((id, _) => live.has(id))
+
+  large = @objects.keys().filter(id => @references(id) >= 7).sorted_by(id => (-@references(id), id))
+  @table = large.first_items(@table_places).list()
+  @stuck = large[@table.size..].list()
+  placed = @table.map(id => (id, @references(id)))
+  @reports.push(PlainReport {
+    free_before,
+    freed: @free() - free_before,
+    stuck: @stuck.size,
+    placed,
+  })
+}
