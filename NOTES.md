@@ -19,3 +19,16 @@
 5. After a trace, the table holds the most referenced objects, and the report names them.
 6. A trace starts only when free space is below the reserve that I chose.
 7. Counting costs three bits an object and the fixed table, even during a trace.
+
+## Other rules
+- An allocation looks at free space before it takes an object. So the allocation that takes free space
+  below the reserve doesn't trace, and the next one does.
+- After the first trace, an allocation traces only if free space is also down to half of the most that it
+  has been since the last trace. `trace_if_low` doesn't wait for that.
+- An allocation in a full heap always traces before it fails, unless the reserve is 0, which turns
+  tracing off.
+- An allocation releases what its place held only afterward, so it needs a free object even then.
+- Between traces, a count includes references from stranded objects that haven't been freed yet.
+- A count that falls to six gives up its place in the table. The place goes to the next count that
+  reaches seven, and never to one that's already stuck.
+- A trace can take a place away, and leave its object stuck. Among equal counts, the lower index wins.
