@@ -17,11 +17,14 @@ type Both {
   rng: Rng,
   // Every object that was ever handed out, including the ones that are now free or stranded.
   seen: List<Object> = [],
+  // How many allocations found the heap low, and didn't trace.
+  traces_put_off: Int = 0,
 }
 
 fn Both.new(config: Config, seed: u32) -> Both {
   variables = List<Int?>.filled(config.variables, none)
-  plain = PlainHeap { capacity: config.objects, table_places: config.table_places, variables }
+  Config { objects, reserve, table_places, .. } = config
+  plain = PlainHeap { capacity: objects, reserve, table_places, variables }
   Both { config, heap: Heap.new(config), plain, rng: random.new(seed) }
 }
 
@@ -58,13 +61,9 @@ fn Both.set(edit self, target: Object?) {
 
 fn Both.allocate(edit self) {
   place = @any_place()
-  is_low = @plain.free() < @config.reserve
   made = some(@heap.allocate(place)) catch _ { none }
-
-  // A low heap may put a trace off, unless it's the first one or the heap is full.
-  traced = @heap.traces > @plain.reports.size
-  if not is_low or @plain.free() == 0 or @plain.reports.is_empty() { expect traced == is_low }
-  if traced { @plain.run_trace() }
+  if @plain.is_trace_due() { @plain.run_trace() } else if @plain.is_low() { @traces_put_off += 1 }
+  expect @heap.traces == @plain.reports.size
 
   expect (made is none) == (@plain.free() == 0)
   object = made else return
@@ -78,9 +77,8 @@ fn Both.allocate(edit self) {
 }
 
 fn Both.trace_if_low(edit self) {
-  is_low = @plain.free() < @config.reserve
-  expect @heap.trace_if_low() == is_low
-  if is_low { @plain.run_trace() }
+  expect @heap.trace_if_low() == @plain.is_low()
+  if @plain.is_low() { @plain.run_trace() }
 }
 
 fn expected_count(plain: PlainHeap, id: Int) -> Count {
@@ -110,12 +108,12 @@ fn Both.compare(self) {
 }
 
 // Spells of building up alternate with spells of tearing down, so counts cross seven both ways.
-fn Both.run(edit self, steps: Int) {
+fn Both.run(edit self, steps: Int, asks_for_traces: Bool = true) {
   for step in 0..steps {
     if step % 150 == 0 { @rng.shuffle(edit @seen) }
     match @rng.below(20) {
-      0 => @trace_if_low()
-      1..=4 => @allocate()
+      0 if asks_for_traces => @trace_if_low()
+      0..=4 => @allocate()
       else => @set(if step % 150 < 100 { @any_target() } else { none })
     }
 
@@ -143,4 +141,11 @@ test "they agree through a long run in which the table is fought over" {
   both.run(10_000)
   expect both.plain.reports.count(report => report.stuck > 0) >= 10
   expect both.plain.reports.count(report => report.freed > 0) >= 10
+}
+
+test "they agree on when to trace, through a long run that's always below the reserve" {
+  var both = Both.new(Config { objects: 16, variables: 12, reserve: 17 }, 1)
+  both.run(5000, asks_for_traces: false)
+  expect both.traces_put_off >= 100
+  expect both.plain.reports.count(report => report.free_before > 0) >= 10
 }

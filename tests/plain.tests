@@ -7,15 +7,25 @@ pub data PlainReport { free_before: Int, freed: Int, stuck: Int, placed: List<(I
 
 pub data PlainHeap {
   capacity: Int,
+  reserve: Int,
   table_places: Size,
   variables: List<Int?>,
   objects: Map<Int, PlainObject> = Map(),
   table: List<Int> = [],
   stuck: List<Int> = [],
   reports: List<PlainReport> = [],
+  // What free space was after the latest trace, and after each store since.
+  free_history: List<Int> = [],
 }
 
 pub fn PlainHeap.free(self) -> Int { @capacity - @objects.size }
+
+pub fn PlainHeap.is_low(self) -> Bool { @free() < @reserve }
+
+// Whether an allocation has to start with a trace.
+pub fn PlainHeap.is_trace_due(self) -> Bool {
+  @is_low() and (@reports.is_empty() or @free_history.any(earlier => 2 * @free() <= earlier))
+}
 
 pub fn PlainHeap.object(self, id: Int) -> edit PlainObject {
   @objects.get(id) else panic("the object has been freed")
@@ -46,6 +56,7 @@ pub fn PlainHeap.store(edit self, owner: Int?, number: Size, target: Int?) {
 
   while @unreferenced() is some(id) { _ = @objects.swap_remove(id) }
   @table = @table.filter(id => @references(id) >= 7)
+  @free_history.push(@free())
 }
 
 fn PlainHeap.unreferenced(self) -> Int? {
@@ -58,6 +69,7 @@ pub fn PlainHeap.run_trace(edit self) {
   free_before = @free()
   live = @reachable()
   @objects.retain((id, _) => live.has(id))
+  @free_history = [@free()]
 
   large = @objects.keys().filter(id => @references(id) >= 7).sorted_by(id => (-@references(id), id))
   @table = large.first_items(@table_places).list()
