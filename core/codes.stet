@@ -3,6 +3,8 @@
 // That leaves one bit in 64 unused. Codes that cross bytes, or three separate planes of bits, waste
 // nothing, but took over twice as long to update in order.
 
+part proofs/codes
+
 // 0 is a free object, 1 to 6 are counts, and the maximum is a count that has outgrown its bits.
 pub type Code = Int where 0 <= it <= max_code
 
@@ -13,35 +15,66 @@ const per_word = 21
 // The lowest bit of each code in a word.
 const low_bits: u64 = 0x1249_2492_4924_9249
 
-pub type Codes { words: List<u64>, pub readonly size: u32 }
+pub type Codes {
+  words: List<u64>,
+  pub readonly size: u32,
+  // The same codes as a plain list.
+  pub readonly all: ProofOnly<List<Code>>,
+}
   claim @size <= @words.size * per_word
+  claim @all.size == @size and packs(@words, @all)
 
 // Every code starts at 0.
 pub fn Codes.new(size: u32) -> Codes {
-  Codes { words: List.filled(size.ceil_div(per_word), u64(0)), size }
+  claim result.size == size and every code in result.all { code == 0 }
+
+  words = List.filled(size.ceil_div(per_word), u64(0))
+  proof zeros_pack(words, zeros(size))
+  Codes { words, size, all: proof_only(zeros(size)) }
 }
 
 pub fn Codes.get(self, object: u32) -> Code {
-  code_in(@words[object / per_word], object % per_word)
+  claim result == if object < @size { @all[object] } else { 0 }
+
+  code = code_in(@words[object / per_word], object % per_word)
+  proof unpack(@words, @all, object / per_word, object % per_word)
+  code
 }
 
 pub fn Codes.set(edit self, object: u32, code: Code) {
+  proved require object < @size
+
   claim @size == old @size and @words.size == old @words.size
+  claim @all == (old @all).with_item_at(object, code)
   claim @get(object) == code
   claim every other in 0..@size { other == object or @get(other) == (old self).get(other) }
 
   edit word = @words[object / per_word]
   word = with_code(word, object % per_word, code)
+  proof repack(old @words, @words, @all, object, code)
+  @all = proof_only(@all.with_item_at(object, code))
 }
 
-pub fn Codes.clear(edit self) { @words.fill(0) }
+pub fn Codes.clear(edit self) {
+  claim @size == old @size and every code in @all { code == 0 }
+
+  @words.fill(0)
+  proof zeros_pack(@words, zeros(@size))
+  @all = proof_only(zeros(@size))
+}
 
 // Returns the first object whose code is 0. The caller knows that there's none before `from`.
 pub fn Codes.first_zero(self, from: u32) -> u32? {
+  claim if result is some(object) { object < @size and @all[object] == 0 }
+  claim every object in from..(result else @size) { object < @size and @all[object] != 0 }
+
   for at in Int(from / per_word)..@words.size {
-    zeros = maximums_in(~@words[at])
-    if zeros != 0 {
-      object = first_object(at, zeros)
+    invariant every object in from..min(at * per_word, @size) { @all[object] != 0 }
+
+    found = maximums_in(~@words[at])
+    proof first_zero_in(@words, @all, at)
+    if found != 0 {
+      object = first_object(at, found)
       return if object < @size { u32(object) } else { none }
     }
   }
@@ -49,15 +82,23 @@ pub fn Codes.first_zero(self, from: u32) -> u32? {
   none
 }
 
-// Visits the objects whose code is the maximum, in order.
-pub fn Codes.each_maximum(self, visit: fn(u32)) {
-  for at, word in @words {
-    var found = maximums_in(word)
-    while found != 0 {
-      visit(u32(first_object(at, found)))
-      found &= found - 1
-    }
+// Returns the first object at or after `from` whose code is the maximum.
+pub fn Codes.next_maximum(self, from: u32) -> u32? {
+  claim if result is some(object) { from <= object < @size and @all[object] == max_code }
+  claim every object in from..(result else @size) { object < @size and @all[object] != max_code }
+
+  var skipped: Position = from % per_word
+  for at in Int(from / per_word)..@words.size {
+    invariant skipped == max(from - at * per_word, 0)
+    invariant every object in from..min(at * per_word, @size) { @all[object] != max_code }
+
+    found = maximums_from(@words[at], skipped)
+    proof first_maximum_in(@words, @all, at, skipped)
+    if found != 0 { return u32(first_object(at, found)) }
+    skipped = 0
   }
+
+  none
 }
 
 pub fn Codes.bytes(self) -> Int { @words.size * 8 }
@@ -77,6 +118,11 @@ fn with_code(word: u64, position: Position, code: Code) -> u64 {
 
 // Returns the lowest bit of each code in the word that has all three bits set.
 fn maximums_in(word: u64) -> u64 { word & (word >> 1) & (word >> 2) & low_bits }
+
+// The same, without the codes before a position.
+fn maximums_from(word: u64, from: Position) -> u64 {
+  maximums_in(word) & (u64.max_value() <<% (3 * from))
+}
 
 // The object that owns the lowest bit of `found`, in word number `at`.
 fn first_object(at: Size, found: u64) -> Int { at * per_word + found.trailing_zeros() / 3 }

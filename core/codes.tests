@@ -12,9 +12,9 @@ test "packed codes behave like a list of numbers" (start: Code, writes: List<(Ob
   expect List.filled_by(50, object => Int(codes.get(u32(object)))) == plain
   expect codes.first_zero(0).map(object => Int(object)) == plain.find(0)
 
-  var visits = List.filled(50, 0)
-  codes.each_maximum(object => { visits[object] += 1 })
-  expect visits == plain.map(code => if code == 7 { 1 } else { 0 })
+  for from in 0..=50 {
+    expect codes.next_maximum(u32(from)).map(object => object - from) == plain[from..].find(7)
+  }
 }
 
 test "the unused end of the last word is never offered as an object" {

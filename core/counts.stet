@@ -86,8 +86,8 @@ pub fn Counts.recount(edit self, object: u32) -> Code {
   code
 }
 
-// Visits the objects whose counts have outgrown their bits, in order.
-pub fn Counts.each_large(self, visit: fn(u32)) { @codes.each_maximum(visit) }
+// Returns the first object at or after `from` whose count has outgrown its bits.
+pub fn Counts.next_large(self, from: u32) -> u32? { @codes.next_maximum(from) }
 
 // Gives a stuck object its true count, and one of the places that `clear` emptied.
 pub fn Counts.unstick(edit self, object: u32, references: u32) {

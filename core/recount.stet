@@ -31,12 +31,13 @@ pub fn recount(edit memory: Memory, edit counts: Counts, edit ranking: Ranking) 
   }
 
   ranking.clear()
-  var large = 0
-  counts.each_large(object => {
+  var large = 0, from: u32 = 0
+  while counts.next_large(from) is some(object) {
     references = max_small + unthread(edit memory, object)
     ranking.offer(Tally { object: object_at(object), references })
     large += 1
-  })
+    from = object + 1
+  }
 
   ranking.finish()
   for winner in ranking.winners() { counts.unstick(winner.object.index, winner.references) }

@@ -1,0 +1,114 @@
+// How the packed words stand for a plain list of codes.
+
+part of codes
+
+spec fn zeros(size: Int) -> [Code] {
+  claim result.size == max(size, 0) and every code in result { code == 0 }
+
+  range_list(0, size).map(_ => Code(0))
+}
+
+spec fn bits_of(word: u64, position: Position) -> Int {
+  opaque
+  code_in(word, position)
+}
+
+// The words hold these codes, and then zeros.
+spec fn packs(words: [u64], codes: [Code]) -> Bool {
+  opaque
+  every at, word in words {
+    every position in 0..21 {
+      bits_of(word, position) == (codes.get(at * 21 + position) else 0)
+    }
+  }
+}
+
+proof fn unpack(words: [u64], codes: [Code], at: Int, position: Position) {
+  require packs(words, codes), 0 <= at < words.size
+  claim code_in(words[at], position) == (codes.get(at * 21 + position) else 0)
+
+  unfold packs(words, codes)
+  unfold bits_of(words[at], position)
+}
+
+proof fn zeros_pack(words: [u64], codes: [Code]) {
+  require every word in words { word == 0 }
+  require every code in codes { code == 0 }
+  claim packs(words, codes)
+
+  prove every position in 0..21 { bits_of(0, position) == 0 }
+}
+
+proof fn repack(before: [u64], words: [u64], codes: [Code], object: u32, code: Code) {
+  at = object / 21
+
+  require packs(before, codes), object < codes.size, at < before.size
+  require words == before.with_item_at(at, with_code(before[at], object % 21, code))
+
+  claim packs(words, codes.with_item_at(object, code))
+
+  unfold packs(before, codes)
+  prove every position in 0..21 {
+    bits_of(words[at], position)
+      == if position == object % 21 { code } else { bits_of(before[at], position) }
+  }
+}
+
+// The position of the code that owns the lowest bit of `found`, or 21 if there's none.
+spec fn first_position(found: u64) -> Int {
+  if found == 0 { 21 } else { found.trailing_zeros() / 3 }
+}
+
+proof fn zero_bits(word: u64, position: Position) {
+  first = first_position(maximums_in(~word))
+  claim maximums_in(~word) == 0 or first < 21 by bits
+  claim position > first or (code_in(word, position) == 0) == (position == first) by bits
+}
+
+proof fn maximum_bits(word: u64, from: Position, position: Position) {
+  first = first_position(maximums_from(word, from))
+  claim maximums_from(word, from) == 0 or from <= first < 21 by bits
+  claim position < from
+    or position > first
+    or (code_in(word, position) == 7) == (position == first) by bits
+}
+
+proof fn first_zero_in(words: [u64], codes: [Code], at: Int) {
+  require packs(words, codes), 0 <= at < words.size
+
+  found = maximums_in(~words[at])
+  first = at * 21 + first_position(found)
+  claim found == 0 or (first_position(found) < 21 and (codes.get(first) else 0) == 0)
+  claim every object in at * 21..first { (codes.get(object) else 0) != 0 }
+
+  zero_bits(words[at], 0)
+  if found != 0 {
+    zero_bits(words[at], first_position(found))
+    unpack(words, codes, at, first_position(found))
+  }
+
+  prove every object in at * 21..first { (codes.get(object) else 0) != 0 } by {
+    zero_bits(words[at], object - at * 21)
+    unpack(words, codes, at, object - at * 21)
+  }
+}
+
+proof fn first_maximum_in(words: [u64], codes: [Code], at: Int, from: Position) {
+  require packs(words, codes), 0 <= at < words.size
+
+  found = maximums_from(words[at], from)
+  first = at * 21 + first_position(found)
+  claim found == 0 or (from <= first_position(found) < 21 and (codes.get(first) else 0) == 7)
+  claim every object in at * 21 + from..first { (codes.get(object) else 0) != 7 }
+
+  maximum_bits(words[at], from, 0)
+  if found != 0 {
+    maximum_bits(words[at], from, first_position(found))
+    unpack(words, codes, at, first_position(found))
+  }
+
+  prove every object in at * 21 + from..first { (codes.get(object) else 0) != 7 } by {
+    maximum_bits(words[at], from, object - at * 21)
+    unpack(words, codes, at, object - at * 21)
+  }
+}
