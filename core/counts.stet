@@ -15,14 +15,63 @@ pub type Count =
   | spilled(Int)  // Seven or more, kept in the table.
   | stuck         // Unknown, because the table had no place for it.
 
-pub type Counts { codes: Codes, table: Table }
+// A count as a number. One that's stuck stays at the maximum code.
+pub spec fn Count.number(self) -> Int {
+  match self {
+    :free => 0
+    :small(n) | :spilled(n) => n
+    :stuck => 7
+  }
+}
+
+// Whether a count is this many references, and is kept where that many belong.
+pub spec fn Count.is_exactly(self, references: Int) -> Bool {
+  match self {
+    :free => references == 0
+    :small(n) => n == references and 1 <= n <= 6
+    :spilled(n) => n == references and n >= 7
+    :stuck => false
+  }
+}
+
+pub type Counts {
+  codes: Codes,
+  table: Table,
+  // Every object's count, as `get` returns it.
+  pub readonly all: ProofOnly<List<Count>>,
+}
+  claim @all.size == @codes.size and stands_for(@codes.all, @table, @all)
+  claim every count in @all { count is :stuck or count.is_exactly(count.number()) }
+  claim @table.used == @all.count(count => count is :spilled(_))
+
+pub spec fn Counts.places(self) -> Int { @table.places }
+
+// How many of the table's places are taken. It's never more than there are.
+pub spec fn Counts.placed(self) -> Int { @all.count(count => count is :spilled(_)) }
+
+spec fn stands_for(codes: [Code], table: Table, counts: [Count]) -> Bool {
+  opaque
+  codes.size == counts.size and every object, count in counts {
+    codes[object] == min(count.number(), 7)
+      and table.count_of(object) == if count is :spilled(n) { n } else { 0 }
+  }
+}
 
 // Every object starts out free.
 pub fn Counts.new(objects: u32, table_places: Size) -> Counts {
-  Counts { codes: Codes.new(objects), table: Table.new(table_places) }
+  claim result.all.size == objects and result.places() == table_places
+  claim every count in result.all { count is :free }
+
+  Counts {
+    codes: Codes.new(objects),
+    table: Table.new(table_places),
+    all: proof_only(all_free(objects)),
+  }
 }
 
 pub fn Counts.get(self, object: u32) -> Count {
+  claim result == (@all.get(object) else :free)
+
   code = @codes.get(object)
   if code == 0 { return :free }
   if code <= max_small { return :small(code) }
@@ -31,30 +80,60 @@ pub fn Counts.get(self, object: u32) -> Count {
 
 pub fn Counts.is_free(self, object: u32) -> Bool {
   claim if @get(object) returns count { result == (count is :free) }
+  claim result == (object >= @all.size or @all[object] is :free)
 
   @codes.get(object) == 0
 }
 
 // Returns the first free object. The caller knows that there's none before `from`.
-pub fn Counts.first_free(self, from: u32) -> u32? { @codes.first_zero(from) }
+pub fn Counts.first_free(self, from: u32) -> u32? {
+  claim if result is some(object) { object < @all.size and @all[object] is :free }
+  claim every object in from..(result else @all.size) { @all.get(object) != :free }
+
+  @codes.first_zero(from)
+}
 
 // Counts a new reference. An object's first one takes it into use.
 pub fn Counts.increment(edit self, object: u32) {
+  proved require object < @all.size
+
+  spec before = (old @all)[object]
+
   claim if (old self).get(object) is :stuck { @get(object) is :stuck }
   claim not @is_free(object)
 
+  // No other object's count changes.
+  claim @all.size == old @all.size and @all == (old @all).with_item_at(object, @all[object])
+  claim @places() == (old self).places()
+
+  // The count goes up by exactly one, unless it's stuck or there's no place for a seventh.
+  claim if before is :stuck or (before is :small(6) and (old self).placed() == @places()) {
+    @all[object] is :stuck
+  } else {
+    @all[object].is_exactly(before.number() + 1)
+  }
+
+  proof unfold stands_for(@codes.all, @table, @all)
   code = @codes.get(object)
   if code == max_code {
     _ = @table.adjust(object, 1)
-    return
+  } else {
+    @codes.set(object, code + 1)
+
+    // It sticks if that's refused.
+    if code == max_small { _ = @table.insert(object, max_small + 1) }
   }
 
-  @codes.set(object, code + 1)
-  if code == max_small { _ = @table.insert(object, max_small + 1) }  // It sticks if that's refused.
+  @all =
+    proof_only(@all.with_item_at(object, count_from(@codes.all[object], @table.count_of(object))))
 }
 
 // Counts a lost reference. Returns true if it was the last, and the object is now free.
 pub fn Counts.decrement(edit self, object: u32) -> Bool {
+  proved require object < @all.size
+
+  spec before = (old @all)[object]
+
   claim if (old self).get(object) is :stuck { @get(object) is :stuck and not result }
   claim result == ((old self).get(object) is :small(1))
   claim result == @is_free(object)
@@ -62,38 +141,96 @@ pub fn Counts.decrement(edit self, object: u32) -> Bool {
     other == object or @is_free(other) == (old self).is_free(other)
   }
 
-  code = @codes.get(object)
-  if code == max_code {
-    if @table.adjust(object, -1) != max_small { return false }
-    @table.remove(object)
+  // No other object's count changes, even if its entry in the table moves.
+  claim @all.size == old @all.size and @all == (old @all).with_item_at(object, @all[object])
+  claim @places() == (old self).places()
+
+  // The count goes down by exactly one, unless it's stuck.
+  claim if before is :stuck {
+    @all[object] is :stuck
+  } else {
+    @all[object].is_exactly(before.number() - 1)
   }
 
-  @codes.set(object, code - 1)
+  claim result == (@all[object] is :free)
+
+  proof unfold stands_for(@codes.all, @table, @all)
+  code = @codes.get(object)
+  if code < max_code {
+    @codes.set(object, code - 1)
+  } else if @table.adjust(object, -1) == max_small {
+    @table.remove(object)
+    @codes.set(object, max_small)
+  }
+
+  @all =
+    proof_only(@all.with_item_at(object, count_from(@codes.all[object], @table.count_of(object))))
   code == 1
 }
 
 // Starts a recount, in which every object is free until a reference to it is found.
 pub fn Counts.clear(edit self) {
+  claim @all.size == old @all.size and @places() == (old self).places()
+  claim every count in @all { count is :free }
+
   @codes.clear()
   @table.clear()
+  @all = proof_only(all_free(@codes.size))
 }
 
 // Counts a reference as if the table were full, so that no place goes to whichever object happens
 // to be found first. Returns the code that the object had before.
 pub fn Counts.recount(edit self, object: u32) -> Code {
+  proved require object < @all.size and @all[object] is not :spilled(_)
+
+  claim result == (old @all)[object].number()
+  claim @all == (old @all).with_item_at(object, without_table(result + 1))
+  claim @places() == (old self).places()
+
+  proof unfold stands_for(@codes.all, @table, @all)
   code = @codes.get(object)
   if code < max_code { @codes.set(object, code + 1) }
+  @all = proof_only(@all.with_item_at(object, without_table(code + 1)))
   code
 }
 
+// The count of this many references, when the table has no place for it.
+pub spec fn without_table(references: Int) -> Count {
+  if references <= 0 { :free } else if references <= 6 { :small(references) } else { :stuck }
+}
+
 // Returns the first object at or after `from` whose count has outgrown its bits.
-pub fn Counts.next_large(self, from: u32) -> u32? { @codes.next_maximum(from) }
+pub fn Counts.next_large(self, from: u32) -> u32? {
+  claim if result is some(object) { from <= object < @all.size and @all[object].number() >= 7 }
+  claim every object in from..(result else @all.size) {
+    object < @all.size and @all[object].number() < 7
+  }
+
+  @codes.next_maximum(from)
+}
 
 // Gives a stuck object its true count, and one of the places that `clear` emptied.
 pub fn Counts.unstick(edit self, object: u32, references: u32) {
+  proved require object < @all.size and @all[object] is :stuck and references >= 7
+
+  claim @all == (old @all).with_item_at(object, :spilled(references))
+  claim @places() == (old self).places()
+
+  proof unfold stands_for(@codes.all, @table, @all)
   if not @table.insert(object, references) { panic("there are no more winners than places") }
+  @all = proof_only(@all.with_item_at(object, :spilled(references)))
 }
 
 pub fn Counts.code_bytes(self) -> Int { @codes.bytes() }
 
 pub fn Counts.table_bytes(self) -> Int { @table.bytes() }
+
+spec fn all_free(objects: u32) -> [Count] {
+  claim result.size == objects and every count in result { count is :free }
+
+  range_list(0, objects).map(_ => Count.free)
+}
+
+spec fn count_from(code: Code, in_table: Int) -> Count {
+  if 0 < in_table <= u32.max_value() { :spilled(in_table) } else { without_table(code) }
+}

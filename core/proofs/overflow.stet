@@ -5,7 +5,7 @@ part of overflow
 spec fn lookup(buckets: [Bucket], object: Int) -> Int {
   opaque
 
-  claim result >= 0
+  claim 0 <= result <= u32.max_value()
   claim result != 0 or every bucket in buckets { bucket.count == 0 or bucket.object != object }
   claim result == 0 or any bucket in buckets { bucket.count == result and bucket.object == object }
 
