@@ -1,0 +1,162 @@
+// What a heap's words mean: which references there are, and what the variables can reach. These are
+// the terms of the heap's claims, and none of it is built into a program.
+
+import ./counts { Count }
+import ./layout { Layout }
+import ./memory { Memory, nil }
+
+// Whether a slot is a variable, or a field of an object that isn't free.
+pub spec fn is_held(layout: Layout, counts: [Count], slot: Int) -> Bool {
+  layout.is_variable(slot)
+    or (layout.is_field(slot)
+      and layout.owner(slot) < counts.size
+      and counts[layout.owner(slot)] is not :free)
+}
+
+// The object that each slot refers to. It's nil for data, and for what's left in a free object.
+pub spec fn targets_of(memory: Memory, counts: [Count]) -> [u32] {
+  opaque
+
+  claim result.size == memory.words.size
+  claim every slot, target in result {
+    target == if is_held(memory.layout(), counts, slot) { memory.words[slot] } else { nil }
+  }
+
+  range_list(0, memory.words.size)
+    .map(slot => if is_held(memory.layout(), counts, slot) { memory.words[slot] } else { nil })
+}
+
+pub spec fn references(targets: [u32], object: Int) -> Int {
+  opaque
+
+  claim 0 <= result <= targets.size
+
+  targets.count(target => target == object)
+}
+
+// Each reference is to an object, and each count that isn't stuck is the number of them.
+pub spec fn are_true(counts: [Count], targets: [u32]) -> Bool {
+  opaque
+  counts.size <= nil
+    and (every target in targets { target == nil or target < counts.size })
+    and every object, count in counts {
+      count is :stuck or count.is_exactly(references(targets, object))
+    }
+}
+
+pub spec fn free_in(counts: [Count]) -> Int { counts.count(count => count is :free) }
+
+pub spec fn stuck_in(counts: [Count]) -> Int { counts.count(count => count is :stuck) }
+
+// Whether a variable leads to an object, through any number of fields.
+pub spec fn is_reachable(memory: Memory, object: Int) -> Bool {
+  opaque
+  any steps: Steps { is_within(memory, object, steps.count) }
+}
+
+spec data Steps { count: Int }
+
+spec fn is_within(memory: Memory, object: Int, steps: Int) -> Bool {
+  decreases steps
+
+  layout = memory.layout()
+  if steps <= 0 or object == nil { return false }
+  any slot, word in memory.words {
+    word == object
+      and (layout.is_variable(slot)
+        or (layout.is_field(slot) and is_within(memory, layout.owner(slot), steps - 1)))
+  }
+}
+
+pub proof fn references_change(targets: [u32], slot: Int, target: u32) {
+  require 0 <= slot < targets.size
+  claim every object: u32 {
+    references(targets.with_item_at(slot, target), object)
+      == references(targets, object) - Int(targets[slot] == object) + Int(target == object)
+  } by {
+    unfold references(targets, object)
+    unfold references(targets.with_item_at(slot, target), object)
+  }
+}
+
+pub proof fn no_references(targets: [u32], object: Int) {
+  claim (references(targets, object) == 0) == every target in targets { target != object }
+
+  unfold references(targets, object)
+}
+
+// True counts leave no reference to a free object.
+pub proof fn nothing_dangles(counts: [Count], targets: [u32]) {
+  require are_true(counts, targets)
+  claim every target in targets {
+    target == nil or (target < counts.size and counts[target] is not :free)
+  } by {
+    unfold are_true(counts, targets)
+    no_references(targets, target)
+  }
+}
+
+pub proof fn reaches_target(memory: Memory, slot: Int) {
+  layout = memory.layout()
+
+  require layout.is_variable(slot)
+    or (layout.is_field(slot) and is_reachable(memory, layout.owner(slot)))
+
+  claim memory.words[slot] == nil or is_reachable(memory, memory.words[slot])
+
+  if memory.words[slot] == nil { return }
+  if layout.is_variable(slot) {
+    is_reachable_by(memory, memory.words[slot], Steps { count: 1 })
+  } else {
+    unfold is_reachable(memory, layout.owner(slot))
+    prove every steps: Steps {
+      if is_within(memory, layout.owner(slot), steps.count) {
+        is_reachable(memory, memory.words[slot])
+      }
+    } by {
+      is_reachable_by(memory, memory.words[slot], Steps { count: steps.count + 1 })
+    }
+  }
+}
+
+proof fn is_reachable_by(memory: Memory, object: Int, steps: Steps) {
+  require is_within(memory, object, steps.count)
+  claim is_reachable(memory, object)
+}
+
+// The harm that counting must never do: if the counts are true, nothing reachable is free.
+pub proof fn reachable_is_in_use(memory: Memory, counts: [Count]) {
+  require counts.size == memory.objects, are_true(counts, targets_of(memory, counts))
+  claim every object: u32 {
+    if is_reachable(memory, object) { object < counts.size and counts[object] is not :free }
+  } by {
+    unfold is_reachable(memory, object)
+    prove every steps: Steps {
+      if is_within(memory, object, steps.count) {
+        object < counts.size and counts[object] is not :free
+      }
+    } by {
+      near_is_in_use(memory, counts, object, steps.count)
+    }
+  }
+}
+
+proof fn near_is_in_use(memory: Memory, counts: [Count], object: Int, steps: Int) {
+  require counts.size == memory.objects, are_true(counts, targets_of(memory, counts))
+  decreases steps
+  claim if is_within(memory, object, steps) {
+    0 <= object < counts.size and counts[object] is not :free
+  }
+
+  layout = memory.layout()
+  if steps <= 0 or object == nil { return }
+  nothing_dangles(counts, targets_of(memory, counts))
+  prove every slot, word in memory.words {
+    if layout.is_variable(slot)
+        or (layout.is_field(slot) and is_within(memory, layout.owner(slot), steps - 1)) {
+      targets_of(memory, counts)[slot] == word
+    }
+  } by {
+    near_is_in_use(memory, counts, layout.owner(slot), steps - 1)
+  }
+}
