@@ -15,14 +15,18 @@ pub type Memory {
   pub readonly data_words: u32,
   pub readonly fields: u32,
 }
-  claim @data_words >= 1
+  claim @data_words >= 1 and is_addressable(@objects, @data_words + @fields)
+
+spec fn is_addressable(objects: Int, stride: Int) -> Bool {
+  stride <= max_words and objects * stride <= max_words
+}
 
 pub spec fn Memory.layout(self) -> Layout {
   Layout { objects: @objects, data_words: @data_words, fields: @fields, size: @words.size }
 }
 
 pub fn Memory.new(objects: u32, data_words: u32, fields: u32, variables: Size) -> Memory {
-  proved require data_words >= 1
+  proved require data_words >= 1 and is_addressable(objects, data_words + fields)
 
   claim result.objects == objects and result.data_words == data_words and result.fields == fields
   claim result.words.size == result.layout().first_variable() + variables
@@ -35,18 +39,30 @@ pub fn Memory.new(objects: u32, data_words: u32, fields: u32, variables: Size) -
 // The slot of an object's first data word. The heap keeps its own links there while the program
 // can't look: once the object is free, and during a trace.
 pub fn Memory.head(self, object: u32) -> Size {
+  proved require object <= @objects
+
+  claim never panics
   claim result == @layout().head(object)
 
   object * @stride()
 }
 
-pub fn Memory.first_field(self, object: u32) -> Size { @head(object) + @data_words }
+pub fn Memory.first_field(self, object: u32) -> Size {
+  proved require object < @objects
+
+  @head(object) + @data_words
+}
 
 // The slot after an object's last field.
-pub fn Memory.end(self, object: u32) -> Size { @head(object) + @stride() }
+pub fn Memory.end(self, object: u32) -> Size {
+  proved require object < @objects
+
+  @head(object) + @stride()
+}
 
 // The object that a field belongs to.
 pub fn Memory.owner(self, slot: u32) -> u32 {
+  claim never panics
   claim result == @layout().owner(slot)
 
   slot / @stride()
@@ -56,7 +72,11 @@ pub fn Memory.first_variable(self) -> Size { @head(@objects) }
 
 pub fn Memory.variables(self) -> Int { @words.size - @first_variable() }
 
-pub fn Memory.data(self, object: u32) -> edit [u32] { @words[@head(object)..@first_field(object)] }
+pub fn Memory.data(self, object: u32) -> edit [u32] {
+  require object < @objects
+
+  @words[@head(object)..@first_field(object)]
+}
 
 // Zeroes an object's data and empties its fields.
 pub fn Memory.reset(edit self, object: u32) {

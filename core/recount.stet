@@ -5,10 +5,8 @@
 // words, and puts every word back before it returns.
 //
 // - The way back up is kept in the fields that led down, as in Deutsch-Schorr-Waite marking.
-// - An object's first six references are counted in its bits. Any more are threaded, as in
-//   Jonkers's compactor: the object's head links to the latest such slot, that slot to the one
-//   before, and the earliest holds the head's data. The length of that chain is the rest of the
-//   count.
+// - An object's first six references are counted in its bits. Any more are threaded into a chain
+//   (threads.stet), whose length is the rest of the count.
 //
 // The two never meet in one slot, since the walk only goes down an object's first reference.
 // There's no sweep: an object that isn't reached keeps a count of 0, and so is free.
@@ -17,6 +15,7 @@ import ./counts { Counts, max_small }
 import ./handles { object_at }
 import ./memory { Memory, nil }
 import ./ranking { Ranking, Tally }
+import ./threads { Threads, no_threads, thread, unthread }
 
 pub data Totals { live: Size, stuck: Size }
 
@@ -25,15 +24,16 @@ pub data Totals { live: Size, stuck: Size }
 pub fn recount(edit memory: Memory, edit counts: Counts, edit ranking: Ranking) -> Totals {
   counts.clear()
   var live = 0
+  var chains: ProofOnly<Threads> = proof_only(no_threads(memory))
   for slot in memory.first_variable()..memory.words.size {
-    root = count_reference(edit memory, edit counts, slot) else continue
-    live += walk(edit memory, edit counts, root)
+    root = count_reference(edit memory, edit counts, slot, edit chains) else continue
+    live += walk(edit memory, edit counts, root, edit chains)
   }
 
   ranking.clear()
   var large = 0, from: u32 = 0
   while counts.next_large(from) is some(object) {
-    references = max_small + unthread(edit memory, object)
+    references = max_small + unthread(edit memory, object, edit chains)
     ranking.offer(Tally { object: object_at(object), references })
     large += 1
     from = object + 1
@@ -46,7 +46,12 @@ pub fn recount(edit memory: Memory, edit counts: Counts, edit ranking: Ranking) 
 
 // Counts the fields of a newly found object, and of each new object that they lead to. Returns how
 // many objects that was.
-fn walk(edit memory: Memory, edit counts: Counts, root: u32) -> Int {
+fn walk(
+  edit memory: Memory,
+  edit counts: Counts,
+  root: u32,
+  edit chains: ProofOnly<Threads>,
+) -> Int {
   // `back` is the field that led to `object`. For now, it holds the field that led to its own
   // object.
   var object = root, slot = memory.first_field(root), back = nil, found = 1
@@ -57,7 +62,7 @@ fn walk(edit memory: Memory, edit counts: Counts, root: u32) -> Int {
       back = replace(edit memory.words[field], object)
       object = memory.owner(field)
       slot = field + 1
-    } else if count_reference(edit memory, edit counts, slot) is some(child) {
+    } else if count_reference(edit memory, edit counts, slot, edit chains) is some(child) {
       memory.words[slot] = back
       back = u32(slot)
       object = child
@@ -71,32 +76,18 @@ fn walk(edit memory: Memory, edit counts: Counts, root: u32) -> Int {
 
 // Counts the reference in a slot, if it has one. Returns its target if this is the first to reach
 // it.
-fn count_reference(edit memory: Memory, edit counts: Counts, slot: Size) -> u32? {
+fn count_reference(
+  edit memory: Memory,
+  edit counts: Counts,
+  slot: Size,
+  edit chains: ProofOnly<Threads>,
+) -> u32? {
   target = memory.words[slot]
   if target == nil { return none }
   earlier = counts.recount(target)
   if earlier >= max_small {
-    thread(edit memory, target, slot, is_earliest: earlier == max_small)
+    thread(edit memory, target, slot, is_earliest: earlier == max_small, edit chains)
   }
 
   if earlier == 0 { target } else { none }
-}
-
-// Data can look like any link, so a link's lowest bit says whether its slot holds the data.
-fn thread(edit memory: Memory, object: u32, slot: Size, is_earliest: Bool) {
-  link = u32(slot * 2 + Int(is_earliest))
-  head = memory.head(object)
-  memory.words[slot] = replace(edit memory.words[head], link)
-}
-
-// Restores an object's data and the slots in its chain. Returns how many slots there were.
-fn unthread(edit memory: Memory, object: u32) -> u32 {
-  head = memory.head(object)
-  var length: u32 = 0
-  loop {
-    link = memory.words[head]
-    memory.words[head] = replace(edit memory.words[link / 2], object)
-    length += 1
-    if link % 2 == 1 { return length }
-  }
 }
