@@ -11,30 +11,46 @@
 // The two never meet in one slot, since the walk only goes down an object's first reference.
 // There's no sweep: an object that isn't reached keeps a count of 0, and so is free.
 
-import ./counts { Counts, max_small }
+part proofs/recount
+
+import ./counts { Count, Counts, max_small, without_table }
+import ./graph {
+  are_true, free_in, is_held, is_reachable, no_references, reachable_is_in_use, reaches_target,
+  references, references_change, stuck_in, targets_of,
+}
+import ./layout { Layout, all_own_their_heads }
 import ./handles { object_at }
 import ./memory { Memory, nil }
 import ./ranking { Ranking, Tally }
-import ./threads { Threads, no_threads, thread, unthread }
+import ./threads {
+  Threads, all_is_put_back, no_threads, reads_plainly, writes_plainly, thread, unthread,
+}
 
 pub data Totals { live: Size, stuck: Size }
+
+// There's a count for each object, and whatever the variables lead to is an object.
+pub spec fn is_traceable(memory: Memory, counts: [Count]) -> Bool {
+  memory.layout().fits() and counts.size == memory.objects and has_only_objects(memory)
+}
+
+pub spec fn has_only_objects(memory: Memory) -> Bool {
+  opaque
+  every object: u32 { object < memory.objects or not is_reachable(memory, object) }
+}
 
 // Counts every reference that the variables can reach, and gives the table's places to the most
 // referenced objects. Those are left in `ranking`.
 pub fn recount(edit memory: Memory, edit counts: Counts, edit ranking: Ranking) -> Totals {
-  counts.clear()
-  var live = 0
+  proved require is_traceable(memory, counts.all)
+
   var chains: ProofOnly<Threads> = proof_only(no_threads(memory))
-  for slot in memory.first_variable()..memory.words.size {
-    root = count_reference(edit memory, edit counts, slot, edit chains) else continue
-    live += walk(edit memory, edit counts, root, edit chains)
-  }
+  live = count_reachable(edit memory, edit counts, edit chains)
 
   ranking.clear()
   var large = 0, from: u32 = 0
   while counts.next_large(from) is some(object) {
-    references = max_small + unthread(edit memory, object, edit chains)
-    ranking.offer(Tally { object: object_at(object), references })
+    total = max_small + unthread(edit memory, object, edit chains)
+    ranking.offer(Tally { object: object_at(object), references: total })
     large += 1
     from = object + 1
   }
@@ -44,6 +60,54 @@ pub fn recount(edit memory: Memory, edit counts: Counts, edit ranking: Ranking) 
   Totals { live, stuck: large - ranking.winners().size }
 }
 
+// Counts every reference that the variables can reach, and returns how many objects they lead to.
+// It leaves the references after each object's sixth in chains.
+fn count_reachable(
+  edit memory: Memory,
+  edit counts: Counts,
+  edit chains: ProofOnly<Threads>,
+) -> Int {
+  spec start = old memory
+
+  proved require is_traceable(memory, counts.all) and chains == no_threads(memory)
+
+  claim memory.layout() == start.layout() and counts.places() == (old counts).places()
+  claim chains.plain == start.words
+    and is_counted(memory, counts.all, chains, targets_of(start, counts.all))
+  claim every object, count in counts.all { count is :free or is_reachable(start, object) }
+  claim result == counts.all.size - free_in(counts.all)
+
+  counts.clear()
+  var live = 0
+  var seen: ProofOnly<List<u32>> = proof_only(memory.words.map(_ => nil))
+  proof counting_starts(memory, counts.all, chains, seen)
+  for slot in memory.first_variable()..memory.words.size {
+    invariant memory.layout() == start.layout() and counts.places() == (old counts).places()
+    invariant chains.plain == start.words and is_counted(memory, counts.all, chains, seen)
+    invariant is_settled(start, counts.all, seen, slot)
+    invariant live == counts.all.size - free_in(counts.all)
+
+    spec (counts_before, seen_before) = (counts.all, seen)
+    proof variable_is_new(start, counts.all, seen, slot)
+    found = count_reference(edit memory, edit counts, slot, edit chains, edit seen)
+    proof variable_is_counted(start, counts_before, counts.all, seen_before, slot)
+    if found is some(root) {
+      live += walk(
+        edit memory,
+        edit counts,
+        root,
+        edit chains,
+        edit seen,
+        proof_only(start),
+        proof_only(slot + 1),
+      )
+    }
+  }
+
+  proof counting_ends(start, counts.all, seen)
+  live
+}
+
 // Counts the fields of a newly found object, and of each new object that they lead to. Returns how
 // many objects that was.
 fn walk(
@@ -51,19 +115,58 @@ fn walk(
   edit counts: Counts,
   root: u32,
   edit chains: ProofOnly<Threads>,
+  edit seen: ProofOnly<List<u32>>,
+  start: ProofOnly<Memory>,
+  variable: ProofOnly<Int>,
 ) -> Int {
+  spec layout = start.layout()
+
+  proved require memory.layout() == layout and has_only_objects(start)
+  proved require chains.plain == start.words and is_counted(memory, counts.all, chains, seen)
+  proved require is_scanning(start, counts.all, seen, variable, [], root, layout.first_field(root))
+
+  claim memory.layout() == layout and counts.places() == (old counts).places()
+  claim chains.plain == start.words and is_counted(memory, counts.all, chains, seen)
+  claim is_settled(start, counts.all, seen, variable)
+  claim result == free_in(old counts.all) - free_in(counts.all) + 1
+
   // `back` is the field that led to `object`. For now, it holds the field that led to its own
   // object.
   var object = root, slot = memory.first_field(root), back = nil, found = 1
+  spec var path: List<Int> = []
+  proof reversal_starts(start, chains, root)
   loop {
+    invariant memory.layout() == layout and counts.places() == (old counts).places()
+    invariant is_counted(memory, counts.all, chains, seen)
+    invariant is_scanning(start, counts.all, seen, variable, path, object, slot)
+    invariant is_reversed(start, chains, path, object) and back == (path.last() else nil)
+    invariant found == free_in(old counts.all) - free_in(counts.all) + 1
+    decreases (free_in(counts.all), path.size, layout.end(object) - slot)
+
+    spec (counts_before, seen_before, chains_before) = (counts.all, seen, chains)
     if slot == memory.end(object) {
+      proof object_is_finished(start, counts.all, seen, variable, path, object)
+      proof goes_up(start, chains, path, object)
       if back == nil { return found }
       field = back
-      back = replace(edit memory.words[field], object)
+      back = swap_field(edit memory, field, object, edit chains, proof_only(counts.all), seen)
       object = memory.owner(field)
       slot = field + 1
-    } else if count_reference(edit memory, edit counts, slot, edit chains) is some(child) {
-      memory.words[slot] = back
+      spec path = path[..path.size - 1]
+      continue
+    }
+
+    proof field_is_new(start, counts.all, seen, variable, path, object, slot)
+    proof field_is_plain(start, chains, path, object, slot)
+    reached = count_reference(edit memory, edit counts, slot, edit chains, edit seen)
+    proof field_is_counted(
+      start, counts_before, counts.all, seen_before, variable, path, object, slot,
+    )
+    proof path_is_untouched(start, chains_before, chains, path, object, slot)
+    if reached is some(child) {
+      proof goes_down(start, chains, path, object, slot)
+      _ = swap_field(edit memory, slot, back, edit chains, proof_only(counts.all), seen)
+      spec path = path + [slot]
       back = u32(slot)
       object = child
       slot = memory.first_field(child)
@@ -74,6 +177,29 @@ fn walk(
   }
 }
 
+// Borrows a field that's in no chain, or gives it back. Returns what it held.
+fn swap_field(
+  edit memory: Memory,
+  field: Size,
+  word: u32,
+  edit chains: ProofOnly<Threads>,
+  counts: ProofOnly<List<Count>>,
+  seen: ProofOnly<List<u32>>,
+) -> u32 {
+  proved require is_counted(memory, counts, chains, seen)
+  proved require memory.layout().is_field(field) and not chains.has(field)
+
+  claim memory.layout() == (old memory).layout() and is_counted(memory, counts, chains, seen)
+  claim chains == (old chains).with_word(field, word) and result == (old chains).plain[field]
+
+  proof unfold is_counted(memory, counts, chains, seen)
+  proof reads_plainly(memory, chains, field)
+  held = replace(edit memory.words[field], word)
+  proof writes_plainly(old memory, memory, chains, field, word)
+  chains = proof_only(chains.with_word(field, word))
+  held
+}
+
 // Counts the reference in a slot, if it has one. Returns its target if this is the first to reach
 // it.
 fn count_reference(
@@ -81,13 +207,39 @@ fn count_reference(
   edit counts: Counts,
   slot: Size,
   edit chains: ProofOnly<Threads>,
+  edit seen: ProofOnly<List<u32>>,
 ) -> u32? {
+  spec word = (old chains).plain[slot]
+
+  proved require is_counted(memory, counts.all, chains, seen)
+  proved require memory.layout().is_place(slot) and seen[slot] == nil
+  proved require word == nil or word < memory.objects
+
+  claim memory.layout() == (old memory).layout() and counts.places() == (old counts).places()
+  claim is_counted(memory, counts.all, chains, seen)
+  claim seen == (old seen).with_item_at(slot, word) and chains.plain == old chains.plain
+  claim takes_into_use(old counts.all, counts.all, word)
+  claim result == if is_new(old counts.all, word) { word } else { none }
+  claim free_in(counts.all) == free_in(old counts.all) - Int(result is not none)
+  claim result is none or not chains.has(slot)
+  claim every other in 0..seen.size {
+    other == slot or chains.has(other) == (old chains).has(other)
+  }
+
+  proof unfold is_counted(memory, counts.all, chains, seen)
+  proof reads_plainly(memory, chains, slot)
   target = memory.words[slot]
-  if target == nil { return none }
+  if target == nil {
+    prove seen.with_item_at(slot, word) == seen
+    return none
+  }
+
   earlier = counts.recount(target)
   if earlier >= max_small {
     thread(edit memory, target, slot, is_earliest: earlier == max_small, edit chains)
   }
 
+  proof references_change(seen, slot, target)
+  seen = proof_only(seen.with_item_at(slot, target))
   if earlier == 0 { target } else { none }
 }
