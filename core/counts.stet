@@ -212,6 +212,7 @@ pub fn Counts.next_large(self, from: u32) -> u32? {
 // Gives a stuck object its true count, and one of the places that `clear` emptied.
 pub fn Counts.unstick(edit self, object: u32, references: u32) {
   proved require object < @all.size and @all[object] is :stuck and references >= 7
+  proved require @placed() < @places()
 
   claim @all == (old @all).with_item_at(object, :spilled(references))
   claim @places() == (old self).places()

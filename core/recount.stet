@@ -11,7 +11,7 @@
 // The two never meet in one slot, since the walk only goes down an object's first reference.
 // There's no sweep: an object that isn't reached keeps a count of 0, and so is free.
 
-part proofs/recount
+part proofs/recount, proofs/placing
 
 import ./counts { Count, Counts, max_small, without_table }
 import ./graph {
@@ -21,7 +21,7 @@ import ./graph {
 import ./layout { Layout, all_own_their_heads }
 import ./handles { object_at }
 import ./memory { Memory, nil }
-import ./ranking { Ranking, Tally }
+import ./ranking { Ranking, Tally, are_best_of }
 import ./threads {
   Threads, all_is_put_back, no_threads, reads_plainly, writes_plainly, thread, unthread,
 }
@@ -38,26 +38,142 @@ pub spec fn has_only_objects(memory: Memory) -> Bool {
   every object: u32 { object < memory.objects or not is_reachable(memory, object) }
 }
 
+// The table holds just the winners, with their counts, most referenced first. An object is only
+// stuck if it has seven references or more, and every place went to one that comes before it.
+pub spec fn are_most_referenced(
+  winners: [Tally],
+  counts: [Count],
+  targets: [u32],
+  places: Int,
+) -> Bool {
+  opaque
+  (every j, later in winners {
+    every i in 0..j { winners[i].comes_before(later) }
+  })
+    and (every winner in winners {
+      counts.get(winner.object.index) == :spilled(winner.references)
+    })
+    and every object, count in counts {
+      n = references(targets, object)
+      match count {
+        :spilled(_) => any winner in winners { winner.object.index == object }
+        :stuck => n >= 7 and winners.size == places and every winner in winners {
+          winner.references > n or (winner.references == n and winner.object.index < object)
+        }
+        :free | :small(_) => true
+      }
+    }
+}
+
 // Counts every reference that the variables can reach, and gives the table's places to the most
 // referenced objects. Those are left in `ranking`.
 pub fn recount(edit memory: Memory, edit counts: Counts, edit ranking: Ranking) -> Totals {
-  proved require is_traceable(memory, counts.all)
+  proved require is_traceable(memory, counts.all) and ranking.places() == counts.places()
+
+  claim never panics
+  claim terminates
+
+  // Every word that it borrows is put back.
+  claim memory == old memory
+  claim counts.all.size == memory.objects
+  claim counts.places() == (old counts).places() and ranking.places() == counts.places()
+  claim every object, count in counts.all { (count is not :free) == is_reachable(memory, object) }
+  claim are_true(counts.all, targets_of(memory, counts.all))
+  claim are_most_referenced(
+    ranking.kept(),
+    counts.all,
+    targets_of(memory, counts.all),
+    counts.places(),
+  )
+  claim result.live == memory.objects - free_in(counts.all) and result.stuck == stuck_in(counts.all)
 
   var chains: ProofOnly<Threads> = proof_only(no_threads(memory))
   live = count_reachable(edit memory, edit counts, edit chains)
+  spec (unplaced, targets) = (counts.all, targets_of(old memory, counts.all))
+  large = rank(edit memory, counts, edit ranking, edit chains, proof_only(targets))
+  prove memory == old memory
 
+  proof winners_are_stuck(ranking.kept(), ranking.offered, ranking.places(), unplaced, targets)
+  place(edit counts, ranking.winners())
+  proof placing_is_right(
+    ranking.kept(),
+    ranking.offered,
+    ranking.places(),
+    unplaced,
+    counts.all,
+    targets,
+  )
+  prove targets_of(memory, counts.all) == targets
+  proof reachable_is_in_use(memory, counts.all)
+  Totals { live, stuck: large - ranking.winners().size }
+}
+
+// Undoes each chain, and ranks its object. Returns how many there were.
+fn rank(
+  edit memory: Memory,
+  counts: Counts,
+  edit ranking: Ranking,
+  edit chains: ProofOnly<Threads>,
+  targets: ProofOnly<List<u32>>,
+) -> Int {
+  proved require is_counted(memory, counts.all, chains, targets)
+
+  claim memory.layout() == (old memory).layout() and memory.words == old chains.plain
+  claim ranking.places() == (old ranking).places()
+  claim are_without_table(counts.all, targets)
+  claim are_tallies_of(ranking.offered, counts.all, targets, counts.all.size)
+  claim are_best_of(ranking.kept(), ranking.offered, ranking.places())
+  claim every j, later in ranking.kept() {
+    every i in 0..j { ranking.kept()[i].comes_before(later) }
+  }
+
+  claim result == stuck_in(counts.all)
+
+  proof unfold is_counted(memory, counts.all, chains, targets)
   ranking.clear()
   var large = 0, from: u32 = 0
   while counts.next_large(from) is some(object) {
+    invariant memory.layout() == (old memory).layout()
+      and chains.describe(memory)
+      and chains.plain == old chains.plain
+    invariant from <= memory.objects and every other in 0..memory.objects {
+      chains.length(other) == if other < from { 0 } else { (old chains).length(other) }
+    }
+
+    invariant ranking.places() == (old ranking).places() and ranking.takes_offers()
+    invariant are_tallies_of(ranking.offered, counts.all, targets, from)
+    invariant large == stuck_in(counts.all[..from])
+    decreases memory.objects - from
+
     total = max_small + unthread(edit memory, object, edit chains)
-    ranking.offer(Tally { object: object_at(object), references: total })
+    tally = Tally { object: object_at(object), references: total }
+    proof next_is_tallied(ranking.offered, counts.all, targets, from, tally)
+    ranking.offer(tally)
     large += 1
     from = object + 1
   }
 
+  proof all_are_tallied(ranking.offered, counts.all, targets, from)
+  proof all_is_put_back(memory, chains)
   ranking.finish()
-  for winner in ranking.winners() { counts.unstick(winner.object.index, winner.references) }
-  Totals { live, stuck: large - ranking.winners().size }
+  large
+}
+
+// Gives each winner a place in the empty table.
+fn place(edit counts: Counts, winners: [Tally]) {
+  proved require counts.placed() == 0
+    and winners.size <= counts.places()
+    and can_be_placed(winners, counts.all)
+
+  claim counts.places() == (old counts).places() and are_placed(winners, old counts.all, counts.all)
+
+  for at, winner in winners {
+    invariant counts.places() == (old counts).places() and counts.placed() == at
+    invariant are_placed(winners[..at], old counts.all, counts.all)
+
+    proof next_is_placed(winners, at, old counts.all, counts.all)
+    counts.unstick(winner.object.index, winner.references)
+  }
 }
 
 // Counts every reference that the variables can reach, and returns how many objects they lead to.

@@ -1,0 +1,133 @@
+// Why the table ends up with the most referenced objects, and their true counts.
+
+part of recount
+
+spec fn are_without_table(counts: [Count], targets: [u32]) -> Bool {
+  counts.size <= nil
+    and (every target in targets { target == nil or target < counts.size })
+    and every object, count in counts { count == without_table(references(targets, object)) }
+}
+
+// There's a true tally for each stuck object before `end`, and for no other.
+spec fn are_tallies_of(tallies: [Tally], counts: [Count], targets: [u32], end: Int) -> Bool {
+  opaque
+  (every tally in tallies {
+    tally.object.index < end
+      and counts.get(tally.object.index) == :stuck
+      and tally.references == references(targets, tally.object.index)
+  })
+    and every object, count in counts {
+      object >= end or count is not :stuck or any tally in tallies { tally.object.index == object }
+    }
+}
+
+proof fn next_is_tallied(
+  tallies: [Tally],
+  counts: [Count],
+  targets: [u32],
+  from: Int,
+  tally: Tally,
+) {
+  object = tally.object.index
+
+  require are_tallies_of(tallies, counts, targets, from), 0 <= from <= object < counts.size
+  require counts[object] is :stuck, tally.references == references(targets, object)
+  require every other in from..object { counts[other] is not :stuck }
+
+  claim every earlier in tallies { earlier.object.index != object }
+  claim are_tallies_of(tallies + [tally], counts, targets, object + 1)
+  claim stuck_in(counts[..object + 1]) == stuck_in(counts[..from]) + 1
+
+  unfold are_tallies_of(tallies, counts, targets, from)
+  prove (tallies + [tally])[tallies.size] == tally
+  prove stuck_in(counts[from..object]) == 0
+}
+
+proof fn all_are_tallied(tallies: [Tally], counts: [Count], targets: [u32], from: Int) {
+  require are_tallies_of(tallies, counts, targets, from), 0 <= from <= counts.size
+  require every other in from..counts.size { counts[other] is not :stuck }
+  claim are_tallies_of(tallies, counts, targets, counts.size)
+    and stuck_in(counts) == stuck_in(counts[..from])
+
+  unfold are_tallies_of(tallies, counts, targets, from)
+  prove stuck_in(counts[from..]) == 0
+}
+
+spec fn can_be_placed(winners: [Tally], counts: [Count]) -> Bool {
+  winners.all_distinct(winner => winner.object.index) and every winner in winners {
+    counts.get(winner.object.index) == :stuck and winner.references >= 7
+  }
+}
+
+// The winners' counts have gone from stuck to spilled, and no other has changed.
+spec fn are_placed(winners: [Tally], before: [Count], counts: [Count]) -> Bool {
+  counts.size == before.size
+    and free_in(counts) == free_in(before)
+    and stuck_in(counts) == stuck_in(before) - winners.size
+    and (every winner in winners {
+      counts.get(winner.object.index) == :spilled(winner.references)
+    })
+    and every object, count in counts {
+      count == before[object] or any winner in winners { winner.object.index == object }
+    }
+}
+
+proof fn next_is_placed(winners: [Tally], at: Int, before: [Count], counts: [Count]) {
+  require 0 <= at < winners.size,
+    can_be_placed(winners, before),
+    are_placed(winners[..at], before, counts)
+
+  object = winners[at].object.index
+  claim counts.get(object) == :stuck
+    and are_placed(
+      winners[..at + 1],
+      before,
+      counts.with_item_at(object, :spilled(winners[at].references)),
+    )
+
+  prove every winner in winners[..at] { winner.object.index != object }
+  prove counts.get(object) == :stuck
+  prove winners[..at + 1][at] == winners[at]
+}
+
+proof fn winners_are_stuck(
+  winners: [Tally],
+  tallies: [Tally],
+  places: Int,
+  counts: [Count],
+  targets: [u32],
+) {
+  require are_without_table(counts, targets), are_tallies_of(tallies, counts, targets, counts.size)
+  require are_best_of(winners, tallies, places)
+  claim winners.size <= places and can_be_placed(winners, counts)
+  claim counts.count(count => count is :spilled(_)) == 0
+
+  unfold are_tallies_of(tallies, counts, targets, counts.size)
+  unfold are_best_of(winners, tallies, places)
+}
+
+proof fn placing_is_right(
+  winners: [Tally],
+  tallies: [Tally],
+  places: Int,
+  before: [Count],
+  counts: [Count],
+  targets: [u32],
+) {
+  require are_without_table(before, targets), are_tallies_of(tallies, before, targets, before.size)
+  require are_best_of(winners, tallies, places), are_placed(winners, before, counts)
+  require every j, later in winners {
+    every i in 0..j { winners[i].comes_before(later) }
+  }
+
+  claim every object, count in counts { (count is :free) == (before[object] is :free) }
+  claim are_true(counts, targets)
+  claim are_most_referenced(winners, counts, targets, places)
+
+  unfold are_tallies_of(tallies, before, targets, before.size)
+  unfold are_best_of(winners, tallies, places)
+  prove every winner in winners {
+    before.get(winner.object.index) == :stuck
+      and winner.references == references(targets, winner.object.index)
+  }
+}
