@@ -8,9 +8,10 @@ pub module
 
 import ./core/counts { Counts }
 import ./core/handles { object_at }
-import ./core/memory { Memory, Stack, max_words, nil }
+import ./core/memory { Memory, max_words, nil }
 import ./core/ranking { Ranking }
 import ./core/recount { recount }
+import ./core/vacancies { Stack, Vacancies }
 
 pub type Count = counts.Count
 pub type Tally = ranking.Tally
@@ -73,10 +74,9 @@ Full is Shown {
 pub type Heap {
   memory: Memory,
   counts: Counts,
-  // How many objects are free. Each is either in `recycled`, or at or after `cursor`.
+  // How many objects are free.
   pub readonly free: Size,
-  recycled: Stack = Stack.new(),
-  cursor: u32 = 0,
+  vacancies: Vacancies,
   reserve: Size,
   // An allocation starts a trace if it finds fewer free objects than this.
   threshold: Size,
@@ -103,6 +103,7 @@ pub fn Heap.new(config: Config) -> Heap fails TooLarge {
     memory: Memory.new(u32(objects), u32(data_words), u32(fields), variables),
     counts: Counts.new(u32(objects), places),
     free: objects,
+    vacancies: Vacancies.new(),
     reserve,
     threshold: reserve,
     ranking: Ranking.new(places),
@@ -122,7 +123,8 @@ pub fn Heap.allocate(edit self, place: Place) -> ignorable Object fails Full {
   slot = @slot_of(place)
   if @free == 0 { fail Full {} }
 
-  index = @take_free()
+  index = @vacancies.pick(@memory, @counts)
+  @free -= 1
   @memory.reset(index)
   @store(slot, index)
   object_at(index)
@@ -188,8 +190,7 @@ fn Heap.run_trace(edit self) {
   free = @memory.objects - totals.live
   @outcome = Outcome { free_before: @free, freed: free - @free, stuck: totals.stuck }
   @free = free
-  @recycled = Stack.new()
-  @cursor = 0
+  @vacancies = Vacancies.new()
   @threshold = threshold_for(@free, @reserve)
   @traces += 1
 }
@@ -216,14 +217,6 @@ fn Heap.slot_of(self, place: Place) -> Size {
   }
 }
 
-// The counts are searched only when nothing is recycled, so no object is handed out twice.
-fn Heap.take_free(edit self) -> u32 {
-  @free -= 1
-  if @recycled.pop(@memory) is some(index) { return index }
-  @cursor = @counts.first_free(@cursor) else panic("a free object is recycled or past the cursor")
-  @cursor
-}
-
 // The new target is counted first, since the old one may be all that's keeping it alive.
 fn Heap.store(edit self, slot: Size, target: u32) {
   if target != nil { @counts.increment(target) }
@@ -240,7 +233,7 @@ fn Heap.reclaim(edit self, first: u32) {
       if target != nil and @counts.decrement(target) { waiting.push(edit @memory, target) }
     }
 
-    @recycled.push(edit @memory, dead)
+    @vacancies.recycle(edit @memory, dead, proof_only(@counts.all), waiting.items)
     @free += 1
     dead = waiting.pop(@memory) else break
   }

@@ -2,7 +2,7 @@
 // come last. A slot is the position of a word. A field or a variable holds an object's number or
 // nil.
 
-import ./layout { Layout }
+import ./layout { Layout, owns_its_head }
 
 pub const nil: u32 = 0xffff_ffff
 
@@ -82,8 +82,9 @@ pub fn Memory.data(self, object: u32) -> edit [u32] {
 pub fn Memory.reset(edit self, object: u32) {
   spec layout = (old self).layout()
 
-  proved require object < @objects
+  proved require layout.fits() and object < @objects
 
+  claim never panics
   claim @layout() == layout
   claim every slot, word in @words {
     word
@@ -96,6 +97,7 @@ pub fn Memory.reset(edit self, object: u32) {
       }
   }
 
+  proof owns_its_head(layout, object)
   @data(object).fill(0)
   @words[@first_field(object)..@end(object)].fill(nil)
 }
@@ -103,20 +105,3 @@ pub fn Memory.reset(edit self, object: u32) {
 pub fn Memory.bytes(self) -> Int { @words.size * 4 }
 
 fn Memory.stride(self) -> u32 { @data_words + @fields }
-
-// A stack of dead objects that's linked through their heads, and so needs no memory of its own.
-pub type Stack { top: u32 }
-
-pub fn Stack.new() -> Stack { Stack { top: nil } }
-
-pub fn Stack.push(edit self, edit memory: Memory, object: u32) {
-  memory.words[memory.head(object)] = @top
-  @top = object
-}
-
-pub fn Stack.pop(edit self, memory: Memory) -> u32? {
-  if @top == nil { return none }
-  object = @top
-  @top = memory.words[memory.head(object)]
-  object
-}

@@ -1,0 +1,166 @@
+// Where the free objects are. They're tracked in their own words, and in no memory besides.
+
+import ./counts { Count, Counts }
+import ./graph { free_in }
+import ./layout { all_own_their_heads }
+import ./memory { Memory, nil }
+
+// A stack of dead objects that's linked through their heads.
+pub type Stack { top: u32, pub readonly items: ProofOnly<List<u32>> }
+  claim @top == (@items.last() else nil)
+  claim @items.all_distinct(item => item) and not @items.has(nil)
+
+// Whether the heads in this memory hold the stack's links.
+pub spec fn Stack.is_in(self, memory: Memory) -> Bool {
+  opaque
+  memory.layout().fits() and every at, item in @items {
+    item < memory.objects
+      and memory.words.get(memory.layout().head(item)) == if at == 0 { nil } else { @items[at - 1] }
+  }
+}
+
+pub spec fn differ_in_head(before: Memory, after: Memory, object: u32) -> Bool {
+  after.layout() == before.layout() and every slot, word in after.words {
+    word == before.words[slot] or slot == before.layout().head(object)
+  }
+}
+
+pub fn Stack.new() -> Stack {
+  claim result.items.is_empty()
+
+  Stack { top: nil, items: proof_only([]) }
+}
+
+pub fn Stack.push(edit self, edit memory: Memory, object: u32) {
+  proved require @is_in(memory) and object < memory.objects and not @items.has(object)
+
+  claim never panics
+  claim @is_in(memory)
+    and @items == old @items + [object]
+    and differ_in_head(old memory, memory, object)
+
+  proof all_own_their_heads(memory.layout())
+  proof unfold @is_in(memory)
+  memory.words[memory.head(object)] = @top
+  @top = object
+  @items = proof_only(@items + [object])
+}
+
+pub fn Stack.pop(edit self, memory: Memory) -> u32? {
+  proved require @is_in(memory)
+
+  claim never panics
+  claim @is_in(memory) and result == (old @items).last()
+  claim @items == (old @items)[..max(old @items.size - 1, 0)]
+
+  proof unfold @is_in(memory)
+  if @top == nil { return none }
+  object = @top
+  @top = memory.words[memory.head(object)]
+  @items = proof_only(@items[..@items.size - 1])
+  object
+}
+
+// A stack isn't disturbed by a write to an object that isn't on it.
+pub proof fn stays_in(stack: Stack, before: Memory, after: Memory, object: u32) {
+  require stack.is_in(before), after.layout() == before.layout(), not stack.items.has(object)
+  require every slot, word in after.words {
+    word == before.words[slot] or before.layout().owner(slot) == object
+  }
+
+  claim stack.is_in(after)
+
+  all_own_their_heads(before.layout())
+  unfold stack.is_in(before)
+}
+
+pub type Vacancies { recycled: Stack, cursor: u32 }
+
+// Only free objects are recycled, and each free one is either recycled, or at or after the cursor.
+// That leaves out the `busy` ones, which are on their way into use or out of it.
+pub spec fn Vacancies.cover(self, memory: Memory, counts: [Count], busy: [u32]) -> Bool {
+  opaque
+  counts.size == memory.objects
+    and @recycled.is_in(memory)
+    and (every object in @recycled.items { counts.get(object) == :free and not busy.has(object) })
+    and every object: u32 {
+      object >= @cursor
+        or counts.get(object) != :free
+        or @recycled.items.has(object)
+        or busy.has(object)
+    }
+}
+
+// These do for any counts, since the cursor starts before every object.
+pub fn Vacancies.new() -> Vacancies {
+  claim result.are_new()
+
+  Vacancies { recycled: Stack.new(), cursor: 0 }
+}
+
+pub spec fn Vacancies.are_new(self) -> Bool { @recycled.items.is_empty() and @cursor == 0 }
+
+// Picks a free object. The counts are searched only when nothing is recycled, so no object is
+// handed out twice.
+pub fn Vacancies.pick(edit self, memory: Memory, counts: Counts) -> u32 {
+  proved require @cover(memory, counts.all, []) and free_in(counts.all) > 0
+
+  claim never panics
+  claim counts.all.get(result) == :free and @cover(memory, counts.all, [result])
+
+  proof unfold @cover(memory, counts.all, [])
+  if @recycled.pop(memory) is some(index) { return index }
+  @cursor = counts.first_free(@cursor) else panic("a free object is recycled or past the cursor")
+  @cursor
+}
+
+pub fn Vacancies.recycle(
+  edit self,
+  edit memory: Memory,
+  object: u32,
+  counts: ProofOnly<List<Count>>,
+  busy: ProofOnly<List<u32>>,
+) {
+  proved require @cover(memory, counts, busy + [object])
+    and counts.get(object) == :free
+    and not busy.has(object)
+
+  claim never panics
+  claim @cover(memory, counts, busy) and differ_in_head(old memory, memory, object)
+
+  proof unfold @cover(memory, counts, busy + [object])
+  @recycled.push(edit memory, object)
+}
+
+// What the vacancies can ignore: any change to the words of objects that are busy or in use, and to
+// the counts, so long as the same objects are free apart from the busy ones.
+pub proof fn still_cover(
+  vacancies: Vacancies,
+  before: Memory,
+  counts_before: [Count],
+  busy_before: [u32],
+  memory: Memory,
+  counts: [Count],
+  busy: [u32],
+) {
+  require vacancies.cover(before, counts_before, busy_before)
+  require memory.layout() == before.layout(), counts.size == counts_before.size
+  require every object: u32 {
+    is_vacant(counts, busy, object) == is_vacant(counts_before, busy_before, object)
+  }
+
+  require every slot, word in memory.words {
+    word == before.words[slot] or not is_vacant(counts, busy, before.layout().owner(slot))
+  }
+
+  claim vacancies.cover(memory, counts, busy)
+
+  all_own_their_heads(before.layout())
+  unfold vacancies.cover(before, counts_before, busy_before)
+  unfold vacancies.recycled.is_in(before)
+  prove vacancies.recycled.is_in(memory)
+}
+
+pub spec fn is_vacant(counts: [Count], busy: [u32], object: Int) -> Bool {
+  counts.get(object) == :free and every other in busy { other != object }
+}
