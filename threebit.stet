@@ -6,12 +6,18 @@
 
 pub module
 
+import ./core/counting { is_sound, store, take_blank }
 import ./core/counts { Counts }
+import ./core/graph {
+  are_true, free_in, is_held, is_reachable, nothing_is_counted, reachable_is_in_use, references,
+  targets_of,
+}
 import ./core/handles { object_at }
+import ./core/layout { owns_its_head }
 import ./core/memory { Memory, max_words, nil }
 import ./core/ranking { Ranking }
 import ./core/recount { recount }
-import ./core/vacancies { Stack, Vacancies }
+import ./core/vacancies { Vacancies }
 
 pub type Count = counts.Count
 pub type Tally = ranking.Tally
@@ -85,6 +91,9 @@ pub type Heap {
   outcome: Outcome? = none,
   ranking: Ranking,
 }
+  claim is_sound(@memory, @counts.all, @vacancies) and @ranking.places() == @counts.places()
+  // `free` is the true number of free objects.
+  claim @free == free_in(@counts.all)
   claim @threshold <= @reserve
   claim every pub method except [data] {
     @reserve == old @reserve and (@traces == old @traces or old @free < @reserve)
@@ -99,9 +108,12 @@ pub fn Heap.new(config: Config) -> Heap fails TooLarge {
   if stride > max_words or i128(objects) * stride + variables > max_words { fail TooLarge {} }
 
   places = min(table_places, objects)  // Any more could never be used.
+  words = Memory.new(u32(objects), u32(data_words), u32(fields), variables)
+  all_free = Counts.new(u32(objects), places)
+  proof nothing_is_counted(words, all_free.all)
   Heap {
-    memory: Memory.new(u32(objects), u32(data_words), u32(fields), variables),
-    counts: Counts.new(u32(objects), places),
+    memory: words,
+    counts: all_free,
     free: objects,
     vacancies: Vacancies.new(),
     reserve,
@@ -123,10 +135,10 @@ pub fn Heap.allocate(edit self, place: Place) -> ignorable Object fails Full {
   slot = @slot_of(place)
   if @free == 0 { fail Full {} }
 
-  index = @vacancies.pick(@memory, @counts)
-  @free -= 1
-  @memory.reset(index)
-  @store(slot, index)
+  index = take_blank(edit @memory, @counts, edit @vacancies)
+  freed = store(edit @memory, edit @counts, edit @vacancies, slot, index)
+  @free += freed - 1
+  @note_free_space()
   object_at(index)
 }
 
@@ -142,7 +154,11 @@ pub fn Heap.get(self, place: Place) -> Object? {
 pub fn Heap.set(edit self, place: Place, target: Object?) {
   claim never allocates
 
-  @store(@slot_of(place), if target is some(object) { @index_of(object) } else { nil })
+  slot = @slot_of(place)
+  index = if target is some(object) { @index_of(object) } else { nil }
+  freed = store(edit @memory, edit @counts, edit @vacancies, slot, index)
+  @free += freed
+  @note_free_space()
 }
 
 // An object's data, to read or to change in place. The heap never takes it for a reference.
@@ -186,6 +202,8 @@ pub fn Heap.footprint(self) -> Footprint {
 fn Heap.run_trace(edit self) {
   proved require @free < @reserve
 
+  proof unfold is_sound(@memory, @counts.all, @vacancies)
+  proof reachable_is_in_use(@memory, @counts.all)
   totals = recount(edit @memory, edit @counts, edit @ranking)
   free = @memory.objects - totals.live
   @outcome = Outcome { free_before: @free, freed: free - @free, stuck: totals.stuck }
@@ -195,16 +213,22 @@ fn Heap.run_trace(edit self) {
   @traces += 1
 }
 
+fn Heap.note_free_space(edit self) { @threshold = max(@threshold, threshold_for(@free, @reserve)) }
+
 // Puts off the next trace until half of the free space is used. Otherwise a program that lives near
 // its reserve would trace at almost every allocation, and gain next to nothing each time.
 fn threshold_for(free: Size, reserve: Size) -> Size { min(reserve, free / 2 + 1) }
 
 fn Heap.index_of(self, object: Object) -> u32 {
+  claim result == object.index and result < @memory.objects and @counts.all[result] is not :free
+
   if @counts.is_free(object.index) { panic("the object has been freed") }
   object.index
 }
 
 fn Heap.slot_of(self, place: Place) -> Size {
+  claim is_held(@memory.layout(), @counts.all, result)
+
   match place {
     :variable(number) => {
       if number >= @memory.variables() { panic("the heap has no such variable") }
@@ -212,31 +236,9 @@ fn Heap.slot_of(self, place: Place) -> Size {
     }
     :field(object, number) => {
       if number >= @memory.fields { panic("an object has no such field") }
-      @memory.first_field(@index_of(object)) + number
+      index = @index_of(object)
+      proof owns_its_head(@memory.layout(), index)
+      @memory.first_field(index) + number
     }
   }
-}
-
-// The new target is counted first, since the old one may be all that's keeping it alive.
-fn Heap.store(edit self, slot: Size, target: u32) {
-  if target != nil { @counts.increment(target) }
-  previous = replace(edit @memory.words[slot], target)
-  if previous != nil and @counts.decrement(previous) { @reclaim(previous) }
-}
-
-// Recycles an object whose count has reached 0, and each one whose count reaches 0 as a result.
-fn Heap.reclaim(edit self, first: u32) {
-  var dead = first, waiting = Stack.new()
-  loop {
-    for slot in @memory.first_field(dead)..@memory.end(dead) {
-      target = @memory.words[slot]
-      if target != nil and @counts.decrement(target) { waiting.push(edit @memory, target) }
-    }
-
-    @vacancies.recycle(edit @memory, dead, proof_only(@counts.all), waiting.items)
-    @free += 1
-    dead = waiting.pop(@memory) else break
-  }
-
-  @threshold = max(@threshold, threshold_for(@free, @reserve))
 }

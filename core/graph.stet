@@ -85,6 +85,17 @@ pub proof fn no_references(targets: [u32], object: Int) {
   unfold references(targets, object)
 }
 
+pub proof fn nothing_is_counted(memory: Memory, counts: [Count]) {
+  require counts.size <= nil,
+    memory.words.all(word => word == nil),
+    counts.all(count => count is :free)
+  claim are_true(counts, targets_of(memory, counts))
+
+  prove every object in 0..counts.size { references(targets_of(memory, counts), object) == 0 } by {
+    no_references(targets_of(memory, counts), object)
+  }
+}
+
 // True counts leave no reference to a free object.
 pub proof fn nothing_dangles(counts: [Count], targets: [u32]) {
   require are_true(counts, targets)

@@ -120,7 +120,6 @@ fn rank(
 
   claim memory.layout() == (old memory).layout() and memory.words == old chains.plain
   claim ranking.places() == (old ranking).places()
-  claim are_without_table(counts.all, targets)
   claim are_tallies_of(ranking.offered, counts.all, targets, counts.all.size)
   claim are_best_of(ranking.kept(), ranking.offered, ranking.places())
   claim every j, later in ranking.kept() {

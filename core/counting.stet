@@ -1,0 +1,252 @@
+// Changing a reference, and freeing what that leaves with none.
+
+part proofs/counting
+
+import ./counts { Count, Counts }
+import ./graph {
+  are_true, free_in, is_held, no_references, nothing_dangles, references, references_change,
+  targets_of,
+}
+import ./layout { Layout, all_own_their_heads }
+import ./memory { Memory, nil }
+import ./vacancies { Stack, Vacancies, differ_in_head, is_vacant, stays_in, still_cover }
+
+// What holds between any two calls on a heap: the counts are true, and the vacancies are right.
+pub spec fn is_sound(memory: Memory, counts: [Count], vacancies: Vacancies) -> Bool {
+  opaque
+
+  claim if result { memory.layout().fits() and counts.size == memory.objects }
+
+  memory.layout().fits()
+    and counts.size == memory.objects
+    and are_true(counts, targets_of(memory, counts))
+    and vacancies.cover(memory, counts, [])
+}
+
+// The same, but for one free object that has been picked, and whose fields are empty.
+pub spec fn is_sound_with_blank(
+  memory: Memory,
+  counts: [Count],
+  vacancies: Vacancies,
+  blank: u32,
+) -> Bool {
+  opaque
+  layout = memory.layout()
+  layout.fits()
+    and counts.size == memory.objects
+    and are_true(counts, targets_of(memory, counts))
+    and vacancies.cover(memory, counts, [blank])
+    and counts.get(blank) == :free
+    and every slot, word in memory.words {
+      word == nil or not (layout.is_field(slot) and layout.owner(slot) == blank)
+    }
+}
+
+// Picks a free object and resets it. The next `store` has to give it its first reference.
+pub fn take_blank(edit memory: Memory, counts: Counts, edit vacancies: Vacancies) -> u32 {
+  spec layout = (old memory).layout()
+
+  proved require is_sound(memory, counts.all, vacancies) and free_in(counts.all) > 0
+
+  claim never panics
+  claim counts.all.get(result) == :free
+    and is_sound_with_blank(memory, counts.all, vacancies, result)
+  claim memory.layout() == layout
+  claim every slot, word in memory.words {
+    word
+      == if layout.owner(slot) != result {
+        (old memory.words)[slot]
+      } else if layout.is_field(slot) {
+        nil
+      } else {
+        0
+      }
+  }
+
+  proof unfold is_sound(memory, counts.all, vacancies)
+  blank = vacancies.pick(memory, counts)
+  memory.reset(blank)
+  proof still_cover(vacancies, old memory, counts.all, [blank], memory, counts.all, [blank])
+  prove targets_of(memory, counts.all) == targets_of(old memory, counts.all)
+  blank
+}
+
+// Puts a target in a slot, and returns how many objects that freed. The new target is counted
+// first, since the old one may be all that's keeping it alive.
+pub fn store(
+  edit memory: Memory,
+  edit counts: Counts,
+  edit vacancies: Vacancies,
+  slot: Size,
+  target: u32,
+) -> Size {
+  spec layout = (old memory).layout()
+  spec before = old counts.all
+  spec is_blank = before.get(target) == :free
+
+  proved require is_held(layout, before, slot) and (target == nil or target < memory.objects)
+  proved require if is_blank {
+    is_sound_with_blank(memory, before, vacancies, target)
+  } else {
+    is_sound(memory, before, vacancies)
+  }
+
+  claim never panics
+  claim terminates
+  claim memory.layout() == layout
+    and counts.places() == (old counts).places()
+    and counts.all.size == before.size
+  claim is_sound(memory, counts.all, vacancies)
+  claim free_in(counts.all) == free_in(before) - Int(is_blank) + result
+  claim memory.words[slot] == target
+  claim every other, word in memory.words {
+    other == slot
+      or word == (old memory.words)[other]
+      or counts.all.get(layout.owner(other)) == :free
+  }
+
+  claim every object, count in counts.all {
+    object == target or before[object] is not :free or count is :free
+  }
+
+  claim every object, count in counts.all {
+    (count is :stuck)
+      == (before[object] is :stuck
+        or (object == target
+          and before[object] is :small(6)
+          and (old counts).placed() == counts.places()))
+  }
+
+  proof unfold is_sound(memory, before, vacancies)
+  proof unfold is_sound_with_blank(memory, before, vacancies, target)
+  proof counts_are_bounded(before, targets_of(memory, before))
+  if target != nil { counts.increment(target) }
+  previous = replace(edit memory.words[slot], target)
+  proof slot_is_stored(old memory, before, memory, counts.all, slot, target)
+  proof still_cover(
+    vacancies,
+    old memory,
+    before,
+    if is_blank { [target] } else { [] },
+    memory,
+    counts.all,
+    [],
+  )
+  if previous == nil { return 0 }
+
+  spec raised = counts.all
+  proof owed_is_in_use(raised, targets_of(memory, raised), previous)
+  is_dead = counts.decrement(previous)
+  proof debt_is_paid(raised, counts.all, targets_of(memory, raised), previous)
+  if not is_dead {
+    prove targets_of(memory, counts.all) == targets_of(memory, raised)
+    proof still_cover(vacancies, memory, raised, [], memory, counts.all, [])
+    return 0
+  }
+
+  proof still_cover(vacancies, memory, raised, [], memory, counts.all, [previous])
+  proof draining_starts(memory, raised, counts.all, previous)
+  reclaim(
+    edit memory,
+    edit counts,
+    edit vacancies,
+    previous,
+    proof_only(targets_of(memory, raised)),
+  )
+}
+
+// Recycles an object whose count has reached 0, and each one whose count reaches 0 as a result.
+// Returns how many that was. `counted` is the references that the counts still include.
+fn reclaim(
+  edit memory: Memory,
+  edit counts: Counts,
+  edit vacancies: Vacancies,
+  first: u32,
+  counted: ProofOnly<List<u32>>,
+) -> Size {
+  spec layout = (old memory).layout()
+
+  proved require is_draining(memory, counts.all, counted, [], first, layout.first_field(first))
+  proved require vacancies.cover(memory, counts.all, [first])
+
+  claim never panics
+  claim terminates
+  claim counts.places() == (old counts).places()
+    and only_frees(old memory, old counts.all, memory, counts.all)
+  claim is_sound(memory, counts.all, vacancies)
+  claim result == free_in(counts.all) - free_in(old counts.all) + 1
+
+  var dead = first, waiting = Stack.new(), freed = 0
+  var targets = counted
+  loop {
+    invariant counts.places() == (old counts).places()
+      and only_frees(old memory, old counts.all, memory, counts.all)
+    invariant is_draining(
+      memory,
+      counts.all,
+      targets,
+      waiting.items,
+      dead,
+      layout.first_field(dead),
+    )
+    invariant waiting.is_in(memory) and vacancies.cover(memory, counts.all, waiting.items + [dead])
+    invariant freed >= 0
+      and freed + waiting.items.size == free_in(counts.all) - free_in(old counts.all)
+    decreases memory.objects - freed
+
+    for slot in memory.first_field(dead)..memory.end(dead) {
+      invariant counts.places() == (old counts).places()
+        and only_frees(old memory, old counts.all, memory, counts.all)
+      invariant is_draining(memory, counts.all, targets, waiting.items, dead, slot)
+      invariant waiting.is_in(memory)
+        and vacancies.cover(memory, counts.all, waiting.items + [dead])
+      invariant freed + waiting.items.size == free_in(counts.all) - free_in(old counts.all)
+
+      spec (memory_before, counts_before, waiting_before) = (memory, counts.all, waiting.items)
+      proof field_is_counted(memory, counts.all, targets, waiting.items, dead, slot)
+      target = memory.words[slot]
+      if target != nil and counts.decrement(target) { waiting.push(edit memory, target) }
+      proof field_is_released(
+        memory_before, counts_before, waiting_before, memory, counts.all, waiting.items, targets,
+        dead, slot, vacancies,
+      )
+      proof frees_add_up(
+        old memory,
+        old counts.all,
+        memory_before,
+        counts_before,
+        memory,
+        counts.all,
+      )
+      targets = proof_only(targets.with_item_at(slot, nil))
+    }
+
+    spec drained = memory
+    proof unfold is_draining(memory, counts.all, targets, waiting.items, dead, layout.end(dead))
+    vacancies.recycle(edit memory, dead, proof_only(counts.all), waiting.items)
+    proof object_is_drained(drained, memory, counts.all, targets, waiting, dead)
+    proof frees_add_up(old memory, old counts.all, drained, counts.all, memory, counts.all)
+    freed += 1
+    spec busy = waiting.items
+    dead = waiting.pop(memory) else return freed
+    prove waiting.items + [dead] == busy
+  }
+}
+
+// What a program writes to an object's data can't harm the heap.
+pub proof fn data_is_ignored(before: Memory, after: Memory, counts: [Count], vacancies: Vacancies) {
+  about is_sound(before, counts, vacancies), is_sound(after, counts, vacancies)
+  layout = before.layout()
+
+  require is_sound(before, counts, vacancies), after.layout() == layout
+  require every slot, word in after.words {
+    word == before.words[slot]
+      or (not layout.is_place(slot) and counts.get(layout.owner(slot)) != :free)
+  }
+
+  claim is_sound(after, counts, vacancies)
+
+  unfold is_sound(before, counts, vacancies)
+  prove targets_of(after, counts) == targets_of(before, counts)
+  still_cover(vacancies, before, counts, [], after, counts, [])
+}

@@ -1,0 +1,268 @@
+// Why the counts stay true while a reference is changed, and while the dead are freed.
+
+part of counting
+
+// No object has come into use, stuck or unstuck. Only the data of free objects has changed.
+spec fn only_frees(
+  before: Memory,
+  counts_before: [Count],
+  memory: Memory,
+  counts: [Count],
+) -> Bool {
+  layout = before.layout()
+  memory.layout() == layout
+    and counts.size == counts_before.size
+    and (every object, count in counts {
+      (count is :stuck) == (counts_before[object] is :stuck)
+        and (count is :free or counts_before[object] is not :free)
+    })
+    and every slot, word in memory.words {
+      word == before.words[slot]
+        or (not layout.is_place(slot) and counts.get(layout.owner(slot)) == :free)
+    }
+}
+
+proof fn frees_add_up(
+  a: Memory,
+  counts_a: [Count],
+  b: Memory,
+  counts_b: [Count],
+  c: Memory,
+  counts_c: [Count],
+) {
+  require only_frees(a, counts_a, b, counts_b), only_frees(b, counts_b, c, counts_c)
+  claim only_frees(a, counts_a, c, counts_c)
+}
+
+// `after` is `before` with one object's count moved by `change`, unless it's stuck.
+spec fn is_moved(before: [Count], after: [Count], object: u32, change: Int) -> Bool {
+  if object == nil { return after == before }
+  object < before.size
+    and after.size == before.size
+    and after == before.with_item_at(object, after[object])
+    and if before[object] is :stuck {
+      after[object] is :stuck
+    } else {
+      after[object].is_exactly(before[object].number() + change)
+        or (after[object] is :stuck and change > 0)
+    }
+}
+
+// The counts are true, but for one more reference to `owed` than `targets` has.
+spec fn are_true_but_for(counts: [Count], targets: [u32], owed: u32) -> Bool {
+  opaque
+  counts.size <= nil
+    and (owed == nil or owed < counts.size)
+    and (every target in targets { target == nil or target < counts.size })
+    and every object, count in counts {
+      count is :stuck or count.is_exactly(references(targets, object) + Int(object == owed))
+    }
+}
+
+proof fn counts_are_bounded(counts: [Count], targets: [u32]) {
+  require are_true(counts, targets)
+  claim every count in counts { count is :stuck or count.number() <= targets.size }
+
+  unfold are_true(counts, targets)
+}
+
+proof fn slot_is_stored(
+  before: Memory,
+  counts_before: [Count],
+  memory: Memory,
+  counts: [Count],
+  slot: Int,
+  target: u32,
+) {
+  layout = before.layout()
+  targets = targets_of(before, counts_before)
+
+  require layout.fits(), are_true(counts_before, targets), is_held(layout, counts_before, slot)
+  require memory.layout() == layout, memory.words == before.words.with_item_at(slot, target)
+  require is_moved(counts_before, counts, target, 1)
+  require counts_before.get(target) != :free or every other, word in before.words {
+    word == nil or not (layout.is_field(other) and layout.owner(other) == target)
+  }
+
+  claim are_true_but_for(counts, targets_of(memory, counts), before.words[slot])
+  claim before.words[slot] != nil or are_true(counts, targets_of(memory, counts))
+
+  unfold are_true(counts_before, targets)
+  prove targets[slot] == before.words[slot]
+  prove targets_of(memory, counts) == targets.with_item_at(slot, target)
+  references_change(targets, slot, target)
+}
+
+proof fn owed_is_in_use(counts: [Count], targets: [u32], owed: u32) {
+  require are_true_but_for(counts, targets, owed), owed != nil
+  claim owed < counts.size and counts[owed] is not :free
+
+  unfold are_true_but_for(counts, targets, owed)
+}
+
+proof fn debt_is_paid(before: [Count], counts: [Count], targets: [u32], owed: u32) {
+  require are_true_but_for(before, targets, owed), is_moved(before, counts, owed, -1)
+  claim are_true(counts, targets)
+
+  unfold are_true_but_for(before, targets, owed)
+}
+
+// The counts are true of `targets`, which still has the fields of the dead objects that are
+// waiting, and those of `dead` from `next` on.
+spec fn is_draining(
+  memory: Memory,
+  counts: [Count],
+  targets: [u32],
+  waiting: [u32],
+  dead: u32,
+  next: Int,
+) -> Bool {
+  opaque
+
+  claim if result {
+    memory.layout().fits()
+      and dead < memory.objects
+      and counts.size == memory.objects
+      and targets.size == memory.words.size
+  }
+
+  layout = memory.layout()
+  layout.fits()
+    and counts.size == memory.objects
+    and targets.size == memory.words.size
+    and are_true(counts, targets)
+    and counts.get(dead) == :free
+    and not waiting.has(dead)
+    and (every object in waiting { counts.get(object) == :free })
+    and every slot, target in targets {
+      owner = layout.owner(slot)
+      is_left = (owner == dead and slot >= next) or any object in waiting { object == owner }
+      target
+        == if is_held(layout, counts, slot) or (layout.is_field(slot) and is_left) {
+          memory.words[slot]
+        } else {
+          nil
+        }
+    }
+}
+
+proof fn draining_starts(memory: Memory, before: [Count], counts: [Count], dead: u32) {
+  require memory.layout().fits(),
+    before.size == memory.objects,
+    dead < before.size,
+    before[dead] is not :free
+  require counts == before.with_item_at(dead, :free), are_true(counts, targets_of(memory, before))
+  claim is_draining(
+    memory,
+    counts,
+    targets_of(memory, before),
+    [],
+    dead,
+    memory.layout().first_field(dead),
+  )
+}
+
+proof fn field_is_counted(
+  memory: Memory,
+  counts: [Count],
+  targets: [u32],
+  waiting: [u32],
+  dead: u32,
+  slot: Int,
+) {
+  layout = memory.layout()
+
+  require is_draining(memory, counts, targets, waiting, dead, slot),
+    layout.first_field(dead) <= slot < layout.end(dead)
+
+  claim layout.is_field(slot) and layout.owner(slot) == dead
+  claim memory.words.get(slot) is some(target)
+    and targets[slot] == target
+    and (target == nil
+      or (target < counts.size and counts[target] is not :free and not waiting.has(target)))
+
+  unfold is_draining(memory, counts, targets, waiting, dead, slot)
+  all_own_their_heads(layout)
+  nothing_dangles(counts, targets)
+  prove layout.owner(slot) == dead
+  prove targets[slot] == memory.words[slot]
+}
+
+proof fn field_is_released(
+  before: Memory,
+  counts_before: [Count],
+  waiting_before: [u32],
+  memory: Memory,
+  counts: [Count],
+  waiting: [u32],
+  targets: [u32],
+  dead: u32,
+  slot: Int,
+  vacancies: Vacancies,
+) {
+  layout = before.layout()
+
+  require is_draining(before, counts_before, targets, waiting_before, dead, slot)
+  require vacancies.cover(before, counts_before, waiting_before + [dead])
+  require layout.first_field(dead) <= slot < layout.end(dead), slot < before.words.size
+
+  target = before.words[slot]
+
+  require is_moved(counts_before, counts, target, -1)
+  require if counts.get(target) == :free {
+    waiting == waiting_before + [target] and differ_in_head(before, memory, target)
+  } else {
+    waiting == waiting_before and memory == before
+  }
+
+  claim is_draining(memory, counts, targets.with_item_at(slot, nil), waiting, dead, slot + 1)
+  claim vacancies.cover(memory, counts, waiting + [dead])
+  claim only_frees(before, counts_before, memory, counts)
+
+  field_is_counted(before, counts_before, targets, waiting_before, dead, slot)
+  all_own_their_heads(layout)
+  unfold is_draining(before, counts_before, targets, waiting_before, dead, slot)
+  prove are_true(counts, targets.with_item_at(slot, nil)) by {
+    unfold are_true(counts_before, targets)
+    references_change(targets, slot, nil)
+  }
+
+  if counts.get(target) == :free { prove waiting[waiting_before.size] == target }
+  still_cover(
+    vacancies,
+    before,
+    counts_before,
+    waiting_before + [dead],
+    memory,
+    counts,
+    waiting + [dead],
+  )
+  unfold is_draining(memory, counts, targets.with_item_at(slot, nil), waiting, dead, slot + 1)
+}
+
+proof fn object_is_drained(
+  before: Memory,
+  memory: Memory,
+  counts: [Count],
+  targets: [u32],
+  waiting: Stack,
+  dead: u32,
+) {
+  layout = before.layout()
+  items = waiting.items
+
+  require is_draining(before, counts, targets, items, dead, layout.end(dead))
+  require waiting.is_in(before), differ_in_head(before, memory, dead)
+
+  claim waiting.is_in(memory) and only_frees(before, counts, memory, counts)
+  claim if items.last() is some(next) {
+    is_draining(memory, counts, targets, items[..items.size - 1], next, layout.first_field(next))
+  } else {
+    are_true(counts, targets_of(memory, counts))
+  }
+
+  all_own_their_heads(layout)
+  unfold is_draining(before, counts, targets, items, dead, layout.end(dead))
+  stays_in(waiting, before, memory, dead)
+  if items.is_empty() { prove targets == targets_of(memory, counts) }
+}
