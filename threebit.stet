@@ -9,14 +9,14 @@ pub module
 import ./core/counting { is_sound, store, take_blank }
 import ./core/counts { Counts }
 import ./core/graph {
-  are_true, free_in, is_held, is_reachable, nothing_is_counted, reachable_is_in_use, references,
-  targets_of,
+  are_true, free_in, is_held, is_reachable, nothing_dangles, nothing_is_counted,
+  reachable_is_in_use, references, stuck_in, targets_of,
 }
 import ./core/handles { object_at }
 import ./core/layout { owns_its_head }
 import ./core/memory { Memory, max_words, nil }
 import ./core/ranking { Ranking }
-import ./core/recount { recount }
+import ./core/recount { are_most_referenced, recount }
 import ./core/vacancies { Vacancies }
 
 pub type Count = counts.Count
@@ -94,14 +94,103 @@ pub type Heap {
   claim is_sound(@memory, @counts.all, @vacancies) and @ranking.places() == @counts.places()
   // `free` is the true number of free objects.
   claim @free == free_in(@counts.all)
-  claim @threshold <= @reserve
+  claim @threshold <= @reserve and (@threshold > 0 or @reserve == 0)
   claim every pub method except [data] {
     @reserve == old @reserve and (@traces == old @traces or old @free < @reserve)
   }
+  // Only a trace changes a stuck count, or the report.
+  claim every pub method except [data] {
+    if @traces == old @traces {
+      @outcome == old @outcome
+        and @ranking.kept() == (old @ranking).kept()
+        and every object, count in old @counts.all {
+          count is not :stuck or @counts.all.get(object) == :stuck
+        }
+    }
+  }
+  // The heap's shape and the size of its table never change.
+  claim every pub method except [data] {
+    @memory.layout() == (old @memory).layout() and @counts.places() == (old @counts).places()
+  }
+
+// Nothing that the variables can reach is free, in any heap at any time.
+pub proof fn reachable_objects_are_in_use(heap: Heap) {
+  claim every index: u32 {
+    if is_reachable(heap.memory, index) { heap.is_in_use(index) }
+  }
+
+  unfold is_sound(heap.memory, heap.counts.all, heap.vacancies)
+  reachable_is_in_use(heap.memory, heap.counts.all)
+}
+
+spec fn Heap.is_in_use(self, index: Int) -> Bool {
+  @counts.all.get(index) is some(count) and count is not :free
+}
+
+// What each variable refers to, and each field of an object that's in use.
+spec fn Heap.targets(self) -> [u32] { targets_of(@memory, @counts.all) }
+
+spec fn Heap.slot(self, place: Place) -> Int {
+  match place {
+    :variable(number) => @memory.layout().first_variable() + number
+    :field(object, number) => @memory.layout().first_field(object.index) + number
+  }
+}
+
+// Whether a place holds a reference to this object, or none.
+spec fn Heap.holds(self, place: Place, target: Object?) -> Bool {
+  @memory.words.get(@slot(place)) == (target?.index else nil)
+}
+
+// The variables, and the data and fields of each object that's still in use, are as they were. That
+// leaves out the place that was written, and any object that was just made.
+spec fn Heap.keeps_words_of(self, before: Heap, written: Place?, made: Object?) -> Bool {
+  layout = @memory.layout()
+  every slot, word in @memory.words {
+    owner = layout.owner(slot)
+    is_changed = (written is some(place) and slot == @slot(place))
+      or (made is some(object) and owner == object.index)
+    if (layout.is_variable(slot) or @is_in_use(owner)) and not is_changed {
+      before.memory.words.get(slot) == word
+    }
+  }
+}
+
+// Whether an object's data is zeroed and its fields are empty.
+spec fn Heap.is_blank(self, object: Object) -> Bool {
+  layout = @memory.layout()
+  every slot, word in @memory.words {
+    layout.owner(slot) != object.index or word == if layout.is_field(slot) { nil } else { 0 }
+  }
+}
+
+// What a trace leaves behind.
+spec fn Heap.is_freshly_traced(self) -> Bool {
+  (every index in 0..@memory.objects { @is_in_use(index) == is_reachable(@memory, index) })
+    and are_most_referenced(@ranking.kept(), @counts.all, @targets(), @counts.places())
+}
+
+// Whether the latest report is of a trace that turned `before` into this heap.
+spec fn Heap.reports_trace_of(self, before: Heap) -> Bool {
+  @outcome is some(outcome)
+    and outcome.free_before == before.free
+    and outcome.freed == @free - before.free
+    and outcome.stuck == stuck_in(@counts.all)
+}
 
 // Makes a heap whose objects are all free, and whose variables are all empty.
 pub fn Heap.new(config: Config) -> Heap fails TooLarge {
   claim if succeeds { result.reserve == config.reserve and result.traces == 0 }
+  claim if succeeds {
+    result.free == config.objects
+      and result.counts.places() == min(config.table_places, config.objects)
+      and result.memory.words.all(word => word == nil)
+      and result.outcome is none
+  }
+
+  claim fails
+    == (config.data_words + config.fields > max_words
+      or config.objects * (config.data_words + config.fields) + config.variables > max_words)
 
   Config { objects, variables, reserve, fields, data_words, table_places } = config
   stride = data_words + fields
@@ -129,11 +218,32 @@ pub fn Heap.new(config: Config) -> Heap fails TooLarge {
 pub fn Heap.allocate(edit self, place: Place) -> ignorable Object fails Full {
   claim never allocates
 
+  // It never hands out an object that the variables could reach, and it disturbs no other.
+  claim if succeeds {
+    not is_reachable(old @memory, result.index) and @holds(place, result)
+  }
+
+  claim if succeeds { @keeps_words_of(old self, place, result) } else { @memory == old @memory }
+  claim if succeeds and @is_in_use(result.index) { @is_blank(result) }
+
+  // It only fails if no object is free. Unless tracing is off, they're then all reachable.
+  claim if fails {
+    @free == 0 and old @free == 0 and (@reserve == 0 or @is_freshly_traced())
+  }
+
+  // It makes no count stick, except by tracing.
+  claim if @traces == old @traces {
+    every object, count in @counts.all {
+      count is not :stuck or (old @counts.all).get(object) == :stuck
+    }
+  }
+
   if @free < @threshold { @run_trace() }
 
   // This follows the trace, to catch a field of an object that the trace has freed.
   slot = @slot_of(place)
   if @free == 0 { fail Full {} }
+  proof reachable_objects_are_in_use(self)
 
   index = take_blank(edit @memory, @counts, edit @vacancies)
   freed = store(edit @memory, edit @counts, edit @vacancies, slot, index)
@@ -144,8 +254,14 @@ pub fn Heap.allocate(edit self, place: Place) -> ignorable Object fails Full {
 
 pub fn Heap.get(self, place: Place) -> Object? {
   claim never allocates
+  claim @holds(place, result)
+  claim if result is some(object) { @is_in_use(object.index) }
 
-  index = @memory.words[@slot_of(place)]
+  proof unfold is_sound(@memory, @counts.all, @vacancies)
+  proof nothing_dangles(@counts.all, @targets())
+  slot = @slot_of(place)
+  index = @memory.words[slot]
+  prove @targets()[slot] == index
   if index == nil { none } else { object_at(index) }
 }
 
@@ -153,6 +269,15 @@ pub fn Heap.get(self, place: Place) -> Object? {
 // object, that's freed at once, and so on through its fields.
 pub fn Heap.set(edit self, place: Place, target: Object?) {
   claim never allocates
+  claim @holds(place, target) and @keeps_words_of(old self, place, none) and @traces == old @traces
+  claim every index in 0..@memory.objects { not @is_in_use(index) or (old self).is_in_use(index) }
+
+  // A count sticks exactly when it gets its seventh reference while the table is full.
+  claim every index, before in old @counts.all {
+    is_refused =
+      target?.index == index and before is :small(6) and (old @counts).placed() == @counts.places()
+    (@counts.all.get(index) == :stuck) == (before is :stuck or is_refused)
+  }
 
   slot = @slot_of(place)
   index = if target is some(object) { @index_of(object) } else { nil }
@@ -167,7 +292,15 @@ pub fn Heap.data(self, object: Object) -> edit [u32] { @memory.data(@index_of(ob
 // How many variables and fields refer to an object. This alone may be asked of a freed one.
 pub fn Heap.count(self, object: Object) -> Count {
   claim never allocates
+  claim result == (@counts.all.get(object.index) else :free)
 
+  // Unless it's stuck, it's the true number of references.
+  claim if object.index < @memory.objects {
+    result is :stuck or result.is_exactly(references(@targets(), object.index))
+  }
+
+  proof unfold is_sound(@memory, @counts.all, @vacancies)
+  proof unfold are_true(@counts.all, @targets())
   @counts.get(object.index)
 }
 
@@ -177,6 +310,12 @@ pub fn Heap.trace_if_low(edit self) -> ignorable Bool {
   claim never allocates
   claim result == (old @free < @reserve)
   claim @traces == old @traces + Int(result)
+  claim @memory == old @memory
+  claim if result {
+    @is_freshly_traced() and @reports_trace_of(old self)
+  } else {
+    identical(self, old self)
+  }
 
   if @free >= @reserve { return false }
   @run_trace()
@@ -186,6 +325,13 @@ pub fn Heap.trace_if_low(edit self) -> ignorable Bool {
 // The report of the latest trace, or none if there hasn't been one.
 pub fn Heap.last_trace(self) -> Report? {
   claim never allocates
+  claim (result is none) == (@outcome is none)
+  claim if result is some(report) and @outcome is some(outcome) {
+    report.free_before == outcome.free_before
+      and report.freed == outcome.freed
+      and report.stuck == outcome.stuck
+      and report.placed == @ranking.kept()
+  }
 
   Outcome { free_before, freed, stuck } = try @outcome
   Report { free_before, freed, stuck, placed: @ranking.winners() }
@@ -201,6 +347,11 @@ pub fn Heap.footprint(self) -> Footprint {
 
 fn Heap.run_trace(edit self) {
   proved require @free < @reserve
+
+  claim @memory == old @memory and @counts.places() == (old @counts).places()
+  claim @is_freshly_traced() and @reports_trace_of(old self) and @free >= old @free
+  claim @reserve == old @reserve and @traces == old @traces + 1
+  claim @threshold == threshold_for(@free, @reserve)
 
   proof unfold is_sound(@memory, @counts.all, @vacancies)
   proof reachable_is_in_use(@memory, @counts.all)
@@ -227,7 +378,7 @@ fn Heap.index_of(self, object: Object) -> u32 {
 }
 
 fn Heap.slot_of(self, place: Place) -> Size {
-  claim is_held(@memory.layout(), @counts.all, result)
+  claim result == @slot(place) and is_held(@memory.layout(), @counts.all, result)
 
   match place {
     :variable(number) => {
