@@ -86,6 +86,8 @@ pub type Heap {
   reserve: Size,
   // An allocation starts a trace if it finds fewer free objects than this.
   threshold: Size,
+  // The most that free space has been since the latest trace.
+  most_free: ProofOnly<Size>,
   // How many traces have run.
   pub readonly traces: Size = 0,
   outcome: Outcome? = none,
@@ -94,7 +96,13 @@ pub type Heap {
   claim is_sound(@memory, @counts.all, @vacancies) and @ranking.places() == @counts.places()
   // `free` is the true number of free objects.
   claim @free == free_in(@counts.all)
-  claim @threshold <= @reserve and (@threshold > 0 or @reserve == 0)
+  claim @threshold <= @reserve
+  claim @free <= @most_free
+  claim @threshold == if @traces == 0 { @reserve } else { min(@reserve, @most_free / 2 + 1) }
+  claim every pub method except [data] {
+    earlier = if @traces == old @traces { old @most_free } else { @free_after_trace() }
+    @most_free == max(earlier, @free)
+  }
   claim every pub method except [data] {
     @reserve == old @reserve and (@traces == old @traces or old @free < @reserve)
   }
@@ -164,6 +172,15 @@ spec fn Heap.is_blank(self, object: Object) -> Bool {
   }
 }
 
+// Free space is below the reserve, and after the first trace, down to half of the most it has been.
+spec fn Heap.is_trace_due(self) -> Bool {
+  @free < @reserve and (@traces == 0 or 2 * @free <= @most_free)
+}
+
+spec fn Heap.free_after_trace(self) -> Int {
+  if @outcome is some(outcome) { outcome.free_before + outcome.freed } else { 0 }
+}
+
 // What a trace leaves behind.
 spec fn Heap.is_freshly_traced(self) -> Bool {
   (every index in 0..@memory.objects { @is_in_use(index) == is_reachable(@memory, index) })
@@ -207,6 +224,7 @@ pub fn Heap.new(config: Config) -> Heap fails TooLarge {
     vacancies: Vacancies.new(),
     reserve,
     threshold: reserve,
+    most_free: proof_only(objects),
     ranking: Ranking.new(places),
   }
 }
@@ -217,6 +235,8 @@ pub fn Heap.new(config: Config) -> Heap fails TooLarge {
 // It may trace first, which frees any object that no variable can reach.
 pub fn Heap.allocate(edit self, place: Place) -> ignorable Object fails Full {
   claim never allocates
+
+  claim @traces == old @traces + Int((old self).is_trace_due())
 
   // It never hands out an object that the variables could reach, and it disturbs no other.
   claim if succeeds {
@@ -248,7 +268,7 @@ pub fn Heap.allocate(edit self, place: Place) -> ignorable Object fails Full {
   index = take_blank(edit @memory, @counts, edit @vacancies)
   freed = store(edit @memory, edit @counts, edit @vacancies, slot, index)
   @free += freed - 1
-  @note_free_space()
+  note_free_space(@free, @reserve, edit @threshold, edit @most_free)
   object_at(index)
 }
 
@@ -283,7 +303,7 @@ pub fn Heap.set(edit self, place: Place, target: Object?) {
   index = if target is some(object) { @index_of(object) } else { nil }
   freed = store(edit @memory, edit @counts, edit @vacancies, slot, index)
   @free += freed
-  @note_free_space()
+  note_free_space(@free, @reserve, edit @threshold, edit @most_free)
 }
 
 // An object's data, to read or to change in place. The heap never takes it for a reference.
@@ -351,7 +371,7 @@ fn Heap.run_trace(edit self) {
   claim @memory == old @memory and @counts.places() == (old @counts).places()
   claim @is_freshly_traced() and @reports_trace_of(old self) and @free >= old @free
   claim @reserve == old @reserve and @traces == old @traces + 1
-  claim @threshold == threshold_for(@free, @reserve)
+  claim @most_free == @free
 
   proof unfold is_sound(@memory, @counts.all, @vacancies)
   proof reachable_is_in_use(@memory, @counts.all)
@@ -361,10 +381,19 @@ fn Heap.run_trace(edit self) {
   @free = free
   @vacancies = Vacancies.new()
   @threshold = threshold_for(@free, @reserve)
+  @most_free = proof_only(free)
   @traces += 1
 }
 
-fn Heap.note_free_space(edit self) { @threshold = max(@threshold, threshold_for(@free, @reserve)) }
+fn note_free_space(
+  free: Size,
+  reserve: Size,
+  edit threshold: Size,
+  edit most_free: ProofOnly<Size>,
+) {
+  threshold = max(threshold, threshold_for(free, reserve))
+  most_free = proof_only(max(most_free, free))
+}
 
 // Puts off the next trace until half of the free space is used. Otherwise a program that lives near
 // its reserve would trace at almost every allocation, and gain next to nothing each time.
