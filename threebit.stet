@@ -268,7 +268,10 @@ pub fn Heap.allocate(edit self, place: Place) -> ignorable Object fails Full {
   index = take_blank(edit @memory, @counts, edit @vacancies)
   freed = store(edit @memory, edit @counts, edit @vacancies, slot, index)
   @free += freed - 1
-  note_free_space(@free, @reserve, edit @threshold, edit @most_free)
+  if freed > 1 {
+    note_free_space(@free, @reserve, edit @threshold, edit @most_free)
+  }
+
   object_at(index)
 }
 
@@ -287,7 +290,7 @@ pub fn Heap.get(self, place: Place) -> Object? {
 
 // Makes a place refer to an object, or to nothing. If the place held the last reference to an
 // object, that's freed at once, and so on through its fields.
-pub fn Heap.set(edit self, place: Place, target: Object?) {
+pub inline fn Heap.set(edit self, place: Place, target: Object?) {
   claim never allocates
   claim @holds(place, target) and @keeps_words_of(old self, place, none) and @traces == old @traces
   claim every index in 0..@memory.objects { not @is_in_use(index) or (old self).is_in_use(index) }
@@ -302,6 +305,7 @@ pub fn Heap.set(edit self, place: Place, target: Object?) {
   slot = @slot_of(place)
   index = if target is some(object) { @index_of(object) } else { nil }
   freed = store(edit @memory, edit @counts, edit @vacancies, slot, index)
+  if freed == 0 { return }
   @free += freed
   note_free_space(@free, @reserve, edit @threshold, edit @most_free)
 }

@@ -94,7 +94,7 @@ pub fn Counts.first_free(self, from: u32) -> u32? {
 }
 
 // Counts a new reference. An object's first one takes it into use.
-pub fn Counts.increment(edit self, object: u32) {
+pub inline fn Counts.increment(edit self, object: u32) {
   proved require object < @all.size
 
   spec before = (old @all)[object]
