@@ -131,6 +131,14 @@ pub proof fn reachable_objects_are_in_use(heap: Heap) {
   reachable_is_in_use(heap.memory, heap.counts.all)
 }
 
+// An object's data is its own words, and none of its fields.
+pub proof fn data_is_the_objects_own(heap: Heap, object: Object) {
+  layout = heap.memory.layout()
+  claim if heap.data(object) returns words {
+    words == heap.memory.words[layout.head(object.index)..layout.first_field(object.index)]
+  }
+}
+
 spec fn Heap.is_in_use(self, index: Int) -> Bool {
   @counts.all.get(index) is some(count) and count is not :free
 }
@@ -199,15 +207,23 @@ spec fn Heap.reports_trace_of(self, before: Heap) -> Bool {
 pub fn Heap.new(config: Config) -> Heap fails TooLarge {
   claim if succeeds { result.reserve == config.reserve and result.traces == 0 }
   claim if succeeds {
-    result.free == config.objects
+    layout = result.memory.layout()
+    layout.objects == config.objects
+      and layout.fields == config.fields
+      and layout.data_words == config.data_words
+      and layout.size == layout.first_variable() + config.variables
       and result.counts.places() == min(config.table_places, config.objects)
+  }
+
+  claim if succeeds {
+    result.free == config.objects
       and result.memory.words.all(word => word == nil)
       and result.outcome is none
   }
 
-  claim fails
-    == (config.data_words + config.fields > max_words
-      or config.objects * (config.data_words + config.fields) + config.variables > max_words)
+  spec object_words = config.data_words + config.fields
+
+  claim fails == (max(object_words, config.objects * object_words + config.variables) > 1 << 31)
 
   Config { objects, variables, reserve, fields, data_words, table_places } = config
   stride = data_words + fields
@@ -235,7 +251,8 @@ pub fn Heap.new(config: Config) -> Heap fails TooLarge {
 // It may trace first, which frees any object that no variable can reach.
 pub fn Heap.allocate(edit self, place: Place) -> ignorable Object fails Full {
   claim never allocates
-
+  claim never panics except [Heap.slot_of, Heap.index_of, Heap.run_trace]
+  claim terminates
   claim @traces == old @traces + Int((old self).is_trace_due())
 
   // It never hands out an object that the variables could reach, and it disturbs no other.
@@ -277,6 +294,7 @@ pub fn Heap.allocate(edit self, place: Place) -> ignorable Object fails Full {
 
 pub fn Heap.get(self, place: Place) -> Object? {
   claim never allocates
+  claim never panics except [Heap.slot_of, Heap.index_of]
   claim @holds(place, result)
   claim if result is some(object) { @is_in_use(object.index) }
 
@@ -292,6 +310,8 @@ pub fn Heap.get(self, place: Place) -> Object? {
 // object, that's freed at once, and so on through its fields.
 pub inline fn Heap.set(edit self, place: Place, target: Object?) {
   claim never allocates
+  claim never panics except [Heap.slot_of, Heap.index_of]
+  claim terminates
   claim @holds(place, target) and @keeps_words_of(old self, place, none) and @traces == old @traces
   claim every index in 0..@memory.objects { not @is_in_use(index) or (old self).is_in_use(index) }
 
@@ -406,6 +426,8 @@ fn threshold_for(free: Size, reserve: Size) -> Size { min(reserve, free / 2 + 1)
 fn Heap.index_of(self, object: Object) -> u32 {
   claim result == object.index and result < @memory.objects and @counts.all[result] is not :free
 
+  prove @counts.all.size == @memory.objects
+  if object.index >= @memory.objects { panic("the object is from another heap") }
   if @counts.is_free(object.index) { panic("the object has been freed") }
   object.index
 }

@@ -79,6 +79,9 @@ pub fn Counts.get(self, object: u32) -> Count {
 }
 
 pub fn Counts.is_free(self, object: u32) -> Bool {
+  proved require object < @all.size
+
+  claim never panics
   claim if @get(object) returns count { result == (count is :free) }
   claim result == (object >= @all.size or @all[object] is :free)
 

@@ -8,6 +8,7 @@ type Mistake =
   | read_freed_field
   | write_freed_data
   | allocate_in_stranded
+  | store_from_a_larger_heap
   | past_the_variables
   | past_the_fields
   | past_the_data
@@ -27,6 +28,12 @@ fn make(mistake: Mistake) {
       heap.allocate(:field(live, 1))
       heap.allocate(:variable(0))
       heap.allocate(:field(live, 1))
+    }
+    :store_from_a_larger_heap => {
+      // Index 3 has spare bits in the small heap's word of counts, and 21 is past that word.
+      var larger = Heap.new(Config { objects: 22, variables: 22, reserve: 0 })
+      objects = List.filled_by(22, number => larger.allocate(:variable(number)))
+      heap.set(:variable(0), objects[each(3, 21)])
     }
     :past_the_variables => heap.set(:variable(2), live)
     :past_the_fields => heap.set(:field(live, 2), live)
