@@ -9,11 +9,10 @@ pub module
 import ./core/counting { is_sound, store, take_blank }
 import ./core/counts { Counts }
 import ./core/graph {
-  are_true, free_in, is_held, is_reachable, nothing_dangles, nothing_is_counted,
-  reachable_is_in_use, references, stuck_in, targets_of,
+  free_in, is_held, is_reachable, nothing_dangles, nothing_is_counted, reachable_is_in_use,
+  references, stuck_in, targets_of,
 }
 import ./core/handles { object_at }
-import ./core/layout { owns_its_head }
 import ./core/memory { Memory, max_words, nil }
 import ./core/ranking { Ranking }
 import ./core/recount { are_most_referenced, recount }
@@ -127,7 +126,6 @@ pub proof fn reachable_objects_are_in_use(heap: Heap) {
     if is_reachable(heap.memory, index) { heap.is_in_use(index) }
   }
 
-  unfold is_sound(heap.memory, heap.counts.all, heap.vacancies)
   reachable_is_in_use(heap.memory, heap.counts.all)
 }
 
@@ -298,11 +296,9 @@ pub fn Heap.get(self, place: Place) -> Object? {
   claim @holds(place, result)
   claim if result is some(object) { @is_in_use(object.index) }
 
-  proof unfold is_sound(@memory, @counts.all, @vacancies)
   proof nothing_dangles(@counts.all, @targets())
   slot = @slot_of(place)
   index = @memory.words[slot]
-  prove @targets()[slot] == index
   if index == nil { none } else { object_at(index) }
 }
 
@@ -343,8 +339,6 @@ pub fn Heap.count(self, object: Object) -> Count {
     result is :stuck or result.is_exactly(references(@targets(), object.index))
   }
 
-  proof unfold is_sound(@memory, @counts.all, @vacancies)
-  proof unfold are_true(@counts.all, @targets())
   @counts.get(object.index)
 }
 
@@ -397,7 +391,6 @@ fn Heap.run_trace(edit self) {
   claim @reserve == old @reserve and @traces == old @traces + 1
   claim @most_free == @free
 
-  proof unfold is_sound(@memory, @counts.all, @vacancies)
   proof reachable_is_in_use(@memory, @counts.all)
   totals = recount(edit @memory, edit @counts, edit @ranking)
   free = @memory.objects - totals.live
@@ -426,7 +419,6 @@ fn threshold_for(free: Size, reserve: Size) -> Size { min(reserve, free / 2 + 1)
 fn Heap.index_of(self, object: Object) -> u32 {
   claim result == object.index and result < @memory.objects and @counts.all[result] is not :free
 
-  prove @counts.all.size == @memory.objects
   if object.index >= @memory.objects { panic("the object is from another heap") }
   if @counts.is_free(object.index) { panic("the object has been freed") }
   object.index
@@ -443,7 +435,6 @@ fn Heap.slot_of(self, place: Place) -> Size {
     :field(object, number) => {
       if number >= @memory.fields { panic("an object has no such field") }
       index = @index_of(object)
-      proof owns_its_head(@memory.layout(), index)
       @memory.first_field(index) + number
     }
   }

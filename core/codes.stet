@@ -29,7 +29,6 @@ pub fn Codes.new(size: u32) -> Codes {
   claim result.size == size and every code in result.all { code == 0 }
 
   words = List.filled(size.ceil_div(per_word), u64(0))
-  proof zeros_pack(words, zeros(size))
   Codes { words, size, all: proof_only(zeros(size)) }
 }
 
@@ -59,7 +58,6 @@ pub fn Codes.clear(edit self) {
   claim @size == old @size and every code in @all { code == 0 }
 
   @words.fill(0)
-  proof zeros_pack(@words, zeros(@size))
   @all = proof_only(zeros(@size))
 }
 

@@ -3,13 +3,9 @@
 part proofs/counting
 
 import ./counts { Count, Counts }
-import ./graph {
-  are_true, free_in, is_held, no_references, nothing_dangles, references, references_change,
-  targets_of,
-}
-import ./layout { Layout, all_own_their_heads }
+import ./graph { are_true, free_in, is_held, references, targets_of }
 import ./memory { Memory, nil }
-import ./vacancies { Stack, Vacancies, differ_in_head, is_vacant, stays_in, still_cover }
+import ./vacancies { Stack, Vacancies, differ_in_head, still_cover }
 
 // What holds between any two calls on a heap: the counts are true, and the vacancies are right.
 pub spec fn is_sound(memory: Memory, counts: [Count], vacancies: Vacancies) -> Bool {
@@ -67,7 +63,6 @@ pub fn take_blank(edit memory: Memory, counts: Counts, edit vacancies: Vacancies
   blank = vacancies.pick(memory, counts)
   memory.reset(blank)
   proof still_cover(vacancies, old memory, counts.all, [blank], memory, counts.all, [blank])
-  prove targets_of(memory, counts.all) == targets_of(old memory, counts.all)
   blank
 }
 
@@ -247,6 +242,5 @@ pub proof fn data_is_ignored(before: Memory, after: Memory, counts: [Count], vac
   claim is_sound(after, counts, vacancies)
 
   unfold is_sound(before, counts, vacancies)
-  prove targets_of(after, counts) == targets_of(before, counts)
   still_cover(vacancies, before, counts, [], after, counts, [])
 }

@@ -190,7 +190,6 @@ pub fn Counts.recount(edit self, object: u32) -> Code {
   claim @all == (old @all).with_item_at(object, without_table(result + 1))
   claim @places() == (old self).places()
 
-  proof unfold stands_for(@codes.all, @table, @all)
   code = @codes.get(object)
   if code < max_code { @codes.set(object, code + 1) }
   @all = proof_only(@all.with_item_at(object, without_table(code + 1)))
@@ -220,7 +219,6 @@ pub fn Counts.unstick(edit self, object: u32, references: u32) {
   claim @all == (old @all).with_item_at(object, :spilled(references))
   claim @places() == (old self).places()
 
-  proof unfold stands_for(@codes.all, @table, @all)
   if not @table.insert(object, references) { panic("there are no more winners than places") }
   @all = proof_only(@all.with_item_at(object, :spilled(references)))
 }

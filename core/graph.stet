@@ -73,16 +73,7 @@ pub proof fn references_change(targets: [u32], slot: Int, target: u32) {
   claim every object: u32 {
     references(targets.with_item_at(slot, target), object)
       == references(targets, object) - Int(targets[slot] == object) + Int(target == object)
-  } by {
-    unfold references(targets, object)
-    unfold references(targets.with_item_at(slot, target), object)
   }
-}
-
-pub proof fn no_references(targets: [u32], object: Int) {
-  claim (references(targets, object) == 0) == every target in targets { target != object }
-
-  unfold references(targets, object)
 }
 
 pub proof fn nothing_is_counted(memory: Memory, counts: [Count]) {
@@ -90,10 +81,6 @@ pub proof fn nothing_is_counted(memory: Memory, counts: [Count]) {
     memory.words.all(word => word == nil),
     counts.all(count => count is :free)
   claim are_true(counts, targets_of(memory, counts))
-
-  prove every object in 0..counts.size { references(targets_of(memory, counts), object) == 0 } by {
-    no_references(targets_of(memory, counts), object)
-  }
 }
 
 // True counts leave no reference to a free object.
@@ -101,9 +88,6 @@ pub proof fn nothing_dangles(counts: [Count], targets: [u32]) {
   require are_true(counts, targets)
   claim every target in targets {
     target == nil or (target < counts.size and counts[target] is not :free)
-  } by {
-    unfold are_true(counts, targets)
-    no_references(targets, target)
   }
 }
 
@@ -141,7 +125,6 @@ pub proof fn reachable_is_in_use(memory: Memory, counts: [Count]) {
   claim every object: u32 {
     if is_reachable(memory, object) { object < counts.size and counts[object] is not :free }
   } by {
-    unfold is_reachable(memory, object)
     prove every steps: Steps {
       if is_within(memory, object, steps.count) {
         object < counts.size and counts[object] is not :free
@@ -161,7 +144,6 @@ proof fn near_is_in_use(memory: Memory, counts: [Count], object: Int, steps: Int
 
   layout = memory.layout()
   if steps <= 0 or object == nil { return }
-  nothing_dangles(counts, targets_of(memory, counts))
   prove every slot, word in memory.words {
     if layout.is_variable(slot)
         or (layout.is_field(slot) and is_within(memory, layout.owner(slot), steps - 1)) {

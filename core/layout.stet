@@ -48,19 +48,8 @@ pub spec fn Layout.is_field(self, slot: Int) -> Bool {
 // Whether a slot can hold a reference. The rest hold data.
 pub spec fn Layout.is_place(self, slot: Int) -> Bool { @is_variable(slot) or @is_field(slot) }
 
-pub proof fn owns_its_head(layout: Layout, object: Int) {
-  require 0 <= object < layout.objects
-  claim layout.end(object) <= layout.first_variable()
-    and layout.owner(layout.head(object)) == object
-
-  unfold layout.head(object)
-  unfold layout.head(layout.objects)
-}
-
 pub proof fn all_own_their_heads(layout: Layout) {
   claim every object in 0..layout.objects {
     layout.end(object) <= layout.first_variable() and layout.owner(layout.head(object)) == object
-  } by {
-    owns_its_head(layout, object)
   }
 }

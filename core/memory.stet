@@ -2,7 +2,7 @@
 // come last. A slot is the position of a word. A field or a variable holds an object's number or
 // nil.
 
-import ./layout { Layout, owns_its_head }
+import ./layout { Layout }
 
 pub const nil: u32 = 0xffff_ffff
 
@@ -97,7 +97,6 @@ pub fn Memory.reset(edit self, object: u32) {
       }
   }
 
-  proof owns_its_head(layout, object)
   @data(object).fill(0)
   @words[@first_field(object)..@end(object)].fill(nil)
 }

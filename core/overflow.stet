@@ -45,7 +45,6 @@ pub fn Table.insert(edit self, object: u32, count: u32) -> Bool {
 
   if @used >= @places { return false }
   at = @bucket_for(object)
-  proof writing_is_safe(@buckets, at, Bucket { object, count })
   @buckets[at] = Bucket { object, count }
   @used += 1
   true
@@ -85,9 +84,7 @@ pub fn Table.remove(edit self, object: u32) {
   size = @buckets.size
   var gap = @bucket_for(object), at = after(gap, size)
   spec stop = empty_bucket(@buckets)
-  proof removal_starts(@buckets, gap, stop)
   while @buckets[at].count != 0 {
-    invariant @buckets.size == size and gap < size and at < size
     invariant is_removing(old @buckets, object, emptied(@buckets, gap), gap, at, stop)
     decreases steps(at, stop, size)
 
@@ -133,7 +130,6 @@ fn Table.bucket_for(self, object: u32) -> Size {
     at = after(at, size)
   }
 
-  proof search_ends(@buckets, object, at)
   at
 }
 

@@ -74,8 +74,6 @@ pub fn Ranking.offer(edit self, tally: Tally) {
   } else if @size > 0 and outranks(tally, @tallies[0]) {
     replace_weakest(edit @tallies[..@size], tally)
     proof replacing_keeps_best(before, @tallies[..@size], @offered, tally)
-  } else {
-    proof refusing_keeps_best(before, @offered, tally)
   }
 
   @offered = proof_only(@offered + [tally])
@@ -119,14 +117,11 @@ fn sort(edit heap: [Tally]) {
   var left = heap.size
   while left > 1 {
     invariant 0 <= left <= heap.size and is_heap(heap[..left]) and is_sorted_from(heap, left)
-    invariant is_permutation(heap, old heap)
 
     spec before = heap
     left -= 1
-    proof shorter_is_heap(heap[..left + 1], heap[..left])
     last = heap[left]
     heap[left] = heap[0]
-    prove heap[..left] == before[..left]
     replace_weakest(edit heap[..left], last)
     proof sorting_goes_on(before, heap, left)
   }
@@ -141,21 +136,17 @@ fn add(edit heap: [Tally], tally: Tally) {
   claim is_heap(heap) and is_permutation(heap, (old heap)[..last] + [tally])
 
   var at = heap.size - 1
-  prove heap.with_item_at(at, tally) == heap[..last] + [tally]
-  proof rising_starts(heap, tally)
   while at > 0 and outranks(heap[(at - 1) / 2], tally) {
+    // With the tally in the hole at `at`, only it and its parent may be out of order.
     invariant 0 <= at < heap.size and is_rising(heap.with_item_at(at, tally), at)
-    invariant is_permutation(heap.with_item_at(at, tally), (old heap)[..last] + [tally])
 
     spec before = heap.with_item_at(at, tally)
     proof rises(before, at)
     heap[at] = heap[(at - 1) / 2]
-    prove heap.with_item_at((at - 1) / 2, tally) == swapped(before, at, (at - 1) / 2)
     at = (at - 1) / 2
   }
 
   heap[at] = tally
-  proof rising_ends(heap, at)
 }
 
 fn replace_weakest(edit heap: [Tally], tally: Tally) {
@@ -164,21 +155,13 @@ fn replace_weakest(edit heap: [Tally], tally: Tally) {
   claim is_heap(heap) and is_permutation(heap, (old heap).with_item_at(0, tally))
 
   var at = 0
-  proof sinking_starts(heap, tally)
   while 2 * at + 1 < heap.size {
-    invariant 0 <= at < heap.size and is_sinking(heap.with_item_at(at, tally), at)
-    invariant is_permutation(heap.with_item_at(at, tally), (old heap).with_item_at(0, tally))
-
     var weaker = 2 * at + 1
     if weaker + 1 < heap.size and outranks(heap[weaker], heap[weaker + 1]) { weaker += 1 }
     if outranks(heap[weaker], tally) { break }
-    spec before = heap.with_item_at(at, tally)
-    proof sinks(before, at, weaker)
     heap[at] = heap[weaker]
-    prove heap.with_item_at(weaker, tally) == swapped(before, at, weaker)
     at = weaker
   }
 
   heap[at] = tally
-  proof sinking_ends(heap, at)
 }

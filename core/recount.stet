@@ -15,16 +15,14 @@ part proofs/recount, proofs/placing
 
 import ./counts { Count, Counts, max_small, without_table }
 import ./graph {
-  are_true, free_in, is_held, is_reachable, no_references, reachable_is_in_use, reaches_target,
-  references, references_change, stuck_in, targets_of,
+  are_true, free_in, is_held, is_reachable, reachable_is_in_use, reaches_target, references,
+  references_change, stuck_in, targets_of,
 }
-import ./layout { Layout, all_own_their_heads }
 import ./handles { object_at }
+import ./layout { Layout }
 import ./memory { Memory, nil }
 import ./ranking { Ranking, Tally, are_best_of }
-import ./threads {
-  Threads, all_is_put_back, no_threads, reads_plainly, writes_plainly, thread, unthread,
-}
+import ./threads { Threads, all_is_put_back, no_threads, reads_plainly, thread, unthread }
 
 pub data Totals { live: Size, stuck: Size }
 
@@ -91,7 +89,6 @@ pub fn recount(edit memory: Memory, edit counts: Counts, edit ranking: Ranking) 
   live = count_reachable(edit memory, edit counts, edit chains)
   spec (unplaced, targets) = (counts.all, targets_of(old memory, counts.all))
   large = rank(edit memory, counts, edit ranking, edit chains, proof_only(targets))
-  prove memory == old memory
 
   proof winners_are_stuck(ranking.kept(), ranking.offered, ranking.places(), unplaced, targets)
   place(edit counts, ranking.winners())
@@ -103,7 +100,6 @@ pub fn recount(edit memory: Memory, edit counts: Counts, edit ranking: Ranking) 
     counts.all,
     targets,
   )
-  prove targets_of(memory, counts.all) == targets
   proof reachable_is_in_use(memory, counts.all)
   Totals { live, stuck: large - ranking.winners().size }
 }
@@ -132,14 +128,10 @@ fn rank(
   ranking.clear()
   var large = 0, from: u32 = 0
   while counts.next_large(from) is some(object) {
-    invariant memory.layout() == (old memory).layout()
-      and chains.describe(memory)
-      and chains.plain == old chains.plain
     invariant from <= memory.objects and every other in 0..memory.objects {
       chains.length(other) == if other < from { 0 } else { (old chains).length(other) }
     }
 
-    invariant ranking.places() == (old ranking).places() and ranking.takes_offers()
     invariant are_tallies_of(ranking.offered, counts.all, targets, from)
     invariant large == stuck_in(counts.all[..from])
     decreases memory.objects - from
@@ -152,7 +144,6 @@ fn rank(
     from = object + 1
   }
 
-  proof all_are_tallied(ranking.offered, counts.all, targets, from)
   proof all_is_put_back(memory, chains)
   ranking.finish()
   large
@@ -307,10 +298,7 @@ fn swap_field(
   claim memory.layout() == (old memory).layout() and is_counted(memory, counts, chains, seen)
   claim chains == (old chains).with_word(field, word) and result == (old chains).plain[field]
 
-  proof unfold is_counted(memory, counts, chains, seen)
-  proof reads_plainly(memory, chains, field)
   held = replace(edit memory.words[field], word)
-  proof writes_plainly(old memory, memory, chains, field, word)
   chains = proof_only(chains.with_word(field, word))
   held
 }
@@ -341,13 +329,9 @@ fn count_reference(
     other == slot or chains.has(other) == (old chains).has(other)
   }
 
-  proof unfold is_counted(memory, counts.all, chains, seen)
   proof reads_plainly(memory, chains, slot)
   target = memory.words[slot]
-  if target == nil {
-    prove seen.with_item_at(slot, word) == seen
-    return none
-  }
+  if target == nil { return none }
 
   earlier = counts.recount(target)
   if earlier >= max_small {

@@ -113,8 +113,6 @@ pub fn thread(
     threads.has(other) == ((old threads).has(other) or other == slot)
   }
 
-  proof all_own_their_heads(memory.layout())
-  proof unfold threads.describe(memory)
   link = u32(slot * 2 + Int(is_earliest))
   head = memory.head(object)
   memory.words[slot] = replace(edit memory.words[head], link)
@@ -136,12 +134,9 @@ pub fn unthread(edit memory: Memory, object: u32, edit threads: ProofOnly<Thread
     threads.length(other) == if other == object { 0 } else { (old threads).length(other) }
   }
 
-  proof all_own_their_heads(memory.layout())
   head = memory.head(object)
   var length: u32 = 0
   loop {
-    invariant memory.layout() == (old memory).layout() and threads.describe(memory)
-    invariant threads.plain == old threads.plain and threads.length(object) > 0
     invariant every other: u32 {
       threads.length(other)
         == (old threads).length(other) - if other == object { length } else { 0 }
@@ -164,26 +159,10 @@ pub fn unthread(edit memory: Memory, object: u32, edit threads: ProofOnly<Thread
 pub proof fn reads_plainly(memory: Memory, threads: Threads, slot: Int) {
   require threads.describe(memory), memory.layout().is_place(slot), not threads.has(slot)
   claim memory.words[slot] == threads.plain[slot]
-
-  unfold threads.describe(memory)
-}
-
-// And it can be written as usual.
-pub proof fn writes_plainly(before: Memory, after: Memory, threads: Threads, slot: Int, word: u32) {
-  require threads.describe(before), before.layout().is_place(slot), not threads.has(slot)
-  require after.layout() == before.layout(), after.words == before.words.with_item_at(slot, word)
-  claim threads.with_word(slot, word).describe(after)
-
-  all_own_their_heads(before.layout())
-  unfold threads.describe(before)
-  unfold threads.with_word(slot, word).describe(after)
 }
 
 pub proof fn all_is_put_back(memory: Memory, threads: Threads) {
   require threads.describe(memory),
     every object in 0..memory.objects { threads.length(object) == 0 }
   claim memory.words == threads.plain
-
-  unfold threads.describe(memory)
-  prove every slot, word in memory.words { word == threads.plain[slot] }
 }

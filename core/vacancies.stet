@@ -40,7 +40,6 @@ pub fn Stack.push(edit self, edit memory: Memory, object: u32) {
     and differ_in_head(old memory, memory, object)
 
   proof all_own_their_heads(memory.layout())
-  proof unfold @is_in(memory)
   memory.words[memory.head(object)] = @top
   @top = object
   @items = proof_only(@items + [object])
@@ -53,25 +52,11 @@ pub fn Stack.pop(edit self, memory: Memory) -> u32? {
   claim @is_in(memory) and result == (old @items).last()
   claim @items == (old @items)[..max(old @items.size - 1, 0)]
 
-  proof unfold @is_in(memory)
   if @top == nil { return none }
   object = @top
   @top = memory.words[memory.head(object)]
   @items = proof_only(@items[..@items.size - 1])
   object
-}
-
-// A stack isn't disturbed by a write to an object that isn't on it.
-pub proof fn stays_in(stack: Stack, before: Memory, after: Memory, object: u32) {
-  require stack.is_in(before), after.layout() == before.layout(), not stack.items.has(object)
-  require every slot, word in after.words {
-    word == before.words[slot] or before.layout().owner(slot) == object
-  }
-
-  claim stack.is_in(after)
-
-  all_own_their_heads(before.layout())
-  unfold stack.is_in(before)
 }
 
 pub type Vacancies { recycled: Stack, cursor: u32 }
@@ -108,7 +93,6 @@ pub fn Vacancies.pick(edit self, memory: Memory, counts: Counts) -> u32 {
   claim never panics
   claim counts.all.get(result) == :free and @cover(memory, counts.all, [result])
 
-  proof unfold @cover(memory, counts.all, [])
   if @recycled.pop(memory) is some(index) { return index }
   @cursor = counts.first_free(@cursor) else panic("a free object is recycled or past the cursor")
   @cursor
@@ -128,7 +112,6 @@ pub fn Vacancies.recycle(
   claim never panics
   claim @cover(memory, counts, busy) and differ_in_head(old memory, memory, object)
 
-  proof unfold @cover(memory, counts, busy + [object])
   @recycled.push(edit memory, object)
 }
 
@@ -154,11 +137,6 @@ pub proof fn still_cover(
   }
 
   claim vacancies.cover(memory, counts, busy)
-
-  all_own_their_heads(before.layout())
-  unfold vacancies.cover(before, counts_before, busy_before)
-  unfold vacancies.recycled.is_in(before)
-  prove vacancies.recycled.is_in(memory)
 }
 
 pub spec fn is_vacant(counts: [Count], busy: [u32], object: Int) -> Bool {

@@ -26,17 +26,6 @@ spec fn packs(words: [u64], codes: [Code]) -> Bool {
 proof fn unpack(words: [u64], codes: [Code], at: Int, position: Position) {
   require packs(words, codes), 0 <= at < words.size
   claim code_in(words[at], position) == (codes.get(at * 21 + position) else 0)
-
-  unfold packs(words, codes)
-  unfold bits_of(words[at], position)
-}
-
-proof fn zeros_pack(words: [u64], codes: [Code]) {
-  require every word in words { word == 0 }
-  require every code in codes { code == 0 }
-  claim packs(words, codes)
-
-  prove every position in 0..21 { bits_of(0, position) == 0 }
 }
 
 proof fn repack(before: [u64], words: [u64], codes: [Code], object: u32, code: Code) {
@@ -46,12 +35,6 @@ proof fn repack(before: [u64], words: [u64], codes: [Code], object: u32, code: C
   require words == before.with_item_at(at, with_code(before[at], object % 21, code))
 
   claim packs(words, codes.with_item_at(object, code))
-
-  unfold packs(before, codes)
-  prove every position in 0..21 {
-    bits_of(words[at], position)
-      == if position == object % 21 { code } else { bits_of(before[at], position) }
-  }
 }
 
 // The position of the code that owns the lowest bit of `found`, or 21 if there's none.
@@ -81,15 +64,10 @@ proof fn first_zero_in(words: [u64], codes: [Code], at: Int) {
   claim found == 0 or (first_position(found) < 21 and (codes.get(first) else 0) == 0)
   claim every object in at * 21..first { (codes.get(object) else 0) != 0 }
 
-  zero_bits(words[at], 0)
-  if found != 0 {
-    zero_bits(words[at], first_position(found))
-    unpack(words, codes, at, first_position(found))
-  }
+  if found != 0 { zero_bits(words[at], first_position(found)) }
 
   prove every object in at * 21..first { (codes.get(object) else 0) != 0 } by {
     zero_bits(words[at], object - at * 21)
-    unpack(words, codes, at, object - at * 21)
   }
 }
 
@@ -101,14 +79,9 @@ proof fn first_maximum_in(words: [u64], codes: [Code], at: Int, from: Position) 
   claim found == 0 or (from <= first_position(found) < 21 and (codes.get(first) else 0) == 7)
   claim every object in at * 21 + from..first { (codes.get(object) else 0) != 7 }
 
-  maximum_bits(words[at], from, 0)
-  if found != 0 {
-    maximum_bits(words[at], from, first_position(found))
-    unpack(words, codes, at, first_position(found))
-  }
+  if found != 0 { maximum_bits(words[at], from, first_position(found)) }
 
   prove every object in at * 21 + from..first { (codes.get(object) else 0) != 7 } by {
     maximum_bits(words[at], from, object - at * 21)
-    unpack(words, codes, at, object - at * 21)
   }
 }

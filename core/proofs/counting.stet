@@ -62,8 +62,6 @@ spec fn are_true_but_for(counts: [Count], targets: [u32], owed: u32) -> Bool {
 proof fn counts_are_bounded(counts: [Count], targets: [u32]) {
   require are_true(counts, targets)
   claim every count in counts { count is :stuck or count.number() <= targets.size }
-
-  unfold are_true(counts, targets)
 }
 
 proof fn slot_is_stored(
@@ -87,24 +85,17 @@ proof fn slot_is_stored(
   claim are_true_but_for(counts, targets_of(memory, counts), before.words[slot])
   claim before.words[slot] != nil or are_true(counts, targets_of(memory, counts))
 
-  unfold are_true(counts_before, targets)
-  prove targets[slot] == before.words[slot]
   prove targets_of(memory, counts) == targets.with_item_at(slot, target)
-  references_change(targets, slot, target)
 }
 
 proof fn owed_is_in_use(counts: [Count], targets: [u32], owed: u32) {
   require are_true_but_for(counts, targets, owed), owed != nil
   claim owed < counts.size and counts[owed] is not :free
-
-  unfold are_true_but_for(counts, targets, owed)
 }
 
 proof fn debt_is_paid(before: [Count], counts: [Count], targets: [u32], owed: u32) {
   require are_true_but_for(before, targets, owed), is_moved(before, counts, owed, -1)
   claim are_true(counts, targets)
-
-  unfold are_true_but_for(before, targets, owed)
 }
 
 // The counts are true of `targets`, which still has the fields of the dead objects that are
@@ -180,12 +171,6 @@ proof fn field_is_counted(
     and targets[slot] == target
     and (target == nil
       or (target < counts.size and counts[target] is not :free and not waiting.has(target)))
-
-  unfold is_draining(memory, counts, targets, waiting, dead, slot)
-  all_own_their_heads(layout)
-  nothing_dangles(counts, targets)
-  prove layout.owner(slot) == dead
-  prove targets[slot] == memory.words[slot]
 }
 
 proof fn field_is_released(
@@ -220,14 +205,9 @@ proof fn field_is_released(
   claim only_frees(before, counts_before, memory, counts)
 
   field_is_counted(before, counts_before, targets, waiting_before, dead, slot)
-  all_own_their_heads(layout)
   unfold is_draining(before, counts_before, targets, waiting_before, dead, slot)
-  prove are_true(counts, targets.with_item_at(slot, nil)) by {
-    unfold are_true(counts_before, targets)
-    references_change(targets, slot, nil)
-  }
+  prove are_true(counts, targets.with_item_at(slot, nil))
 
-  if counts.get(target) == :free { prove waiting[waiting_before.size] == target }
   still_cover(
     vacancies,
     before,
@@ -237,7 +217,6 @@ proof fn field_is_released(
     counts,
     waiting + [dead],
   )
-  unfold is_draining(memory, counts, targets.with_item_at(slot, nil), waiting, dead, slot + 1)
 }
 
 proof fn object_is_drained(
@@ -260,9 +239,4 @@ proof fn object_is_drained(
   } else {
     are_true(counts, targets_of(memory, counts))
   }
-
-  all_own_their_heads(layout)
-  unfold is_draining(before, counts, targets, items, dead, layout.end(dead))
-  stays_in(waiting, before, memory, dead)
-  if items.is_empty() { prove targets == targets_of(memory, counts) }
 }

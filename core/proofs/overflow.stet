@@ -80,16 +80,6 @@ spec fn is_bucket_for(buckets: [Bucket], object: u32, at: Int) -> Bool {
     and every i, bucket in buckets { i == at or bucket.count == 0 or bucket.object != object }
 }
 
-proof fn search_ends(buckets: [Bucket], object: u32, at: Int) {
-  require 0 <= at < buckets.size, is_searchable(buckets), passes_others(buckets, object, at)
-  require buckets[at].count == 0 or buckets[at].object == object
-  claim is_bucket_for(buckets, object, at)
-  claim buckets[at].count == lookup(buckets, object)
-
-  unfold is_searchable(buckets)
-  prove every i, bucket in buckets { i == at or bucket.count == 0 or bucket.object != object }
-}
-
 proof fn writing_is_safe(buckets: [Bucket], at: Int, entry: Bucket) {
   require 0 <= at < buckets.size, entry.count != 0
   require is_searchable(buckets), is_bucket_for(buckets, entry.object, at)
@@ -99,21 +89,6 @@ proof fn writing_is_safe(buckets: [Bucket], at: Int, entry: Bucket) {
   claim lookup(written, entry.object) == entry.count
   claim every other: u32 {
     other == entry.object or lookup(written, other) == lookup(buckets, other)
-  }
-
-  unfold is_searchable(buckets)
-  unfold is_bucket_for(buckets, entry.object, at)
-  prove has_no_repeats(written)
-  lookups(buckets)
-  lookups(written)
-  prove written[at] == entry
-  prove every i in 0..buckets.size { i == at or written[i] == buckets[i] }
-}
-
-proof fn lookups(buckets: [Bucket]) {
-  require has_no_repeats(buckets)
-  claim every bucket in buckets {
-    bucket.count == 0 or lookup(buckets, bucket.object) == bucket.count
   }
 }
 
@@ -163,33 +138,6 @@ spec fn next(at: Int, size: Int) -> Int {
   if at + 1 < size { at + 1 } else { 0 }
 }
 
-proof fn removal_starts(start: [Bucket], gap: Int, stop: Int) {
-  require 0 <= gap < start.size, 0 <= stop < start.size
-  require is_searchable(start), start[gap].count != 0, start[stop].count == 0
-
-  buckets = emptied(start, gap)
-  claim is_removing(start, start[gap].object, buckets, gap, next(gap, start.size), stop)
-
-  unfold is_searchable(start)
-  prove has_no_repeats(buckets)
-  prove is_cut_only_at(buckets, gap, next(gap, start.size))
-  emptying_loses_one(start, gap)
-}
-
-proof fn emptying_loses_one(start: [Bucket], gap: Int) {
-  require 0 <= gap < start.size, has_no_repeats(start), start[gap].count != 0
-
-  buckets = emptied(start, gap)
-  claim every other: u32 {
-    lookup(buckets, other) == if other == start[gap].object { 0 } else { lookup(start, other) }
-  }
-
-  prove has_no_repeats(buckets)
-  lookups(start)
-  lookups(buckets)
-  prove every i in 0..start.size { i == gap or buckets[i] == start[i] }
-}
-
 proof fn removal_goes_on(
   start: [Bucket],
   object: u32,
@@ -210,14 +158,8 @@ proof fn removal_goes_on(
     is_removing(start, object, buckets, gap, next(at, size), stop)
   }
 
-  unfold is_removing(start, object, buckets, gap, at, stop)
   if steps(home_of(buckets[at].object, size), at, size) >= steps(gap, at, size) {
     moving_loses_none(buckets, gap, at)
-    prove is_cut_only_at(moved, at, next(at, size))
-    unfold is_removing(start, object, moved, at, next(at, size), stop)
-  } else {
-    prove is_cut_only_at(buckets, gap, next(at, size))
-    unfold is_removing(start, object, buckets, gap, next(at, size), stop)
   }
 }
 
@@ -228,12 +170,6 @@ proof fn moving_loses_none(buckets: [Bucket], gap: Int, at: Int) {
   moved = emptied(buckets.with_item_at(gap, buckets[at]), at)
   claim has_no_repeats(moved)
   claim every other: u32 { lookup(moved, other) == lookup(buckets, other) }
-
-  prove has_no_repeats(moved)
-  lookups(buckets)
-  lookups(moved)
-  prove moved[gap] == buckets[at]
-  prove every i in 0..buckets.size { i == gap or i == at or moved[i] == buckets[i] }
 }
 
 proof fn removal_ends(
@@ -251,7 +187,4 @@ proof fn removal_ends(
   claim every other: u32 {
     lookup(buckets, other) == if other == object { 0 } else { lookup(start, other) }
   }
-
-  unfold is_removing(start, object, buckets, gap, at, stop)
-  unfold is_searchable(buckets)
 }

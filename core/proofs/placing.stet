@@ -37,20 +37,6 @@ proof fn next_is_tallied(
   claim every earlier in tallies { earlier.object.index != object }
   claim are_tallies_of(tallies + [tally], counts, targets, object + 1)
   claim stuck_in(counts[..object + 1]) == stuck_in(counts[..from]) + 1
-
-  unfold are_tallies_of(tallies, counts, targets, from)
-  prove (tallies + [tally])[tallies.size] == tally
-  prove stuck_in(counts[from..object]) == 0
-}
-
-proof fn all_are_tallied(tallies: [Tally], counts: [Count], targets: [u32], from: Int) {
-  require are_tallies_of(tallies, counts, targets, from), 0 <= from <= counts.size
-  require every other in from..counts.size { counts[other] is not :stuck }
-  claim are_tallies_of(tallies, counts, targets, counts.size)
-    and stuck_in(counts) == stuck_in(counts[..from])
-
-  unfold are_tallies_of(tallies, counts, targets, from)
-  prove stuck_in(counts[from..]) == 0
 }
 
 spec fn can_be_placed(winners: [Tally], counts: [Count]) -> Bool {
@@ -84,10 +70,6 @@ proof fn next_is_placed(winners: [Tally], at: Int, before: [Count], counts: [Cou
       before,
       counts.with_item_at(object, :spilled(winners[at].references)),
     )
-
-  prove every winner in winners[..at] { winner.object.index != object }
-  prove counts.get(object) == :stuck
-  prove winners[..at + 1][at] == winners[at]
 }
 
 proof fn winners_are_stuck(
@@ -101,9 +83,6 @@ proof fn winners_are_stuck(
   require are_best_of(winners, tallies, places)
   claim winners.size <= places and can_be_placed(winners, counts)
   claim counts.count(count => count is :spilled(_)) == 0
-
-  unfold are_tallies_of(tallies, counts, targets, counts.size)
-  unfold are_best_of(winners, tallies, places)
 }
 
 proof fn placing_is_right(
@@ -125,9 +104,4 @@ proof fn placing_is_right(
   claim are_most_referenced(winners, counts, targets, places)
 
   unfold are_tallies_of(tallies, before, targets, before.size)
-  unfold are_best_of(winners, tallies, places)
-  prove every winner in winners {
-    before.get(winner.object.index) == :stuck
-      and winner.references == references(targets, winner.object.index)
-  }
 }

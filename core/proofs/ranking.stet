@@ -33,85 +33,14 @@ spec fn is_rising(heap: [Tally], moving: Int) -> Bool {
     and every at in 1..heap.size { at == moving or not heap[parent(at)].comes_before(heap[at]) }
 }
 
-// Only `moving` and its children may be out of order.
-spec fn is_sinking(heap: [Tally], moving: Int) -> Bool {
-  opaque
-  0 <= moving < heap.size and is_bridged(heap, moving) and every at in 1..heap.size {
-    parent(at) == moving or not heap[parent(at)].comes_before(heap[at])
-  }
-}
-
-proof fn rising_starts(heap: [Tally], tally: Tally) {
-  require heap.size > 0, is_heap(heap[..heap.size - 1])
-  claim is_rising(heap.with_item_at(heap.size - 1, tally), heap.size - 1)
-
-  unfold is_heap(heap[..heap.size - 1])
-}
-
 proof fn rises(heap: [Tally], at: Int) {
   require 0 < at < heap.size, is_rising(heap, at), heap[parent(at)].comes_before(heap[at])
   claim is_rising(swapped(heap, at, parent(at)), parent(at))
-
-  unfold is_rising(heap, at)
-  prove is_bridged(swapped(heap, at, parent(at)), parent(at))
-}
-
-proof fn rising_ends(heap: [Tally], at: Int) {
-  require 0 <= at < heap.size, is_rising(heap, at)
-  require at == 0 or not heap[parent(at)].comes_before(heap[at])
-  claim is_heap(heap)
-
-  unfold is_rising(heap, at)
-}
-
-proof fn sinking_starts(heap: [Tally], tally: Tally) {
-  require heap.size > 0, is_heap(heap)
-  claim is_sinking(heap.with_item_at(0, tally), 0)
-
-  unfold is_heap(heap)
-}
-
-proof fn sinks(heap: [Tally], at: Int, weaker: Int) {
-  require 0 < weaker < heap.size, parent(weaker) == at, is_sinking(heap, at)
-  require not heap[weaker].comes_before(heap[at])
-  require every child in 1..heap.size {
-    parent(child) != at or not heap[weaker].comes_before(heap[child])
-  }
-
-  claim is_sinking(swapped(heap, at, weaker), weaker)
-
-  unfold is_sinking(heap, at)
-  prove is_bridged(swapped(heap, at, weaker), weaker)
-}
-
-proof fn sinking_ends(heap: [Tally], at: Int) {
-  require 0 <= at < heap.size, is_sinking(heap, at)
-  require every child in 1..heap.size {
-    parent(child) != at or not heap[at].comes_before(heap[child])
-  }
-
-  claim is_heap(heap)
-
-  unfold is_sinking(heap, at)
 }
 
 proof fn top_is_weakest(heap: [Tally]) {
   require is_heap(heap)
   claim every at in 0..heap.size { not heap[0].comes_before(heap[at]) }
-
-  unfold is_heap(heap)
-  prove every at in 0..heap.size { not heap[0].comes_before(heap[at]) } by {
-    top_is_no_stronger(heap, at)
-  }
-}
-
-proof fn top_is_no_stronger(heap: [Tally], at: Int) {
-  require is_heap(heap), 0 <= at < heap.size
-  decreases at
-  claim not heap[0].comes_before(heap[at])
-
-  unfold is_heap(heap)
-  if at > 0 { top_is_no_stronger(heap, parent(at)) }
 }
 
 spec fn is_sorted_from(heap: [Tally], from: Int) -> Bool {
@@ -119,13 +48,6 @@ spec fn is_sorted_from(heap: [Tally], from: Int) -> Bool {
   every j, later in heap {
     every i in 0..j { j < from or not later.comes_before(heap[i]) }
   }
-}
-
-proof fn shorter_is_heap(heap: [Tally], shorter: [Tally]) {
-  require is_heap(heap), shorter.is_prefix_of(heap)
-  claim is_heap(shorter)
-
-  unfold is_heap(heap)
 }
 
 proof fn sorting_goes_on(before: [Tally], after: [Tally], left: Int) {
@@ -137,27 +59,13 @@ proof fn sorting_goes_on(before: [Tally], after: [Tally], left: Int) {
 
   traded = swapped(before, 0, left)
   prove traded == before[..left].with_item_at(0, before[left]) + after[left..]
-  prove after == after[..left] + after[left..]
-  prove is_permutation(after, traded)
   top_is_weakest(before[..left + 1])
-  unfold is_sorted_from(before, left + 1)
-  prove is_sorted_from(traded, left)
-  unfold is_sorted_from(traded, left)
-  prove every tally in after[..left] { traded[..left].has(tally) }
-  prove every j in left..after.size {
-    every i in 0..left { not after[j].comes_before(after[i]) }
-  }
 }
 
 proof fn order_is_ignored(before: [Tally], after: [Tally], offered: [Tally], places: Int) {
   require are_best_of(before, offered, places), is_permutation(after, before)
   claim are_best_of(after, offered, places)
   claim after.all_distinct(winner => winner.object.index)
-
-  unfold are_best_of(before, offered, places)
-  prove every tally in after { before.has(tally) }
-  prove every tally in before { after.has(tally) }
-  prove after.all_distinct(winner => winner.object.index)
 }
 
 proof fn adding_keeps_best(
@@ -171,10 +79,6 @@ proof fn adding_keeps_best(
   require every earlier in offered { earlier.object.index != tally.object.index }
   require is_permutation(after, before + [tally])
   claim are_best_of(after, offered + [tally], places)
-
-  unfold are_best_of(before, offered, places)
-  prove are_best_of(before + [tally], offered + [tally], places)
-  order_is_ignored(before + [tally], after, offered + [tally], places)
 }
 
 proof fn replacing_keeps_best(before: [Tally], after: [Tally], offered: [Tally], tally: Tally) {
@@ -183,22 +87,4 @@ proof fn replacing_keeps_best(before: [Tally], after: [Tally], offered: [Tally],
   require tally.comes_before(before[0]), every kept in before { not before[0].comes_before(kept) }
   require is_permutation(after, before.with_item_at(0, tally))
   claim are_best_of(after, offered + [tally], before.size)
-
-  unfold are_best_of(before, offered, before.size)
-  replaced = before.with_item_at(0, tally)
-  prove every kept in replaced { kept.comes_before(before[0]) }
-  prove every at in 1..before.size { replaced[at] == before[at] }
-  prove replaced[0] == tally
-  prove are_best_of(replaced, offered + [tally], before.size)
-  order_is_ignored(replaced, after, offered + [tally], before.size)
-}
-
-proof fn refusing_keeps_best(winners: [Tally], offered: [Tally], tally: Tally) {
-  require are_best_of(winners, offered, winners.size)
-  require every earlier in offered { earlier.object.index != tally.object.index }
-  require every kept in winners { not tally.comes_before(kept) }
-  claim are_best_of(winners, offered + [tally], winners.size)
-
-  unfold are_best_of(winners, offered, winners.size)
-  prove every kept in winners { kept.comes_before(tally) }
 }

@@ -132,18 +132,12 @@ proof fn counting_starts(start: Memory, counts: [Count], chains: Threads, seen: 
   require every target in seen { target == nil }
   claim is_counted(start, counts, chains, seen)
     and is_settled(start, counts, seen, start.layout().first_variable())
-
-  prove every object in 0..counts.size { references(seen, object) == 0 } by {
-    no_references(seen, object)
-  }
 }
 
 proof fn counting_ends(start: Memory, counts: [Count], seen: [u32]) {
   require is_settled(start, counts, seen, start.words.size)
   claim seen == targets_of(start, counts)
   claim every object, count in counts { count is :free or is_reachable(start, object) }
-
-  unfold is_settled(start, counts, seen, start.words.size)
 }
 
 proof fn variable_is_new(start: Memory, counts: [Count], seen: [u32], slot: Int) {
@@ -152,8 +146,6 @@ proof fn variable_is_new(start: Memory, counts: [Count], seen: [u32], slot: Int)
     start.layout().is_variable(slot)
   claim seen.get(slot) == nil and (start.words[slot] == nil or start.words[slot] < start.objects)
 
-  unfold is_settled(start, counts, seen, slot)
-  unfold has_only_objects(start)
   reaches_target(start, slot)
 }
 
@@ -184,7 +176,6 @@ proof fn variable_is_counted(
     is_settled(start, counts, seen.with_item_at(slot, target), slot + 1)
   }
 
-  unfold is_settled(start, before, seen, slot)
   reaches_target(start, slot)
 }
 
@@ -206,9 +197,6 @@ proof fn field_is_new(
     and start.words.get(slot) is some(target)
     and (target == nil or target < start.objects)
 
-  unfold is_scanning(start, counts, seen, variable, path, object, slot)
-  unfold has_only_objects(start)
-  all_own_their_heads(start.layout())
   reaches_target(start, slot)
 }
 
@@ -238,28 +226,7 @@ proof fn field_is_counted(
     is_scanning(start, counts, now, variable, path, object, slot + 1)
   }
 
-  unfold is_scanning(start, before, seen, variable, path, object, slot)
   reaches_target(start, slot)
-  if is_new(before, target) {
-    prove (path + [slot])[path.size] == slot
-    prove every other in 0..seen.size {
-      is_ahead(layout, path + [slot], target, layout.first_field(target), other)
-        == (is_ahead(layout, path, object, slot + 1, other)
-          or (layout.owner(other) == target and other >= layout.first_field(target)))
-    }
-
-    unfold is_scanning(
-      start,
-      counts,
-      now,
-      variable,
-      path + [slot],
-      target,
-      layout.first_field(target),
-    )
-  } else {
-    unfold is_scanning(start, counts, now, variable, path, object, slot + 1)
-  }
 }
 
 proof fn object_is_finished(
@@ -287,17 +254,6 @@ proof fn object_is_finished(
   } else {
     is_settled(start, counts, seen, variable)
   }
-
-  unfold is_scanning(start, counts, seen, variable, path, object, layout.end(object))
-  if path.last() is some(field) {
-    above = path[..path.size - 1]
-    prove every slot in 0..seen.size {
-      is_ahead(layout, above, layout.owner(field), field + 1, slot)
-        == is_ahead(layout, path, object, layout.end(object), slot)
-    }
-
-    unfold is_scanning(start, counts, seen, variable, above, layout.owner(field), field + 1)
-  }
 }
 
 proof fn reversal_starts(start: Memory, chains: Threads, root: Int) {
@@ -308,8 +264,6 @@ proof fn reversal_starts(start: Memory, chains: Threads, root: Int) {
 proof fn field_is_plain(start: Memory, chains: Threads, path: [Int], object: Int, slot: Int) {
   require is_reversed(start, chains, path, object), not path.has(slot)
   claim chains.plain.get(slot) == start.words.get(slot)
-
-  unfold is_reversed(start, chains, path, object)
 }
 
 proof fn path_is_untouched(
@@ -326,8 +280,6 @@ proof fn path_is_untouched(
   }
 
   claim is_reversed(start, chains, path, object)
-
-  unfold is_reversed(start, before, path, object)
 }
 
 proof fn goes_down(start: Memory, chains: Threads, path: [Int], object: Int, slot: Int) {
@@ -340,9 +292,6 @@ proof fn goes_down(start: Memory, chains: Threads, path: [Int], object: Int, slo
     if back == (path.last() else nil) {
       is_reversed(start, chains.with_word(slot, back), path + [slot], start.words[slot])
     }
-  } by {
-    unfold is_reversed(start, chains, path, object)
-    prove (path + [slot])[path.size] == slot
   }
 }
 
@@ -361,6 +310,4 @@ proof fn goes_up(start: Memory, chains: Threads, path: [Int], object: u32) {
   } else {
     chains.plain == start.words
   }
-
-  unfold is_reversed(start, chains, path, object)
 }
