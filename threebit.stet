@@ -249,9 +249,10 @@ pub fn Heap.new(config: Config) -> Heap fails TooLarge {
 // It may trace first, which frees any object that no variable can reach.
 pub fn Heap.allocate(edit self, place: Place) -> ignorable Object fails Full {
   claim never allocates
-  claim never panics except [Heap.slot_of, Heap.index_of, Heap.run_trace]
+  claim never panics except [Heap.slot_of, Heap.index_of, one_more_trace]
   claim terminates
   claim @traces == old @traces + Int((old self).is_trace_due())
+  claim if (old self).is_trace_due() { Heap.run_trace called }
 
   // It never hands out an object that the variables could reach, and it disturbs no other.
   claim if succeeds {
@@ -399,8 +400,11 @@ fn Heap.run_trace(edit self) {
   @vacancies = Vacancies.new()
   @threshold = threshold_for(@free, @reserve)
   @most_free = proof_only(free)
-  @traces += 1
+  @traces = one_more_trace(@traces)
 }
+
+// This is apart so that its overflow can be the only panic that a trace is allowed.
+fn one_more_trace(traces: Size) -> Size { traces + 1 }
 
 fn note_free_space(
   free: Size,
