@@ -75,17 +75,33 @@ each. test/large.stet measures these.
 
 ## What's proved, and what's only tested
 
-Proved:
-- A trace starts only when free space is below the reserve that you chose, and `trace_if_low` always
-  starts one then. That `free` is the true number of free objects is only tested.
-- Adding to a stuck count or taking from it leaves it stuck. Taking from a count frees its object exactly
-  when the count was 1, and frees no other. That the heap makes the right ones of these steps is only tested.
-- Writing one object's three bits changes no other object's.
+Proved, for a heap of any shape after any calls, whatever you write to an object's data:
+- An object that a variable can reach is never freed, or handed out again. `allocate` and `set` change no
+  variable, field or data of an object in use, apart from the place that you name. A new object is blank.
+- A count that isn't stuck is the true number of references, from variables and from objects that haven't
+  been freed. So an object with none is free at once, unless its count is stuck.
+- Between traces, a count sticks exactly when it gets its seventh reference while the table is full. It then
+  stays stuck until a trace, and its object isn't freed.
+- A trace keeps exactly the reachable objects, and puts back every word that it borrows. The table then holds
+  the most referenced, and a count is only stuck if every place went to an object with more references, or
+  as many and a lower index. `last_trace` reports those objects in order, with true totals.
+- `free` is the true number of free objects. A trace starts only when that's below your reserve.
+  `trace_if_low` always starts one then, and `allocate` does exactly when NOTES.md says.
+- `allocate` fails only if no object is free. Unless the reserve is 0, every object is then reachable.
+- `allocate`, `set` and the trace always end. The counting and the tracing never panic, so the panics that are
+  left in `allocate`, `get` and `set` are the checks below, and an overflow of `traces`.
 - `allocate`, `get`, `set`, `count`, `trace_if_low` and `last_trace` never ask the system for memory.
 
-Only tested, against a plain heap on random programs, and against whole counters on 4 million objects:
-- An object that a variable can reach is never freed, and keeps its data and fields.
-- A count sticks only when the table is full, and every other count is the true number of references.
-- A trace frees everything unreachable, fills the table with the most referenced objects, and reports them.
+These claims are in threebit.stet. core/graph.stet defines references and reachability for them, and
+core/layout.stet says which word is which. The proofs know an object by its index, so they can't tell a stale
+handle, or one from another heap, from the object that has that index now.
 
-Checked on every call: a variable, field or data word exists, and an object that you use isn't free.
+Checked on every call: a variable, field or data word exists, and an object that you use is in the heap and
+isn't free.
+
+Only tested:
+- That those checks refuse your mistakes and nothing else.
+- The sizes that `footprint` reports, including the three bits an object. The times above are measured.
+
+The tests also compare the heap with a plain one on random programs, and with whole counters on 4 million
+objects. The plain heap shares nothing with the code or the claims.
