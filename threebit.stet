@@ -115,6 +115,19 @@ pub type Heap {
         }
     }
   }
+  // Between traces, a small count is only left stuck if it has outgrown its bits and the table is
+  // full, and one that's in the table never is.
+  claim every pub method except [data] {
+    if @traces == old @traces {
+      every object, before in old @counts.all {
+        if @counts.all.get(object) == :stuck and before is not :stuck {
+          before is :small(_)
+            and references(@targets(), object) >= 7
+            and @counts.placed() == @counts.places()
+        }
+      }
+    }
+  }
   // The heap's shape and the size of its table never change.
   claim every pub method except [data] {
     @memory.layout() == (old @memory).layout() and @counts.places() == (old @counts).places()
@@ -311,13 +324,6 @@ pub inline fn Heap.set(edit self, place: Place, target: Object?) {
   claim terminates
   claim @holds(place, target) and @keeps_words_of(old self, place, none) and @traces == old @traces
   claim every index in 0..@memory.objects { not @is_in_use(index) or (old self).is_in_use(index) }
-
-  // A count sticks exactly when it gets its seventh reference while the table is full.
-  claim every index, before in old @counts.all {
-    is_refused =
-      target?.index == index and before is :small(6) and (old @counts).placed() == @counts.places()
-    (@counts.all.get(index) == :stuck) == (before is :stuck or is_refused)
-  }
 
   slot = @slot_of(place)
   index = if target is some(object) { @index_of(object) } else { nil }

@@ -46,16 +46,18 @@ pub fn PlainHeap.reachable(self) -> Set<Int> {
   found
 }
 
-// Stores in a field of `owner`, or in a variable if there's no owner.
+// Stores in a field of `owner`, or in a variable if there's no owner. Who has a place in the table,
+// and who's stuck, depends only on the references that are left at the end.
 pub fn PlainHeap.store(edit self, owner: Int?, number: Size, target: Int?) {
-  if target is some(id) and @references(id) + 1 == 7 and not @stuck.has(id) {
-    if @table.size < @table_places { @table.push(id) } else { @stuck.push(id) }
-  }
-
   if owner is some(id) { @object(id).fields[number] = target } else { @variables[number] = target }
 
   while @unreferenced() is some(id) { _ = @objects.swap_remove(id) }
   @table = @table.filter(id => @references(id) >= 7)
+  for id in @objects.keys() {
+    if @references(id) < 7 or @table.has(id) or @stuck.has(id) { continue }
+    if @table.size < @table_places { @table.push(id) } else { @stuck.push(id) }
+  }
+
   @free_history.push(@free())
 }
 
