@@ -29,6 +29,9 @@
   tracing off.
 - An allocation releases what its place held only afterward, so it needs a free object even then.
 - Between traces, a count includes references from stranded objects that haven't been freed yet.
+- Whether a count sticks depends on what a `set` leaves, once the old reference is released and the dead
+  are freed. So an object that ends with six references doesn't stick, and one that ends with seven can
+  take a place that the same call vacated.
 - A count that falls to six gives up its place in the table. The place goes to the next count that
   reaches seven, and never to one that's already stuck.
 - A trace can take a place away, and leave its object stuck. Among equal counts, the lower index wins.

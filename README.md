@@ -65,9 +65,9 @@ demo/main.stet shows a trace moving the table's place to the object that deserve
 
 ## What it costs
 
-Counts take 8 bytes for every 21 objects, and the table takes 24 bytes a place. A field, a variable and a
-data word take 4 bytes each, and there's no header. A trace needs no more: it borrows the objects' own words
-for its stack and its counters, as core/recount.stet explains.
+Counts take 8 bytes for every 21 objects, and the table takes 24 bytes a place and 24 more. A field, a
+variable and a data word take 4 bytes each, and there's no header. A trace needs no more: it borrows the
+objects' own words for its stack and its counters, as core/recount.stet explains.
 
 With 60,000 objects on an x86-64 server, allocating an object and freeing it took about 15 ns, and a trace
 took 5 to 15 ns for each live object. With 4 million objects linked at random, a trace took about 110 ns for
@@ -80,8 +80,8 @@ Proved, for a heap of any shape after any calls, whatever you write to an object
   variable, field or data of an object in use, apart from the place that you name. A new object is blank.
 - A count that isn't stuck is the true number of references, from variables and from objects that haven't
   been freed. So an object with none is free at once, unless its count is stuck.
-- Between traces, a count sticks exactly when it gets its seventh reference while the table is full. It then
-  stays stuck until a trace, and its object isn't freed.
+- Between traces, a small count sticks only if a call leaves it with seven references and the table full, and
+  one that's in the table never does. It then stays stuck until a trace, and its object isn't freed.
 - A trace keeps exactly the reachable objects, and puts back every word that it borrows. The table then holds
   the most referenced, and a count is only stuck if every place went to an object with more references, or
   as many and a lower index. `last_trace` reports those objects in order, with true totals.

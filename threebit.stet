@@ -6,7 +6,7 @@
 
 pub module
 
-import ./core/counting { is_sound, store, take_blank }
+import ./core/counting { is_sound, sticking_is_sound, store, take_blank }
 import ./core/counts { Counts }
 import ./core/graph {
   free_in, is_held, is_reachable, nothing_dangles, nothing_is_counted, reachable_is_in_use,
@@ -93,6 +93,7 @@ pub type Heap {
   ranking: Ranking,
 }
   claim is_sound(@memory, @counts.all, @vacancies) and @ranking.places() == @counts.places()
+  claim @counts.placed() <= @counts.places()
   // `free` is the true number of free objects.
   claim @free == free_in(@counts.all)
   claim @threshold <= @reserve
@@ -328,6 +329,9 @@ pub inline fn Heap.set(edit self, place: Place, target: Object?) {
   slot = @slot_of(place)
   index = if target is some(object) { @index_of(object) } else { nil }
   freed = store(edit @memory, edit @counts, edit @vacancies, slot, index)
+  spec unsettled = @counts.all
+  @counts.settle(index)
+  proof sticking_is_sound(@memory, unsettled, @counts.all, @vacancies, index)
   if freed == 0 { return }
   @free += freed
   note_free_space(@free, @reserve, edit @threshold, edit @most_free)

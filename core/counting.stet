@@ -67,7 +67,8 @@ pub fn take_blank(edit memory: Memory, counts: Counts, edit vacancies: Vacancies
 }
 
 // Puts a target in a slot, and returns how many objects that freed. The new target is counted
-// first, since the old one may be all that's keeping it alive.
+// first, since the old one may be all that's keeping it alive. That may leave it in the table's
+// spare place, for `Counts.settle`.
 pub fn store(
   edit memory: Memory,
   edit counts: Counts,
@@ -80,6 +81,7 @@ pub fn store(
   spec is_blank = before.get(target) == :free
 
   proved require is_held(layout, before, slot) and (target == nil or target < memory.objects)
+  proved require counts.placed() <= counts.places()
   proved require if is_blank {
     is_sound_with_blank(memory, before, vacancies, target)
   } else {
@@ -104,13 +106,10 @@ pub fn store(
     object == target or before[object] is not :free or count is :free
   }
 
-  claim every object, count in counts.all {
-    (count is :stuck)
-      == (before[object] is :stuck
-        or (object == target
-          and before[object] is :small(6)
-          and (old counts).placed() == counts.places()))
-  }
+  claim every object, count in counts.all { (count is :stuck) == (before[object] is :stuck) }
+
+  claim counts.placed() <= (old counts).placed()
+    or (before.get(target) == :small(6) and counts.all.get(target) is some(:spilled(_)))
 
   proof unfold is_sound(memory, before, vacancies)
   proof unfold is_sound_with_blank(memory, before, vacancies, target)
@@ -226,6 +225,30 @@ fn reclaim(
     dead = waiting.pop(memory) else return freed
     prove waiting.items + [dead] == busy
   }
+}
+
+// A count that's in the table can be left stuck instead.
+pub proof fn sticking_is_sound(
+  memory: Memory,
+  before: [Count],
+  after: [Count],
+  vacancies: Vacancies,
+  object: u32,
+) {
+  require is_sound(memory, before, vacancies)
+  require after == before
+    or (before.get(object) is some(:spilled(_)) and after == before.with_item_at(object, :stuck))
+
+  claim is_sound(memory, after, vacancies) and free_in(after) == free_in(before)
+  claim every other, count in after {
+    if count is :stuck and before[other] is not :stuck {
+      references(targets_of(memory, after), other) >= 7
+    }
+  }
+
+  unfold is_sound(memory, before, vacancies)
+  prove targets_of(memory, after) == targets_of(memory, before)
+  still_cover(vacancies, memory, before, [], memory, after, [])
 }
 
 // What a program writes to an object's data can't harm the heap.

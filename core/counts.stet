@@ -1,6 +1,9 @@
 // Reference counts: small ones in three bits, larger ones in the table, and the rest stuck.
 //
 // An object whose code is the maximum has its count in the table. If it isn't there, it's stuck.
+//
+// A store counts its new reference before it releases the old one, so a count may be seven for just
+// a moment. The table keeps a spare place for that, and `settle` empties it when the store is over.
 
 import ./codes { Code, Codes, max_code }
 import ./overflow { Table }
@@ -42,11 +45,12 @@ pub type Counts {
 }
   claim @all.size == @codes.size and stands_for(@codes.all, @table, @all)
   claim every count in @all { count is :stuck or count.is_exactly(count.number()) }
-  claim @table.used == @all.count(count => count is :spilled(_))
+  claim @table.used == @all.count(count => count is :spilled(_)) and @table.places >= 1
 
-pub spec fn Counts.places(self) -> Int { @table.places }
+// The table's places, without the spare one.
+pub spec fn Counts.places(self) -> Int { @table.places - 1 }
 
-// How many of the table's places are taken. It's never more than there are.
+// How many counts are in the table. It's one more than its places while the spare one is taken.
 pub spec fn Counts.placed(self) -> Int { @all.count(count => count is :spilled(_)) }
 
 spec fn stands_for(codes: [Code], table: Table, counts: [Count]) -> Bool {
@@ -59,12 +63,14 @@ spec fn stands_for(codes: [Code], table: Table, counts: [Count]) -> Bool {
 
 // Every object starts out free.
 pub fn Counts.new(objects: u32, table_places: Size) -> Counts {
+  proved require table_places <= u32.max_value()
+
   claim result.all.size == objects and result.places() == table_places
   claim every count in result.all { count is :free }
 
   Counts {
     codes: Codes.new(objects),
-    table: Table.new(table_places),
+    table: Table.new(table_places + 1),
     all: proof_only(all_free(objects)),
   }
 }
@@ -96,9 +102,10 @@ pub fn Counts.first_free(self, from: u32) -> u32? {
   @codes.first_zero(from)
 }
 
-// Counts a new reference. An object's first one takes it into use.
+// Counts a new reference. An object's first one takes it into use, and its seventh may take the
+// spare place.
 pub inline fn Counts.increment(edit self, object: u32) {
-  proved require object < @all.size
+  proved require object < @all.size and @placed() <= @places()
 
   spec before = (old @all)[object]
 
@@ -109,8 +116,8 @@ pub inline fn Counts.increment(edit self, object: u32) {
   claim @all.size == old @all.size and @all == (old @all).with_item_at(object, @all[object])
   claim @places() == (old self).places()
 
-  // The count goes up by exactly one, unless it's stuck or there's no place for a seventh.
-  claim if before is :stuck or (before is :small(6) and (old self).placed() == @places()) {
+  // The count goes up by exactly one, unless it's stuck.
+  claim if before is :stuck {
     @all[object] is :stuck
   } else {
     @all[object].is_exactly(before.number() + 1)
@@ -122,13 +129,29 @@ pub inline fn Counts.increment(edit self, object: u32) {
     _ = @table.adjust(object, 1)
   } else {
     @codes.set(object, code + 1)
-
-    // It sticks if that's refused.
-    if code == max_small { _ = @table.insert(object, max_small + 1) }
+    if code == max_small and not @table.insert(object, max_small + 1) {
+      panic("the spare place is empty between stores")
+    }
   }
 
   @all =
     proof_only(@all.with_item_at(object, count_from(@codes.all[object], @table.count_of(object))))
+}
+
+// Ends a store of this object. If the table is still over its size, the object's count sticks.
+pub fn Counts.settle(edit self, object: u32) {
+  proved require @placed() <= @places() or @all.get(object) is some(:spilled(_))
+
+  claim @places() == (old self).places()
+  claim if (old self).placed() <= @places() {
+    @all == old @all
+  } else {
+    @all == (old @all).with_item_at(object, :stuck) and @placed() == @places()
+  }
+
+  if @table.used < @table.places { return }
+  @table.remove(object)
+  @all = proof_only(@all.with_item_at(object, :stuck))
 }
 
 // Counts a lost reference. Returns true if it was the last, and the object is now free.

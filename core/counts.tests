@@ -1,5 +1,8 @@
 fn Counts.add(edit self, object: u32, references: Int) {
-  for _ in 0..references { @increment(object) }
+  for _ in 0..references {
+    @increment(object)
+    @settle(object)
+  }
 }
 
 test "a count spills at seven, comes back at six, and frees its object at zero" {

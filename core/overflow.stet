@@ -72,7 +72,7 @@ pub fn Table.adjust(edit self, object: u32, change: Int) -> u32? {
 }
 
 // Takes away an object's place. Later entries move back over the gap, so it leaves no tombstone.
-pub fn Table.remove(edit self, object: u32) {
+pub inline fn Table.remove(edit self, object: u32) {
   proved require @count_of(object) != 0
 
   claim @places == old @places and @used == old @used - 1

@@ -75,6 +75,7 @@ pub fn recount(edit memory: Memory, edit counts: Counts, edit ranking: Ranking) 
   claim memory == old memory
   claim counts.all.size == memory.objects
   claim counts.places() == (old counts).places() and ranking.places() == counts.places()
+  claim counts.placed() <= counts.places()
   claim every object, count in counts.all { (count is not :free) == is_reachable(memory, object) }
   claim are_true(counts.all, targets_of(memory, counts.all))
   claim are_most_referenced(
@@ -156,6 +157,7 @@ fn place(edit counts: Counts, winners: [Tally]) {
     and can_be_placed(winners, counts.all)
 
   claim counts.places() == (old counts).places() and are_placed(winners, old counts.all, counts.all)
+  claim counts.placed() == winners.size
 
   for at, winner in winners {
     invariant counts.places() == (old counts).places() and counts.placed() == at

@@ -5,7 +5,7 @@ test "the trace moves the table's place from fog to rain" {
   code = with Console = edit stdout, Log = FakeLog.new() { main() }
   expect code == 0
   expect stdout.out.utf8_lossy().lines() == [
-    "210 objects: 80 bytes of counts, and 32 of table",
+    "210 objects: 80 bytes of counts, and 48 of table",
     "After logging: 157 objects free",
     "  fog  spilled(9)",
     "  rain stuck",

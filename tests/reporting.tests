@@ -43,6 +43,6 @@ test "references from garbage don't earn a place" {
 test "counts take 8 bytes for 21 objects, and the table doesn't grow with the heap" {
   words = each(1, 1000)
   footprint = Heap.new(Config { objects: 21 * words, variables: 4, reserve: 1 }).footprint()
-  expect footprint.counts == 8 * words and footprint.table == 24 * 16 + 8
+  expect footprint.counts == 8 * words and footprint.table == 24 * 16 + 24
   expect footprint.objects == 21 * words * 12 + 4 * 4
 }
