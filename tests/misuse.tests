@@ -1,6 +1,6 @@
 import sim
 import tasks
-import threebit { Config, Heap }
+import threebit { Config, Heap, Object }
 
 type Mistake =
   | nothing
@@ -9,9 +9,17 @@ type Mistake =
   | write_freed_data
   | allocate_in_stranded
   | store_from_a_larger_heap
+  | count_from_a_larger_heap
   | past_the_variables
   | past_the_fields
   | past_the_data
+
+// Index 3 has spare bits in the small heap's word of counts, and 21 is past that word.
+fn from_a_larger_heap() -> Object {
+  var larger = Heap.new(Config { objects: 22, variables: 22, reserve: 0 })
+  objects = List.filled_by(22, number => larger.allocate(:variable(number)))
+  objects[each(3, 21)]
+}
 
 fn make(mistake: Mistake) {
   var heap = Heap.new(Config { objects: 3, variables: 2, reserve: 1 })
@@ -29,12 +37,8 @@ fn make(mistake: Mistake) {
       heap.allocate(:variable(0))
       heap.allocate(:field(live, 1))
     }
-    :store_from_a_larger_heap => {
-      // Index 3 has spare bits in the small heap's word of counts, and 21 is past that word.
-      var larger = Heap.new(Config { objects: 22, variables: 22, reserve: 0 })
-      objects = List.filled_by(22, number => larger.allocate(:variable(number)))
-      heap.set(:variable(0), objects[each(3, 21)])
-    }
+    :store_from_a_larger_heap => heap.set(:variable(0), from_a_larger_heap())
+    :count_from_a_larger_heap => _ = heap.count(from_a_larger_heap())
     :past_the_variables => heap.set(:variable(2), live)
     :past_the_fields => heap.set(:field(live, 2), live)
     :past_the_data => heap.data(live)[1] = 1
