@@ -343,12 +343,10 @@ pub fn Heap.data(self, object: Object) -> edit [u32] { @memory.data(@index_of(ob
 // How many variables and fields refer to an object. This alone may be asked of a freed one.
 pub fn Heap.count(self, object: Object) -> Count {
   claim never allocates
-  claim result == (@counts.all.get(object.index) else :free)
+  claim result == @counts.all.get(object.index)
 
   // Unless it's stuck, it's the true number of references.
-  claim if object.index < @memory.objects {
-    result is :stuck or result.is_exactly(references(@targets(), object.index))
-  }
+  claim result is :stuck or result.is_exactly(references(@targets(), object.index))
 
   @counts.get(object.index)
 }

@@ -33,7 +33,9 @@ pub fn Codes.new(size: u32) -> Codes {
 }
 
 pub fn Codes.get(self, object: u32) -> Code {
-  claim result == if object < @size { @all[object] } else { 0 }
+  proved require object < @size
+
+  claim result == @all[object]
 
   code = code_in(@words[object / per_word], object % per_word)
   proof unpack(@words, @all, object / per_word, object % per_word)

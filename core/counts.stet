@@ -76,7 +76,9 @@ pub fn Counts.new(objects: u32, table_places: Size) -> Counts {
 }
 
 pub fn Counts.get(self, object: u32) -> Count {
-  claim result == (@all.get(object) else :free)
+  proved require object < @all.size
+
+  claim result == @all[object]
 
   code = @codes.get(object)
   if code == 0 { return :free }
@@ -89,7 +91,7 @@ pub fn Counts.is_free(self, object: u32) -> Bool {
 
   claim never panics
   claim if @get(object) returns count { result == (count is :free) }
-  claim result == (object >= @all.size or @all[object] is :free)
+  claim result == (@all[object] is :free)
 
   @codes.get(object) == 0
 }
