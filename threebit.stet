@@ -263,7 +263,7 @@ pub fn Heap.new(config: Config) -> Heap fails TooLarge {
 // It may trace first, which frees any object that no variable can reach.
 pub fn Heap.allocate(edit self, place: Place) -> ignorable Object fails Full {
   claim never allocates
-  claim never panics except [Heap.slot_of, Heap.index_of, one_more_trace]
+  claim never panics except [Heap.slot_of, Heap.index_of, Heap.index_in_heap, one_more_trace]
   claim terminates
   claim @traces == old @traces + Int((old self).is_trace_due())
   claim if (old self).is_trace_due() { Heap.run_trace called }
@@ -307,7 +307,7 @@ pub fn Heap.allocate(edit self, place: Place) -> ignorable Object fails Full {
 
 pub fn Heap.get(self, place: Place) -> Object? {
   claim never allocates
-  claim never panics except [Heap.slot_of, Heap.index_of]
+  claim never panics except [Heap.slot_of, Heap.index_of, Heap.index_in_heap]
   claim @holds(place, result)
   claim if result is some(object) { @is_in_use(object.index) }
 
@@ -321,7 +321,7 @@ pub fn Heap.get(self, place: Place) -> Object? {
 // object, that's freed at once, and so on through its fields.
 pub inline fn Heap.set(edit self, place: Place, target: Object?) {
   claim never allocates
-  claim never panics except [Heap.slot_of, Heap.index_of]
+  claim never panics except [Heap.slot_of, Heap.index_of, Heap.index_in_heap]
   claim terminates
   claim @holds(place, target) and @keeps_words_of(old self, place, none) and @traces == old @traces
   claim every index in 0..@memory.objects { not @is_in_use(index) or (old self).is_in_use(index) }
@@ -348,7 +348,7 @@ pub fn Heap.count(self, object: Object) -> Count {
   // Unless it's stuck, it's the true number of references.
   claim result is :stuck or result.is_exactly(references(@targets(), object.index))
 
-  @counts.get(object.index)
+  @counts.get(@index_in_heap(object))
 }
 
 // Traces now if free space is below the reserve, and returns whether it did. A program can call
@@ -428,12 +428,17 @@ fn note_free_space(
 // its reserve would trace at almost every allocation, and gain next to nothing each time.
 fn threshold_for(free: Size, reserve: Size) -> Size { min(reserve, free / 2 + 1) }
 
+fn Heap.index_in_heap(self, object: Object) -> u32 {
+  if object.index >= @memory.objects { panic("the object is from another heap") }
+  object.index
+}
+
 fn Heap.index_of(self, object: Object) -> u32 {
   claim result == object.index and result < @memory.objects and @counts.all[result] is not :free
 
-  if object.index >= @memory.objects { panic("the object is from another heap") }
-  if @counts.is_free(object.index) { panic("the object has been freed") }
-  object.index
+  index = @index_in_heap(object)
+  if @counts.is_free(index) { panic("the object has been freed") }
+  index
 }
 
 fn Heap.slot_of(self, place: Place) -> Size {
