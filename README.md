@@ -88,19 +88,19 @@ Proved, for a heap of any shape after any calls, whatever you write to an object
 - `free` is the true number of free objects. A trace starts only when that's below your reserve.
   `trace_if_low` always starts one then, and `allocate` does exactly when NOTES.md says.
 - `allocate` fails only if no object is free. Unless the reserve is 0, every object is then reachable.
-- `allocate`, `set` and the trace always end. The counting and the tracing never panic, so the panics that are
-  left in `allocate`, `get` and `set` are the checks below, and an overflow of `traces`.
+- `allocate`, `set` and the trace always end. The counting and the tracing never panic, short of an overflow of
+  `traces`.
+- `allocate`, `get`, `set` and `data` panic if a variable or a field doesn't exist, or an object isn't in use.
+  `count` panics if an object's index is past the end of the heap. `get`, `set` and `count` panic for nothing
+  else, and `allocate` takes any place that your variables can reach.
 - `allocate`, `get`, `set`, `count`, `trace_if_low` and `last_trace` never ask the system for memory.
 
 These claims are in threebit.stet. core/graph.stet defines references and reachability for them, and
 core/layout.stet says which word is which. The proofs know an object by its index, so they can't tell a stale
 handle, or one from another heap, from the object that has that index now.
 
-Checked on every call: a variable, field or data word exists, and an object that you use is in the heap and
-isn't free.
-
 Only tested:
-- That those checks refuse your mistakes and nothing else.
+- That `data` takes every object that's in use.
 - The sizes that `footprint` reports, including the three bits an object. The times above are measured.
 
 The tests also compare the heap with a plain one on random programs, and with whole counters on 4 million

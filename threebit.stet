@@ -76,6 +76,8 @@ Full is Shown {
   fn text(self) -> Text { "the heap is full" }
 }
 
+type Mistake = no_such_variable | no_such_field | from_another_heap | freed
+
 pub type Heap {
   memory: Memory,
   counts: Counts,
@@ -147,12 +149,31 @@ pub proof fn reachable_objects_are_in_use(heap: Heap) {
 pub proof fn data_is_the_objects_own(heap: Heap, object: Object) {
   layout = heap.memory.layout()
   claim if heap.data(object) returns words {
-    words == heap.memory.words[layout.head(object.index)..layout.first_field(object.index)]
+    heap.is_in_use(object.index)
+      and words == heap.memory.words[layout.head(object.index)..layout.first_field(object.index)]
   }
 }
 
 spec fn Heap.is_in_use(self, index: Int) -> Bool {
   @counts.all.get(index) is some(count) and count is not :free
+}
+
+// Whether a place is one of the variables, or one of the fields of an object that's in use.
+spec fn Heap.has_place(self, place: Place) -> Bool {
+  match place {
+    :variable(_) => @memory.layout().is_variable(@slot(place))
+    :field(object, number) => @is_in_use(object.index) and number < @memory.fields
+  }
+}
+
+spec fn Heap.can_set(self, place: Place, target: Object?) -> Bool {
+  @has_place(place) and if target is some(object) { @is_in_use(object.index) } else { true }
+}
+
+// Whether a place is a variable, or a field of an object that one leads to.
+spec fn Heap.reaches(self, place: Place) -> Bool {
+  @has_place(place)
+    and if place is :field(object, _) { is_reachable(@memory, object.index) } else { true }
 }
 
 // What each variable refers to, and each field of an object that's in use.
@@ -263,10 +284,14 @@ pub fn Heap.new(config: Config) -> Heap fails TooLarge {
 // It may trace first, which frees any object that no variable can reach.
 pub fn Heap.allocate(edit self, place: Place) -> ignorable Object fails Full {
   claim never allocates
-  claim never panics except [Heap.slot_of, Heap.index_of, Heap.index_in_heap, one_more_trace]
+  claim never panics except [refuse, one_more_trace]
   claim terminates
   claim @traces == old @traces + Int((old self).is_trace_due())
   claim if (old self).is_trace_due() { Heap.run_trace called }
+
+  // It refuses a place that doesn't exist, and never one that the variables can reach.
+  claim (old self).has_place(place)
+  claim before refuse(_) { not (old self).reaches(place) }
 
   // It never hands out an object that the variables could reach, and it disturbs no other.
   claim if succeeds {
@@ -307,7 +332,9 @@ pub fn Heap.allocate(edit self, place: Place) -> ignorable Object fails Full {
 
 pub fn Heap.get(self, place: Place) -> Object? {
   claim never allocates
-  claim never panics except [Heap.slot_of, Heap.index_of, Heap.index_in_heap]
+  claim never panics except [refuse]
+  claim @has_place(place)
+  claim before refuse(_) { not @has_place(place) }
   claim @holds(place, result)
   claim if result is some(object) { @is_in_use(object.index) }
 
@@ -321,8 +348,10 @@ pub fn Heap.get(self, place: Place) -> Object? {
 // object, that's freed at once, and so on through its fields.
 pub inline fn Heap.set(edit self, place: Place, target: Object?) {
   claim never allocates
-  claim never panics except [Heap.slot_of, Heap.index_of, Heap.index_in_heap]
+  claim never panics except [refuse]
   claim terminates
+  claim (old self).can_set(place, target)
+  claim before refuse(_) { not (old self).can_set(place, target) }
   claim @holds(place, target) and @keeps_words_of(old self, place, none) and @traces == old @traces
   claim every index in 0..@memory.objects { not @is_in_use(index) or (old self).is_in_use(index) }
 
@@ -343,6 +372,8 @@ pub fn Heap.data(self, object: Object) -> edit [u32] { @memory.data(@index_of(ob
 // How many variables and fields refer to an object. This alone may be asked of a freed one.
 pub fn Heap.count(self, object: Object) -> Count {
   claim never allocates
+  claim never panics except [refuse]
+  claim before refuse(_) { object.index >= @memory.objects }
   claim result == @counts.all.get(object.index)
 
   // Unless it's stuck, it's the true number of references.
@@ -355,6 +386,7 @@ pub fn Heap.count(self, object: Object) -> Count {
 // this when it's idle, to take the pause then.
 pub fn Heap.trace_if_low(edit self) -> ignorable Bool {
   claim never allocates
+  claim never panics except [one_more_trace]
   claim result == (old @free < @reserve)
   claim @traces == old @traces + Int(result)
   claim @memory == old @memory
@@ -372,6 +404,7 @@ pub fn Heap.trace_if_low(edit self) -> ignorable Bool {
 // The report of the latest trace, or none if there hasn't been one.
 pub fn Heap.last_trace(self) -> Report? {
   claim never allocates
+  claim never panics
   claim (result is none) == (@outcome is none)
   claim if result is some(report) and @outcome is some(outcome) {
     report.free_before == outcome.free_before
@@ -429,7 +462,7 @@ fn note_free_space(
 fn threshold_for(free: Size, reserve: Size) -> Size { min(reserve, free / 2 + 1) }
 
 fn Heap.index_in_heap(self, object: Object) -> u32 {
-  if object.index >= @memory.objects { panic("the object is from another heap") }
+  if object.index >= @memory.objects { refuse(:from_another_heap) }
   object.index
 }
 
@@ -437,7 +470,7 @@ fn Heap.index_of(self, object: Object) -> u32 {
   claim result == object.index and result < @memory.objects and @counts.all[result] is not :free
 
   index = @index_in_heap(object)
-  if @counts.is_free(index) { panic("the object has been freed") }
+  if @counts.is_free(index) { refuse(:freed) }
   index
 }
 
@@ -446,13 +479,23 @@ fn Heap.slot_of(self, place: Place) -> Size {
 
   match place {
     :variable(number) => {
-      if number >= @memory.variables() { panic("the heap has no such variable") }
+      if number >= @memory.variables() { refuse(:no_such_variable) }
       @memory.first_variable() + number
     }
     :field(object, number) => {
-      if number >= @memory.fields { panic("an object has no such field") }
+      if number >= @memory.fields { refuse(:no_such_field) }
       index = @index_of(object)
       @memory.first_field(index) + number
     }
+  }
+}
+
+// Every check of an argument ends here, so that a claim can say when one may fail.
+fn refuse(mistake: Mistake) -> never {
+  match mistake {
+    :no_such_variable => panic("the heap has no such variable")
+    :no_such_field => panic("an object has no such field")
+    :from_another_heap => panic("the object is from another heap")
+    :freed => panic("the object has been freed")
   }
 }
