@@ -236,6 +236,28 @@ spec fn Heap.reports_trace_of(self, before: Heap) -> Bool {
     and outcome.stuck == stuck_in(@counts.all)
 }
 
+// Whether this heap is what a trace makes of `before`.
+spec fn Heap.is_trace_of(self, before: Heap) -> Bool {
+  @memory == before.memory
+    and @counts.places() == before.counts.places()
+    and @is_freshly_traced()
+    and @reports_trace_of(before)
+}
+
+// The report and the stuck counts are as they were, and only `made` has come into use.
+spec fn Heap.only_adds(self, before: Heap, made: Object?) -> Bool {
+  @outcome == before.outcome
+    and @ranking.kept() == before.ranking.kept()
+    and every index, count in before.counts.all {
+      (@counts.all.get(index) == :stuck) == (count is :stuck)
+        and if made?.index == index {
+          count is :free
+        } else {
+          count is not :free or not @is_in_use(index)
+        }
+    }
+}
+
 // Makes a heap whose objects are all free, and whose variables are all empty.
 pub fn Heap.new(config: Config) -> Heap fails TooLarge {
   claim if succeeds { result.reserve == config.reserve and result.traces == 0 }
@@ -306,17 +328,23 @@ pub fn Heap.allocate(edit self, place: Place) -> ignorable Object fails Full {
     @free == 0 and old @free == 0 and (@reserve == 0 or @is_freshly_traced())
   }
 
-  // It makes no count stick, except by tracing.
-  claim if @traces == old @traces {
-    every object, count in @counts.all {
-      count is not :stuck or (old @counts.all).get(object) == :stuck
+  // It takes a free object, and makes no count stick. If it traces, it does so first, and leaves
+  // what the trace found alone.
+  claim if (old self).is_trace_due() {
+    any traced: Heap {
+      traced.is_trace_of(old self) and @only_adds(traced, if succeeds { result } else { none })
     }
+  } else {
+    @only_adds(old self, if succeeds { result } else { none })
   }
 
   if @free < @threshold { @run_trace() }
+  spec ready = self
+  prove not (old self).is_trace_due() or ready.is_trace_of(old self)
 
   // This follows the trace, to catch a field of an object that the trace has freed.
   slot = @slot_of(place)
+  prove @only_adds(ready, none)
   if @free == 0 { fail Full {} }
   proof reachable_objects_are_in_use(self)
 
@@ -327,6 +355,7 @@ pub fn Heap.allocate(edit self, place: Place) -> ignorable Object fails Full {
     note_free_space(@free, @reserve, edit @threshold, edit @most_free)
   }
 
+  prove @only_adds(ready, object_at(index))
   object_at(index)
 }
 
@@ -389,12 +418,7 @@ pub fn Heap.trace_if_low(edit self) -> ignorable Bool {
   claim never panics except [one_more_trace]
   claim result == (old @free < @reserve)
   claim @traces == old @traces + Int(result)
-  claim @memory == old @memory
-  claim if result {
-    @is_freshly_traced() and @reports_trace_of(old self)
-  } else {
-    identical(self, old self)
-  }
+  claim if result { @is_trace_of(old self) } else { identical(self, old self) }
 
   if @free >= @reserve { return false }
   @run_trace()
@@ -428,8 +452,7 @@ pub fn Heap.footprint(self) -> Footprint {
 fn Heap.run_trace(edit self) {
   proved require @free < @reserve
 
-  claim @memory == old @memory and @counts.places() == (old @counts).places()
-  claim @is_freshly_traced() and @reports_trace_of(old self) and @free >= old @free
+  claim @is_trace_of(old self) and @free >= old @free
   claim @reserve == old @reserve and @traces == old @traces + 1
   claim @most_free == @free
 
