@@ -93,15 +93,17 @@ Proved, for a heap of any shape after any calls, whatever you write to an object
 - `allocate`, `get`, `set` and `data` panic if a variable or a field doesn't exist, or an object isn't in use.
   `count` panics if an object's index is past the end of the heap. `get`, `set` and `count` panic for nothing
   else, and `allocate` takes any place that your variables can reach.
+- `footprint` reports 8 bytes of counts for every 21 objects, and the other sizes above.
 - `allocate`, `get`, `set`, `count`, `trace_if_low` and `last_trace` never ask the system for memory.
 
 These claims are in threebit.stet. core/graph.stet defines references and reachability for them, and
 core/layout.stet says which word is which. The proofs know an object by its index, so they can't tell a stale
 handle, or one from another heap, from the object that has that index now.
 
-Only tested:
-- That `data` takes every object that's in use.
-- The sizes that `footprint` reports, including the three bits an object. The times above are measured.
+Only tested: that `data` takes every object that's in use.
+
+That `footprint` is all the memory that a heap takes was measured by hand, on the largest heap. The times above
+are measured too.
 
 The tests also compare the heap with a plain one on random programs, and with whole counters on 4 million
 objects. The plain heap shares nothing with the code or the claims.

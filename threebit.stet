@@ -260,6 +260,7 @@ spec fn Heap.only_adds(self, before: Heap, made: Object?) -> Bool {
 
 // Makes a heap whose objects are all free, and whose variables are all empty.
 pub fn Heap.new(config: Config) -> Heap fails TooLarge {
+  claim never panics
   claim if succeeds { result.reserve == config.reserve and result.traces == 0 }
   claim if succeeds {
     layout = result.memory.layout()
@@ -442,6 +443,13 @@ pub fn Heap.last_trace(self) -> Report? {
 }
 
 pub fn Heap.footprint(self) -> Footprint {
+  claim never panics
+  claim result.objects == 4 * @memory.layout().size
+
+  // Three bits an object, with 21 to a word, and a table whose size doesn't depend on the objects.
+  claim result.counts == 8 * Int(@memory.objects).ceil_div(21)
+  claim result.table == 24 * @counts.places() + 24
+
   Footprint {
     objects: @memory.bytes(),
     counts: @counts.code_bytes(),

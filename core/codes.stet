@@ -21,7 +21,7 @@ pub type Codes {
   // The same codes as a plain list.
   pub readonly all: ProofOnly<List<Code>>,
 }
-  claim @size <= @words.size * per_word
+  claim @words.size == Int(@size).ceil_div(per_word)
   claim @all.size == @size and packs(@words, @all)
 
 // Every code starts at 0.
