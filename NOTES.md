@@ -28,6 +28,8 @@
 - An allocation in a full heap always traces before it fails, unless the reserve is 0, which turns
   tracing off.
 - An allocation releases what its place held only afterward, so it needs a free object even then.
+- An allocation into a field of a stranded object panics if its trace frees that object. If the field
+  was all that kept that object, the new one is freed with it, before `allocate` returns.
 - Between traces, a count includes references from stranded objects that haven't been freed yet.
 - Whether a count sticks depends on what a `set` leaves, once the old reference is released and the dead
   are freed. So an object that ends with six references doesn't stick, and one that ends with seven can

@@ -30,9 +30,11 @@ fn Both.new(config: Config, seed: u32) -> Both {
 
 fn id_of(object: Object?) -> Int? { Int((try object).index) }
 
-fn Both.any_place(edit self) -> Place {
-  live = @plain.reachable()
-  owner = @rng.choice(@seen.filter(object => live.has(object.index)))
+// Now and then it's a field of a stranded object, unless a trace would free that first.
+fn Both.any_place(edit self, will_trace: Bool = false) -> Place {
+  may_be_stranded = not will_trace and @rng.chance(0.1)
+  owners = if may_be_stranded { Set.of(@plain.objects.keys()) } else { @plain.reachable() }
+  owner = @rng.choice(@seen.filter(object => owners.has(object.index)))
   if owner is some(object) and @config.fields > 0 and @rng.chance(0.6) {
     return :field(object, @rng.below(@config.fields))
   }
@@ -60,20 +62,24 @@ fn Both.set(edit self, target: Object?) {
 }
 
 fn Both.allocate(edit self) {
-  place = @any_place()
+  place = @any_place(will_trace: @plain.is_trace_due())
   made = some(@heap.allocate(place)) catch _ { none }
   if @plain.is_trace_due() { @plain.run_trace() } else if @plain.is_low() { @traces_put_off += 1 }
   expect @heap.traces == @plain.reports.size
 
   expect (made is none) == (@plain.free() == 0)
   object = made else return
-  expect not @plain.objects.has(object.index) and @heap.data(object).all(word => word == 0)
+  expect not @plain.objects.has(object.index)
   @seen.push_unique(object)
 
   data = List.filled_by(@config.data_words, _ => u32.wrap(@rng.next()) >> @rng.below(32))
-  @heap.data(object).copy_from(data)
   @plain.objects[object.index] = PlainObject { data, fields: List.filled(@config.fields, none) }
   @store_plainly(place, object)
+
+  // It's gone already if its place held the last reference to that place's own object.
+  if not @plain.objects.has(object.index) { return }
+  expect @heap.data(object).all(word => word == 0)
+  @heap.data(object).copy_from(data)
 }
 
 fn Both.trace_if_low(edit self) {
