@@ -340,12 +340,12 @@ pub fn Heap.allocate(edit self, place: Place) -> ignorable Object fails Full {
   }
 
   if @free < @threshold { @run_trace() }
-  spec ready = self
-  prove not (old self).is_trace_due() or ready.is_trace_of(old self)
+
+  // This heap is the claim's `traced`.
+  prove not (old self).is_trace_due() or @is_trace_of(old self)
 
   // This follows the trace, to catch a field of an object that the trace has freed.
   slot = @slot_of(place)
-  prove @only_adds(ready, none)
   if @free == 0 { fail Full {} }
   proof reachable_objects_are_in_use(self)
 
@@ -356,7 +356,6 @@ pub fn Heap.allocate(edit self, place: Place) -> ignorable Object fails Full {
     note_free_space(@free, @reserve, edit @threshold, edit @most_free)
   }
 
-  prove @only_adds(ready, object_at(index))
   object_at(index)
 }
 

@@ -37,9 +37,7 @@ pub fn Codes.get(self, object: u32) -> Code {
 
   claim result == @all[object]
 
-  code = code_in(@words[object / per_word], object % per_word)
-  proof unpack(@words, @all, object / per_word, object % per_word)
-  code
+  code_in(@words[object / per_word], object % per_word)
 }
 
 pub fn Codes.set(edit self, object: u32, code: Code) {

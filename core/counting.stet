@@ -246,9 +246,7 @@ pub proof fn sticking_is_sound(
     }
   }
 
-  unfold is_sound(memory, before, vacancies)
   prove targets_of(memory, after) == targets_of(memory, before)
-  still_cover(vacancies, memory, before, [], memory, after, [])
 }
 
 // What a program writes to an object's data can't harm the heap.

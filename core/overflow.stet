@@ -90,10 +90,8 @@ pub inline fn Table.remove(edit self, object: u32) {
 
     proof removal_goes_on(old @buckets, object, emptied(@buckets, gap), gap, at, stop)
     if distance(home(@buckets[at].object, size), at, size) >= distance(gap, at, size) {
-      spec moved = emptied(emptied(@buckets, gap).with_item_at(gap, @buckets[at]), at)
       @buckets[gap] = @buckets[at]
       gap = at
-      prove emptied(@buckets, gap) == moved
     }
 
     at = after(at, size)

@@ -140,8 +140,6 @@ fn add(edit heap: [Tally], tally: Tally) {
     // With the tally in the hole at `at`, only it and its parent may be out of order.
     invariant 0 <= at < heap.size and is_rising(heap.with_item_at(at, tally), at)
 
-    spec before = heap.with_item_at(at, tally)
-    proof rises(before, at)
     heap[at] = heap[(at - 1) / 2]
     at = (at - 1) / 2
   }

@@ -23,11 +23,6 @@ spec fn packs(words: [u64], codes: [Code]) -> Bool {
   }
 }
 
-proof fn unpack(words: [u64], codes: [Code], at: Int, position: Position) {
-  require packs(words, codes), 0 <= at < words.size
-  claim code_in(words[at], position) == (codes.get(at * 21 + position) else 0)
-}
-
 proof fn repack(before: [u64], words: [u64], codes: [Code], object: u32, code: Code) {
   at = object / 21
 

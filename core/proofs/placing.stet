@@ -102,6 +102,4 @@ proof fn placing_is_right(
   claim every object, count in counts { (count is :free) == (before[object] is :free) }
   claim are_true(counts, targets)
   claim are_most_referenced(winners, counts, targets, places)
-
-  unfold are_tallies_of(tallies, before, targets, before.size)
 }

@@ -33,11 +33,6 @@ spec fn is_rising(heap: [Tally], moving: Int) -> Bool {
     and every at in 1..heap.size { at == moving or not heap[parent(at)].comes_before(heap[at]) }
 }
 
-proof fn rises(heap: [Tally], at: Int) {
-  require 0 < at < heap.size, is_rising(heap, at), heap[parent(at)].comes_before(heap[at])
-  claim is_rising(swapped(heap, at, parent(at)), parent(at))
-}
-
 proof fn top_is_weakest(heap: [Tally]) {
   require is_heap(heap)
   claim every at in 0..heap.size { not heap[0].comes_before(heap[at]) }
