@@ -9,6 +9,11 @@
   space was above the reserve, where no trace may start.
 - **Does an object with few references get a spare place in the table?** No. The table is for counts
   of seven or more, so after a trace it holds the most referenced of those, and may have room left.
+- **Should a stale handle always be caught?** Today it panics only until its index is reused, and then it
+  reads and writes the new object. A handle from another heap does the same, if its index is in range.
+  Catching a stale one takes a generation in each object, which is more than the spec's three bits.
+- **Must an object have data?** Today it has at least one word, which the free list and the trace borrow.
+  So a heap of bare pairs pays 32 bits an object for that, which is all that a whole counter would cost.
 
 ## Rules that must always hold
 1. An object that my variables can reach is never freed, and keeps what I stored in it.

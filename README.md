@@ -7,7 +7,7 @@ A Stet package for small runtimes: a fixed-size heap whose reference counts take
 | 0 | In the object's three bits | `:free` |
 | 1 to 6 | In its three bits | `:small(n)` |
 | 7 or more | In a small overflow table | `:spilled(n)` |
-| Reached 7 while the table was full | Nowhere. It stops changing until a trace | `:stuck` |
+| Reached 7 with no place left in the table | Nowhere. It stops changing until a trace | `:stuck` |
 
 Counting frees most objects at once. When free space falls below your reserve, a trace from your
 variables frees what cycles and stuck counts have stranded, recounts the rest, and gives the table's
@@ -50,7 +50,7 @@ variable. Using a freed object panics, but once its index is reused, the old han
 | `allocate(place)` | Puts a new object in a place. It may trace first. Fails with `Full`. |
 | `get(place)`, `set(place, object)` | Read and change a reference. `none` empties a place. |
 | `data(object)` | The object's 32-bit words, to read or change. |
-| `count(object)` | Its count, as in the table above. |
+| `count(object)` | Its count, as in the table above. Only this may be asked of a freed object. |
 | `trace_if_low()` | Traces now if free space is below the reserve. Call it when you can afford a pause. |
 | `last_trace()` | How many objects the latest trace freed and left stuck, and who got the table's places. |
 | `free`, `traces`, `footprint()` | The free objects, the traces so far, and the bytes that each part takes. |
@@ -84,7 +84,8 @@ Proved, for a heap of any shape after any calls, whatever you write to an object
   one that's in the table never does. It then stays stuck until a trace, and its object isn't freed.
 - A trace keeps exactly the reachable objects, and puts back every word that it borrows. The table then holds
   the most referenced, and a count is only stuck if every place went to an object with more references, or
-  as many and a lower index. `last_trace` reports those objects in order, with true totals.
+  as many and a lower index. `last_trace` reports those objects in order, with true totals. All of that
+  holds of an allocation's trace too, which comes before it takes a free object.
 - `free` is the true number of free objects. A trace starts only when that's below your reserve.
   `trace_if_low` always starts one then, and `allocate` does exactly when NOTES.md says.
 - `allocate` fails only if no object is free. Unless the reserve is 0, every object is then reachable.
