@@ -1,19 +1,10 @@
 # Notes
 
 ## Open questions about the spec
-- **Must every dip below the reserve start a trace?** The spec says "only when" and "occasional", so
-  no. A program whose live objects reach into the reserve would otherwise pay for a trace at each
-  allocation. After a trace, allocation also waits until half of the free space has been used.
-- **Do objects differ in size?** The spec doesn't say. All objects of one heap have the same shape,
-  which its owner chooses. With mixed sizes, fragmentation could refuse an allocation while free
-  space was above the reserve, where no trace may start.
-- **Does an object with few references get a spare place in the table?** No. The table is for counts
-  of seven or more, so after a trace it holds the most referenced of those, and may have room left.
-- **Should a stale handle always be caught?** Today it panics only until its index is reused, and then it
-  reads and writes the new object. A handle from another heap does the same, if its index is in range.
-  Catching a stale one takes a generation in each object, which is more than the spec's three bits.
-- **Must an object have data?** Today it has at least one word, which the free list and the trace borrow.
-  So a heap of bare pairs pays 32 bits an object for that, which is all that a whole counter would cost.
+- **May `Report` and `Footprint` gain fields, when old programs have to build unchanged?** I took it that they
+  may, since both have to say more. A program that reads their fields or builds one is unaffected. But a pattern
+  that lists every field now needs a `..`, printing one shows more, and a whole report no longer equals one that
+  was built without `kinds`.
 
 ## Rules that must always hold
 1. An object that my variables can reach is never freed, and keeps what I stored in it.
@@ -22,16 +13,26 @@
 3. A count that isn't stuck is the true number of references, after a trace and between traces.
 4. A trace frees everything that my variables can't reach.
 5. After a trace, the table holds the most referenced objects, and the report names them.
-6. A trace starts only when free space is below the reserve that I chose.
+6. A trace starts only when a kind's free space is below the reserve that I chose for it. An allocation
+   starts one only for its own kind.
 7. Counting costs three bits an object and the fixed table, even during a trace.
+8. No two objects share a word, whatever their kinds. An object only takes room from its own kind, and gives
+   it back there.
+9. An allocation fails only when its own kind has nothing free.
+
+Rules 1 to 5 and 7 are about the whole heap, and take no notice of kinds.
 
 ## Other rules
-- An allocation looks at free space before it takes an object. So the allocation that takes free space
-  below the reserve doesn't trace, and the next one does.
-- After the first trace, an allocation traces only if free space is also down to half of the most that it
-  has been since the last trace. `trace_if_low` doesn't wait for that.
-- An allocation in a full heap always traces before it fails, unless the reserve is 0, which turns
-  tracing off.
+- An allocation looks at its kind's free space before it takes an object. So the allocation that takes it
+  below the reserve doesn't trace, and the next one of that kind does.
+- Once the heap has had any trace, an allocation traces only if its kind's free space is also down to half of
+  the most that it has been since the latest one, whichever kind started that. Otherwise a program whose live
+  objects reach into the reserve would pay for a trace at each allocation. `trace_if_low` doesn't wait for that.
+- `trace_if_low` traces once if any kind is below its reserve, and the lowest-numbered such kind counts as
+  having started it. A kind with fewer objects than its reserve is always below it.
+- An allocation of a kind with nothing free always traces before it fails, unless that kind's reserve is 0.
+  Such a kind never starts a trace, but any trace frees its stranded objects.
+- An allocation of a kind that doesn't exist panics before it can trace.
 - An allocation releases what its place held only afterward, so it needs a free object even then.
 - An allocation into a field of a stranded object panics if its trace frees that object. If the field
   was all that kept that object, the new one is freed with it, before `allocate` returns.
@@ -39,6 +40,11 @@
 - Whether a count sticks depends on what a `set` leaves, once the old reference is released and the dead
   are freed. So an object that ends with six references doesn't stick, and one that ends with seven can
   take a place that the same call vacated.
+- The table's places are only for counts of seven or more, so a trace may leave some of them empty.
 - A count that falls to six gives up its place in the table. The place goes to the next count that
   reaches seven, and never to one that's already stuck.
 - A trace can take a place away, and leave its object stuck. Among equal counts, the lower index wins.
+- A stale handle panics only until its index is reused, and then it reads and writes the new object, which is
+  of the same kind. A handle from another heap names this heap's object, if its index is in range.
+- Every kind has at least one data word, which the free list and the trace borrow.
+- A kind whose single object would be over the limit on size is refused, even if it has no objects.
