@@ -16,13 +16,12 @@ import ./core/handles { object_at }
 import ./core/memory { Memory, max_words, nil }
 import ./core/ranking { Ranking }
 import ./core/recount { are_most_referenced, recount }
+import ./core/shapes { Kind }
 import ./core/vacancies { Vacancies }
 
 pub type Count = counts.Count
+pub type DataWords = shapes.DataWords
 pub type Tally = ranking.Tally
-
-// An object has at least one word of data, which the heap borrows in place of a header.
-pub type DataWords = Size where it >= 1
 
 pub data Config {
   objects: Size,    // How many objects the heap can hold.
@@ -162,7 +161,8 @@ spec fn Heap.is_in_use(self, index: Int) -> Bool {
 spec fn Heap.has_place(self, place: Place) -> Bool {
   match place {
     :variable(_) => @memory.layout().is_variable(@slot(place))
-    :field(object, number) => @is_in_use(object.index) and number < @memory.fields
+    :field(object, number) =>
+      @is_in_use(object.index) and @slot(place) < @memory.layout().end(object.index)
   }
 }
 
@@ -265,8 +265,9 @@ pub fn Heap.new(config: Config) -> Heap fails TooLarge {
   claim if succeeds {
     layout = result.memory.layout()
     layout.objects == config.objects
-      and layout.fields == config.fields
-      and layout.data_words == config.data_words
+      and layout.shapes.size == 1
+      and layout.shapes[0].fields() == config.fields
+      and layout.shapes[0].data_words == config.data_words
       and layout.size == layout.first_variable() + config.variables
       and result.counts.places() == min(config.table_places, config.objects)
   }
@@ -282,11 +283,9 @@ pub fn Heap.new(config: Config) -> Heap fails TooLarge {
   claim fails == (max(object_words, config.objects * object_words + config.variables) > 1 << 31)
 
   Config { objects, variables, reserve, fields, data_words, table_places } = config
-  stride = data_words + fields
-  if stride > max_words or i128(objects) * stride + variables > max_words { fail TooLarge {} }
-
+  kind = Kind { objects, reserve, fields, data_words }
+  words = Memory.new([kind], variables) else fail TooLarge {}
   places = min(table_places, objects)  // Any more could never be used.
-  words = Memory.new(u32(objects), u32(data_words), u32(fields), variables)
   all_free = Counts.new(u32(objects), places)
   proof nothing_is_counted(words, all_free.all)
   Heap {
@@ -513,9 +512,10 @@ fn Heap.slot_of(self, place: Place) -> Size {
       @memory.first_variable() + number
     }
     :field(object, number) => {
-      if number >= @memory.fields { refuse(:no_such_field) }
       index = @index_of(object)
-      @memory.first_field(index) + number
+      slot = @memory.first_field(index) + number
+      if slot >= @memory.end(index) { refuse(:no_such_field) }
+      slot
     }
   }
 }

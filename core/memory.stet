@@ -1,8 +1,9 @@
-// The heap's words. The objects come first, each as its data and then its fields, and the variables
-// come last. A slot is the position of a word. A field or a variable holds an object's number or
-// nil.
+// The heap's words. The objects come first, kind by kind, each as its data and then its fields, and
+// the variables come last. A slot is the position of a word. A field or a variable holds an
+// object's number or nil.
 
-import ./layout { Layout }
+import ./layout { Layout, are_packed }
+import ./shapes { Kind, Shape, last_to_start }
 
 pub const nil: u32 = 0xffff_ffff
 
@@ -11,64 +12,89 @@ pub const max_words = 1 << 31
 
 pub type Memory {
   pub words: List<u32>,
+  pub readonly shapes: List<Shape>,
   pub readonly objects: u32,
-  pub readonly data_words: u32,
-  pub readonly fields: u32,
+  object_words: u32,
 }
-  claim @data_words >= 1 and is_addressable(@objects, @data_words + @fields)
-
-spec fn is_addressable(objects: Int, stride: Int) -> Bool {
-  stride <= max_words and objects * stride <= max_words
-}
+  claim are_packed(@shapes, @objects, @object_words) and @objects <= @object_words <= max_words
 
 pub spec fn Memory.layout(self) -> Layout {
-  Layout { objects: @objects, data_words: @data_words, fields: @fields, size: @words.size }
+  Layout { shapes: @shapes, objects: @objects, object_words: @object_words, size: @words.size }
 }
 
-pub fn Memory.new(objects: u32, data_words: u32, fields: u32, variables: Size) -> Memory {
-  proved require data_words >= 1 and is_addressable(objects, data_words + fields)
+// Returns none if a slot couldn't name every word.
+pub fn Memory.new(kinds: [Kind], variables: Size) -> Memory? {
+  var shapes = List<Shape>(), objects: u32 = 0, object_words: u32 = 0
+  shapes.reserve_exact(kinds.size)
+  for kind in kinds {
+    stride = kind.data_words + kind.fields
+    if stride > max_words or i128(kind.objects) * stride > max_words - object_words { return none }
+    shapes.push(Shape {
+      first: objects,
+      end: objects + u32(kind.objects),
+      first_slot: object_words,
+      data_words: u32(kind.data_words),
+      stride: u32(stride),
+    })
 
-  claim result.objects == objects and result.data_words == data_words and result.fields == fields
-  claim result.words.size == result.layout().first_variable() + variables
-  claim every word in result.words { word == nil }
+    objects += u32(kind.objects)
+    object_words += u32(kind.objects * stride)
+  }
 
-  size = Int(objects) * (data_words + fields) + variables
-  Memory { words: List.filled(size, nil), objects, data_words, fields }
+  if variables > max_words - object_words { return none }
+  Memory { words: List.filled(object_words + variables, nil), shapes, objects, object_words }
+}
+
+pub fn Memory.kind_of(self, object: u32) -> Size {
+  proved require object < @objects
+
+  claim never panics
+  claim result == @layout().kind_of(object)
+
+  last_to_start(@shapes, object, shape => shape.first)
 }
 
 // The slot of an object's first data word. The heap keeps its own links there while the program
 // can't look: once the object is free, and during a trace.
 pub fn Memory.head(self, object: u32) -> Size {
-  proved require object <= @objects
+  proved require object < @objects
 
   claim never panics
   claim result == @layout().head(object)
 
-  object * @stride()
+  shape = @shapes[@kind_of(object)]
+  shape.first_slot + (object - shape.first) * shape.stride
 }
 
 pub fn Memory.first_field(self, object: u32) -> Size {
   proved require object < @objects
 
-  @head(object) + @data_words
+  claim result == @layout().first_field(object)
+
+  @head(object) + @shapes[@kind_of(object)].data_words
 }
 
 // The slot after an object's last field.
 pub fn Memory.end(self, object: u32) -> Size {
   proved require object < @objects
 
-  @head(object) + @stride()
+  claim result == @layout().end(object)
+
+  @head(object) + @shapes[@kind_of(object)].stride
 }
 
 // The object that a field belongs to.
 pub fn Memory.owner(self, slot: u32) -> u32 {
+  proved require slot < @first_variable()
+
   claim never panics
   claim result == @layout().owner(slot)
 
-  slot / @stride()
+  shape = @shapes[last_to_start(@shapes, slot, each => each.first_slot)]
+  shape.first + (slot - shape.first_slot) / shape.stride
 }
 
-pub fn Memory.first_variable(self) -> Size { @head(@objects) }
+pub fn Memory.first_variable(self) -> Size { @object_words }
 
 pub fn Memory.variables(self) -> Int { @words.size - @first_variable() }
 
@@ -102,5 +128,3 @@ pub fn Memory.reset(edit self, object: u32) {
 }
 
 pub fn Memory.bytes(self) -> Int { @words.size * 4 }
-
-fn Memory.stride(self) -> u32 { @data_words + @fields }

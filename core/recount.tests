@@ -1,12 +1,22 @@
 import random
+import ./shapes { Kind }
 
 type Objects = u32 where 1 <= it <= 50
 type Fields = u32 where it <= 9
 type Few = Int where 0 <= it <= 20
 
-// Low numbers are the likeliest, so that some objects are popular and others can't be reached.
+// Up to three kinds share the objects. Low numbers are the likeliest targets, so that some objects
+// are popular and others can't be reached.
 fn random_memory(objects: Objects, fields: Fields, variables: Few, seed: u32) -> Memory {
-  var rng = random.new(seed), memory = Memory.new(objects, 1 + seed % 2, fields, variables)
+  var rng = random.new(seed), kinds = List<Kind>(), left = Int(objects)
+  for _ in 0..rng.below(3) {
+    some_objects = rng.below(left + 1)
+    kinds.push(Kind { objects: some_objects, reserve: 0, fields: rng.below(10), data_words: 3 })
+    left -= some_objects
+  }
+
+  kinds.push(Kind { objects: left, reserve: 0, fields, data_words: 1 + seed % 2 })
+  var memory = Memory.new(kinds, variables) else panic("it's small")
   for edit word in memory.words {
     if rng.chance(0.8) { word = u32(rng.below(rng.below(objects) + 1)) }
   }

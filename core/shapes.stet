@@ -1,0 +1,34 @@
+// Where each kind's objects are. An object has no tag: its index says which kind it is.
+
+// An object has at least one word of data, which the heap borrows in place of a header.
+pub type DataWords = Size where it >= 1
+
+pub data Kind {
+  objects: Size,  // How many objects of this kind the heap can hold.
+  // This kind can start a trace only when fewer of its objects than this are free. With 0, it never
+  // does.
+  reserve: Size,
+  fields: Size = 2,           // The references in each object.
+  data_words: DataWords = 1,  // The 32-bit words of data in each object.
+}
+
+// A kind that has been given its room. It has the objects from `first` up to `end`, and their words
+// follow each other from `first_slot` on.
+pub data Shape { first: u32, end: u32, first_slot: u32, data_words: u32, stride: u32 }
+  where first <= end, 1 <= data_words <= stride
+
+pub fn Shape.objects(self) -> u32 { @end - @first }
+
+pub fn Shape.fields(self) -> u32 { @stride - @data_words }
+
+// The number of the last kind that starts at or before a position. A kind with no objects starts
+// where the next one does, so it's passed over.
+pub inline fn last_to_start(shapes: [Shape], position: u32, start: fn(Shape) -> u32) -> Size {
+  var low = 0, high = shapes.size
+  while high - low > 1 {
+    middle = (low + high) / 2
+    if start(shapes[middle]) <= position { low = middle } else { high = middle }
+  }
+
+  low
+}
