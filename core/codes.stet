@@ -61,20 +61,24 @@ pub fn Codes.clear(edit self) {
   @all = proof_only(zeros(@size))
 }
 
-// Returns the first object whose code is 0. The caller knows that there's none before `from`.
-pub fn Codes.first_zero(self, from: u32) -> u32? {
-  claim if result is some(object) { object < @size and @all[object] == 0 }
+// Returns the first object at or after `from` whose code is 0.
+pub fn Codes.next_zero(self, from: u32) -> u32? {
+  claim if result is some(object) { from <= object < @size and @all[object] == 0 }
   claim every object in from..(result else @size) { object < @size and @all[object] != 0 }
 
+  var skipped: Position = from % per_word
   for at in Int(from / per_word)..@words.size {
+    invariant skipped == max(from - at * per_word, 0)
     invariant every object in from..min(at * per_word, @size) { @all[object] != 0 }
 
-    found = maximums_in(~@words[at])
-    proof first_zero_in(@words, @all, at)
+    found = maximums_from(~@words[at], skipped)
+    proof first_zero_in(@words, @all, at, skipped)
     if found != 0 {
       object = first_object(at, found)
       return if object < @size { u32(object) } else { none }
     }
+
+    skipped = 0
   }
 
   none
@@ -99,6 +103,23 @@ pub fn Codes.next_maximum(self, from: u32) -> u32? {
   none
 }
 
+// How many of the objects from `from` up to `to` have a code of 0.
+pub fn Codes.zeros_between(self, from: u32, to: u32) -> Int {
+  proved require from <= to <= @size
+
+  claim result == @all[from..to].count(code => code == 0)
+
+  var total = 0, object = Int(from)
+  while object < to {
+    position = object % per_word
+    length = min(per_word - position, to - object)
+    total += zeros_in(@words[object / per_word], position, length)
+    object += length
+  }
+
+  total
+}
+
 pub fn Codes.bytes(self) -> Int { @words.size * 8 }
 
 type Position = Int where 0 <= it < per_word
@@ -120,6 +141,11 @@ fn maximums_in(word: u64) -> u64 { word & (word >> 1) & (word >> 2) & low_bits }
 // The same, without the codes before a position.
 fn maximums_from(word: u64, from: Position) -> u64 {
   maximums_in(word) & (u64.max_value() <<% (3 * from))
+}
+
+// How many of `length` codes are 0, from a position on.
+fn zeros_in(word: u64, from: Position, length: Int) -> Int {
+  ((maximums_in(~word) >> (3 * from)) & ~(u64.max_value() <<% (3 * length))).count_ones()
 }
 
 // The object that owns the lowest bit of `found`, in word number `at`.

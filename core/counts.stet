@@ -96,12 +96,21 @@ pub fn Counts.is_free(self, object: u32) -> Bool {
   @codes.get(object) == 0
 }
 
-// Returns the first free object. The caller knows that there's none before `from`.
-pub fn Counts.first_free(self, from: u32) -> u32? {
-  claim if result is some(object) { object < @all.size and @all[object] is :free }
+// Returns the first free object at or after `from`.
+pub fn Counts.next_free(self, from: u32) -> u32? {
+  claim if result is some(object) { from <= object < @all.size and @all[object] is :free }
   claim every object in from..(result else @all.size) { @all.get(object) != :free }
 
-  @codes.first_zero(from)
+  @codes.next_zero(from)
+}
+
+// How many of the objects from `from` up to `to` are free.
+pub fn Counts.free_between(self, from: u32, to: u32) -> Int {
+  proved require from <= to <= @all.size
+
+  claim result == @all[from..to].count(count => count is :free)
+
+  @codes.zeros_between(from, to)
 }
 
 // Counts a new reference. An object's first one takes it into use, and its seventh may take the

@@ -94,7 +94,7 @@ pub fn Vacancies.pick(edit self, memory: Memory, counts: Counts) -> u32 {
   claim counts.all.get(result) == :free and @cover(memory, counts.all, [result])
 
   if @recycled.pop(memory) is some(index) { return index }
-  @cursor = counts.first_free(@cursor) else panic("a free object is recycled or past the cursor")
+  @cursor = counts.next_free(@cursor) else panic("a free object is recycled or past the cursor")
   @cursor
 }
 

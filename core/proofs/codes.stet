@@ -37,10 +37,12 @@ spec fn first_position(found: u64) -> Int {
   if found == 0 { 21 } else { found.trailing_zeros() / 3 }
 }
 
-proof fn zero_bits(word: u64, position: Position) {
-  first = first_position(maximums_in(~word))
-  claim maximums_in(~word) == 0 or first < 21 by bits
-  claim position > first or (code_in(word, position) == 0) == (position == first) by bits
+proof fn zero_bits(word: u64, from: Position, position: Position) {
+  first = first_position(maximums_from(~word, from))
+  claim maximums_from(~word, from) == 0 or from <= first < 21 by bits
+  claim position < from
+    or position > first
+    or (code_in(word, position) == 0) == (position == first) by bits
 }
 
 proof fn maximum_bits(word: u64, from: Position, position: Position) {
@@ -51,18 +53,18 @@ proof fn maximum_bits(word: u64, from: Position, position: Position) {
     or (code_in(word, position) == 7) == (position == first) by bits
 }
 
-proof fn first_zero_in(words: [u64], codes: [Code], at: Int) {
+proof fn first_zero_in(words: [u64], codes: [Code], at: Int, from: Position) {
   require packs(words, codes), 0 <= at < words.size
 
-  found = maximums_in(~words[at])
+  found = maximums_from(~words[at], from)
   first = at * 21 + first_position(found)
-  claim found == 0 or (first_position(found) < 21 and (codes.get(first) else 0) == 0)
-  claim every object in at * 21..first { (codes.get(object) else 0) != 0 }
+  claim found == 0 or (from <= first_position(found) < 21 and (codes.get(first) else 0) == 0)
+  claim every object in at * 21 + from..first { (codes.get(object) else 0) != 0 }
 
-  if found != 0 { zero_bits(words[at], first_position(found)) }
+  if found != 0 { zero_bits(words[at], from, first_position(found)) }
 
-  prove every object in at * 21..first { (codes.get(object) else 0) != 0 } by {
-    zero_bits(words[at], object - at * 21)
+  prove every object in at * 21 + from..first { (codes.get(object) else 0) != 0 } by {
+    zero_bits(words[at], from, object - at * 21)
   }
 }
 
