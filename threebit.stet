@@ -287,12 +287,13 @@ pub fn Heap.new(config: Config) -> Heap fails TooLarge {
   words = Memory.new([kind], variables) else fail TooLarge {}
   places = min(table_places, objects)  // Any more could never be used.
   all_free = Counts.new(u32(objects), places)
+  all_vacant = Vacancies.new(words)
   proof nothing_is_counted(words, all_free.all)
   Heap {
     memory: words,
     counts: all_free,
     free: objects,
-    vacancies: Vacancies.new(),
+    vacancies: all_vacant,
     reserve,
     threshold: reserve,
     most_free: proof_only(objects),
@@ -348,7 +349,7 @@ pub fn Heap.allocate(edit self, place: Place) -> ignorable Object fails Full {
   if @free == 0 { fail Full {} }
   proof reachable_objects_are_in_use(self)
 
-  index = take_blank(edit @memory, @counts, edit @vacancies)
+  index = take_blank(edit @memory, @counts, edit @vacancies, 0)
   freed = store(edit @memory, edit @counts, edit @vacancies, slot, index)
   @free += freed - 1
   if freed > 1 {
@@ -467,7 +468,7 @@ fn Heap.run_trace(edit self) {
   free = @memory.objects - totals.live
   @outcome = Outcome { free_before: @free, freed: free - @free, stuck: totals.stuck }
   @free = free
-  @vacancies = Vacancies.new()
+  @vacancies.restart(@memory, @counts, free)
   @threshold = threshold_for(@free, @reserve)
   @most_free = proof_only(free)
   @traces = one_more_trace(@traces)

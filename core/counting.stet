@@ -38,11 +38,18 @@ pub spec fn is_sound_with_blank(
     }
 }
 
-// Picks a free object and resets it. The next `store` has to give it its first reference.
-pub fn take_blank(edit memory: Memory, counts: Counts, edit vacancies: Vacancies) -> u32 {
+// Picks a free object of a kind and resets it. The next `store` has to give it its first reference.
+pub fn take_blank(
+  edit memory: Memory,
+  counts: Counts,
+  edit vacancies: Vacancies,
+  kind: Size,
+) -> u32 {
   spec layout = (old memory).layout()
 
-  proved require is_sound(memory, counts.all, vacancies) and free_in(counts.all) > 0
+  proved require is_sound(memory, counts.all, vacancies)
+    and kind < memory.shapes.size
+    and vacancies.free(kind) > 0
 
   claim never panics
   claim counts.all.get(result) == :free
@@ -60,7 +67,7 @@ pub fn take_blank(edit memory: Memory, counts: Counts, edit vacancies: Vacancies
   }
 
   proof unfold is_sound(memory, counts.all, vacancies)
-  blank = vacancies.pick(memory, counts)
+  blank = vacancies.pick(kind, memory, counts)
   memory.reset(blank)
   proof still_cover(vacancies, old memory, counts.all, [blank], memory, counts.all, [blank])
   blank

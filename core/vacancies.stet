@@ -1,9 +1,11 @@
-// Where the free objects are. They're tracked in their own words, and in no memory besides.
+// Where the free objects of each kind are. They're tracked in their own words, and in a few more
+// for each kind.
 
 import ./counts { Count, Counts }
 import ./graph { free_in }
 import ./layout { all_own_their_heads }
 import ./memory { Memory, nil }
+import ./shapes { Shape }
 
 // A stack of dead objects that's linked through their heads.
 pub type Stack { top: u32, pub readonly items: ProofOnly<List<u32>> }
@@ -59,45 +61,79 @@ pub fn Stack.pop(edit self, memory: Memory) -> u32? {
   object
 }
 
-pub type Vacancies { recycled: Stack, cursor: u32 }
+// The free objects of one kind.
+type Pool { recycled: Stack, cursor: u32, free: Size }
 
-// Only free objects are recycled, and each free one is either recycled, or at or after the cursor.
-// That leaves out the `busy` ones, which are on their way into use or out of it.
+// Only free objects of its kind are recycled, and each free one is either recycled, or at or after
+// the cursor. That leaves out the `busy` ones, which are on their way into use or out of it.
+spec fn Pool.covers(self, kind: Int, memory: Memory, counts: [Count], busy: [u32]) -> Bool {
+  opaque
+  shape = memory.shapes.get(kind) else return false
+  @recycled.is_in(memory)
+    and @cursor >= shape.first
+    and (every object in @recycled.items {
+      shape.first <= object < shape.end and is_vacant(counts, busy, object)
+    })
+    and (every object: u32 {
+      object < shape.first
+        or object >= @cursor
+        or object >= shape.end
+        or not is_vacant(counts, busy, object)
+        or @recycled.items.has(object)
+    })
+    and @free == vacant_between(counts, busy, shape.first, shape.end)
+}
+
+// This does for any counts, since the cursor starts before every object of the kind.
+fn Pool.new(shape: Shape, free: Size) -> Pool {
+  Pool { recycled: Stack.new(), cursor: shape.first, free }
+}
+
+pub type Vacancies { pools: List<Pool> }
+
 pub spec fn Vacancies.cover(self, memory: Memory, counts: [Count], busy: [u32]) -> Bool {
   opaque
   counts.size == memory.objects
-    and @recycled.is_in(memory)
-    and (every object in @recycled.items { counts.get(object) == :free and not busy.has(object) })
-    and every object: u32 {
-      object >= @cursor
-        or counts.get(object) != :free
-        or @recycled.items.has(object)
-        or busy.has(object)
-    }
+    and @pools.size == memory.shapes.size
+    and every kind, pool in @pools { pool.covers(kind, memory, counts, busy) }
 }
 
-// These do for any counts, since the cursor starts before every object.
-pub fn Vacancies.new() -> Vacancies {
-  claim result.are_new()
-
-  Vacancies { recycled: Stack.new(), cursor: 0 }
+// For a memory whose objects are all free.
+pub fn Vacancies.new(memory: Memory) -> Vacancies {
+  Vacancies { pools: memory.shapes.map(shape => Pool.new(shape, shape.objects())) }
 }
 
-pub spec fn Vacancies.are_new(self) -> Bool { @recycled.items.is_empty() and @cursor == 0 }
+// Starts again from the counts that a trace has left, of which `free` are free. The first kind has
+// whatever the others don't, so a heap of one kind needs no search.
+pub fn Vacancies.restart(edit self, memory: Memory, counts: Counts, free: Size) {
+  var left = free
+  for kind, shape in reverse memory.shapes {
+    own = if kind == 0 { left } else { counts.free_between(shape.first, shape.end) }
+    @pools[kind] = Pool.new(shape, own)
+    left -= own
+  }
+}
 
-// Picks a free object. The counts are searched only when nothing is recycled, so no object is
-// handed out twice.
-pub fn Vacancies.pick(edit self, memory: Memory, counts: Counts) -> u32 {
-  proved require @cover(memory, counts.all, []) and free_in(counts.all) > 0
+// How many objects of a kind are free.
+pub fn Vacancies.free(self, kind: Size) -> Size { @pools[kind].free }
+
+// Picks a free object of a kind. The counts are searched only when nothing is recycled, so no
+// object is handed out twice.
+pub fn Vacancies.pick(edit self, kind: Size, memory: Memory, counts: Counts) -> u32 {
+  proved require @cover(memory, counts.all, []) and kind < memory.shapes.size and @free(kind) > 0
 
   claim never panics
   claim counts.all.get(result) == :free and @cover(memory, counts.all, [result])
 
-  if @recycled.pop(memory) is some(index) { return index }
-  @cursor = counts.next_free(@cursor) else panic("a free object is recycled or past the cursor")
-  @cursor
+  edit pool = @pools[kind]
+  pool.free -= 1
+  if pool.recycled.pop(memory) is some(index) { return index }
+  pool.cursor =
+    counts.next_free(pool.cursor) else panic("a free object is recycled or past the cursor")
+  pool.cursor
 }
 
+// Gives an object's room back to its own kind.
 pub fn Vacancies.recycle(
   edit self,
   edit memory: Memory,
@@ -112,7 +148,9 @@ pub fn Vacancies.recycle(
   claim never panics
   claim @cover(memory, counts, busy) and differ_in_head(old memory, memory, object)
 
-  @recycled.push(edit memory, object)
+  edit pool = @pools[memory.kind_of(object)]
+  pool.recycled.push(edit memory, object)
+  pool.free += 1
 }
 
 // What the vacancies can ignore: any change to the words of objects that are busy or in use, and to
@@ -141,4 +179,9 @@ pub proof fn still_cover(
 
 pub spec fn is_vacant(counts: [Count], busy: [u32], object: Int) -> Bool {
   counts.get(object) == :free and every other in busy { other != object }
+}
+
+spec fn vacant_between(counts: [Count], busy: [u32], from: Int, to: Int) -> Int {
+  opaque
+  range_list(from, to).count(object => is_vacant(counts, busy, object))
 }
