@@ -2,7 +2,7 @@
 //
 // A count above six spills into a small table, and sticks if the table is full. When free space
 // runs low, a trace recounts everything, and frees what cycles and stuck counts have stranded. The
-// heap takes all of its memory when it's made.
+// heap takes all of its memory when it's made, and may divide it among several kinds of object.
 
 pub module
 
@@ -16,21 +16,27 @@ import ./core/handles { object_at }
 import ./core/memory { Memory, max_words, nil }
 import ./core/ranking { Ranking }
 import ./core/recount { are_most_referenced, recount }
-import ./core/shapes { Kind }
+import ./core/shapes { words_for }
 import ./core/vacancies { Vacancies }
 
 pub type Count = counts.Count
 pub type DataWords = shapes.DataWords
+pub type Kind = shapes.Kind
 pub type Tally = ranking.Tally
 
+pub const max_kinds = 64
+
+const default_table_places = 16
+
+// A heap with one kind of object.
 pub data Config {
   objects: Size,    // How many objects the heap can hold.
   variables: Size,  // How many variables the program has. They're the roots.
   // A trace can start only when fewer objects than this are free. With 0, none does.
   reserve: Size,
-  fields: Size = 2,           // The references in each object.
-  data_words: DataWords = 1,  // The 32-bit words of data in each object.
-  table_places: Size = 16,    // How many counts can be above six without sticking.
+  fields: Size = 2,                           // The references in each object.
+  data_words: DataWords = 1,                  // The 32-bit words of data in each object.
+  table_places: Size = default_table_places,  // How many counts can be above six without sticking.
 }
 
 // Names an object, without counting as a reference to it. It's good for as long as a variable can
@@ -68,26 +74,37 @@ TooLarge is Shown {
   }
 }
 
-// No object is free.
+// There were no kinds, or more than `max_kinds`.
+pub data WrongNumberOfKinds {}
+
+WrongNumberOfKinds is Shown {
+  fn text(self) -> Text { "a heap has 1 to {max_kinds} kinds of object" }
+}
+
+// No object of that kind is free.
 pub data Full {}
 
 Full is Shown {
   fn text(self) -> Text { "the heap is full" }
 }
 
-type Mistake = no_such_variable | no_such_field | from_another_heap | freed
+// When an allocation of one kind has to trace.
+data Trigger {
+  reserve: Size,
+  // The most that was free at the latest trace, or at an allocation of this kind since. Free space
+  // only falls at those allocations, so it has never been above both this and what it is now.
+  peak: Size = 0,
+}
+
+type Mistake = no_such_kind | no_such_variable | no_such_field | from_another_heap | freed
 
 pub type Heap {
   memory: Memory,
   counts: Counts,
-  // How many objects are free.
+  // How many objects are free, of all kinds.
   pub readonly free: Size,
   vacancies: Vacancies,
-  reserve: Size,
-  // An allocation starts a trace if it finds fewer free objects than this.
-  threshold: Size,
-  // The most that free space has been since the latest trace.
-  most_free: ProofOnly<Size>,
+  triggers: List<Trigger>,
   // How many traces have run.
   pub readonly traces: Size = 0,
   outcome: Outcome? = none,
@@ -97,15 +114,19 @@ pub type Heap {
   claim @counts.placed() <= @counts.places()
   // `free` is the true number of free objects.
   claim @free == free_in(@counts.all)
-  claim @threshold <= @reserve
-  claim @free <= @most_free
-  claim @threshold == if @traces == 0 { @reserve } else { min(@reserve, @most_free / 2 + 1) }
+  claim @triggers.size == @memory.shapes.size
+  // `most_free` is the most of a kind that has been free since the latest trace.
   claim every pub method except [data] {
-    earlier = if @traces == old @traces { old @most_free } else { @free_after_trace() }
-    @most_free == max(earlier, @free)
+    every kind in 0..@kinds() {
+      earlier = if @traces == old @traces { (old self).most_free(kind) } else { @peak(kind) }
+      @most_free(kind) == max(earlier, @room(kind))
+    }
   }
   claim every pub method except [data] {
-    @reserve == old @reserve and (@traces == old @traces or old @free < @reserve)
+    every kind in 0..@kinds() { @reserve(kind) == (old self).reserve(kind) }
+  }
+  claim every pub method except [data] {
+    @traces == old @traces or any kind in 0..@kinds() { (old self).is_low(kind) }
   }
   // Only a trace changes a stuck count, or the report.
   claim every pub method except [data] {
@@ -130,7 +151,7 @@ pub type Heap {
       }
     }
   }
-  // The heap's shape and the size of its table never change.
+  // The heap's kinds and the size of its table never change.
   claim every pub method except [data] {
     @memory.layout() == (old @memory).layout() and @counts.places() == (old @counts).places()
   }
@@ -152,6 +173,19 @@ pub proof fn data_is_the_objects_own(heap: Heap, object: Object) {
       and words == heap.memory.words[layout.head(object.index)..layout.first_field(object.index)]
   }
 }
+
+spec fn Heap.kinds(self) -> Int { @memory.shapes.size }
+
+// How many objects of a kind are free, as `free_of` claims.
+spec fn Heap.room(self, kind: Int) -> Int { @vacancies.room(kind) }
+
+spec fn Heap.reserve(self, kind: Int) -> Int { @triggers.get(kind)?.reserve else 0 }
+
+spec fn Heap.peak(self, kind: Int) -> Int { @triggers.get(kind)?.peak else 0 }
+
+spec fn Heap.most_free(self, kind: Int) -> Int { max(@peak(kind), @room(kind)) }
+
+spec fn Heap.is_low(self, kind: Int) -> Bool { @room(kind) < @reserve(kind) }
 
 spec fn Heap.is_in_use(self, index: Int) -> Bool {
   @counts.all.get(index) is some(count) and count is not :free
@@ -213,13 +247,9 @@ spec fn Heap.is_blank(self, object: Object) -> Bool {
   }
 }
 
-// Free space is below the reserve, and after the first trace, down to half of the most it has been.
-spec fn Heap.is_trace_due(self) -> Bool {
-  @free < @reserve and (@traces == 0 or 2 * @free <= @most_free)
-}
-
-spec fn Heap.free_after_trace(self) -> Int {
-  if @outcome is some(outcome) { outcome.free_before + outcome.freed } else { 0 }
+// A kind is below its reserve, and after the first trace, down to half of the most it has had.
+spec fn Heap.is_trace_due(self, kind: Int) -> Bool {
+  @is_low(kind) and (@traces == 0 or 2 * @room(kind) <= @most_free(kind))
 }
 
 // What a trace leaves behind.
@@ -258,35 +288,73 @@ spec fn Heap.only_adds(self, before: Heap, made: Object?) -> Bool {
     }
 }
 
-// Makes a heap whose objects are all free, and whose variables are all empty.
+spec fn are_too_large(kinds: [Kind], variables: Int) -> Bool {
+  words_for(kinds) + variables > 1 << 31
+    or any kind in kinds { kind.data_words + kind.fields > 1 << 31 }
+}
+
+// Whether a heap has just what was asked for, with every object free and every variable empty.
+spec fn Heap.is_new(self, kinds: [Kind], variables: Int, table_places: Int) -> Bool {
+  @memory.layout().is_of(kinds, variables)
+    and @counts.places() == min(table_places, @memory.objects)
+    and (every number, kind in kinds {
+      @reserve(number) == kind.reserve and @room(number) == kind.objects
+    })
+    and @free == @memory.objects
+    and @memory.words.all(word => word == nil)
+    and @traces == 0
+    and @outcome is none
+}
+
+// Makes a heap of one kind, whose objects are all free, and whose variables are all empty.
 pub fn Heap.new(config: Config) -> Heap fails TooLarge {
-  claim never panics
-  claim if succeeds { result.reserve == config.reserve and result.traces == 0 }
-  claim if succeeds {
-    layout = result.memory.layout()
-    layout.objects == config.objects
-      and layout.shapes.size == 1
-      and layout.shapes[0].fields() == config.fields
-      and layout.shapes[0].data_words == config.data_words
-      and layout.size == layout.first_variable() + config.variables
-      and result.counts.places() == min(config.table_places, config.objects)
+  spec only = Kind {
+    objects: config.objects,
+    reserve: config.reserve,
+    fields: config.fields,
+    data_words: config.data_words,
   }
 
-  claim if succeeds {
-    result.free == config.objects
-      and result.memory.words.all(word => word == nil)
-      and result.outcome is none
-  }
+  claim never panics
+  claim if succeeds { result.is_new([only], config.variables, config.table_places) }
 
   spec object_words = config.data_words + config.fields
 
   claim fails == (max(object_words, config.objects * object_words + config.variables) > 1 << 31)
 
   Config { objects, variables, reserve, fields, data_words, table_places } = config
-  kind = Kind { objects, reserve, fields, data_words }
-  words = Memory.new([kind], variables) else fail TooLarge {}
+  empty_heap([Kind { objects, reserve, fields, data_words }], variables, table_places)
+}
+
+// The same, with several kinds, which are numbered from 0. They share the variables and the table.
+pub fn Heap.with_kinds(
+  kinds: [Kind],
+  variables: Size,
+  table_places: Size = default_table_places,
+) -> Heap fails TooLarge | WrongNumberOfKinds {
+  claim never panics
+  claim if not (1 <= kinds.size <= 64) {
+    fails WrongNumberOfKinds
+  } else if are_too_large(kinds, variables) {
+    fails TooLarge
+  } else {
+    succeeds and result.is_new(kinds, variables, table_places)
+  }
+
+  if kinds.is_empty() or kinds.size > max_kinds { fail WrongNumberOfKinds {} }
+  empty_heap(kinds, variables, table_places)
+}
+
+fn empty_heap(kinds: [Kind], variables: Size, table_places: Size) -> Heap fails TooLarge {
+  proved require 1 <= kinds.size <= max_kinds
+
+  claim fails == are_too_large(kinds, variables)
+  claim if succeeds { result.is_new(kinds, variables, table_places) }
+
+  words = Memory.new(kinds, variables) else fail TooLarge {}
+  objects = words.objects
   places = min(table_places, objects)  // Any more could never be used.
-  all_free = Counts.new(u32(objects), places)
+  all_free = Counts.new(objects, places)
   all_vacant = Vacancies.new(words)
   proof nothing_is_counted(words, all_free.all)
   Heap {
@@ -294,27 +362,29 @@ pub fn Heap.new(config: Config) -> Heap fails TooLarge {
     counts: all_free,
     free: objects,
     vacancies: all_vacant,
-    reserve,
-    threshold: reserve,
-    most_free: proof_only(objects),
+    triggers: kinds.map(kind => Trigger { reserve: kind.reserve }),
     ranking: Ranking.new(places),
   }
 }
 
-// Makes an object with empty fields and zeroed data, and puts its first reference in a place. What
-// the place held is released afterward, so it's still there if this fails.
+// Makes an object of a kind, with empty fields and zeroed data, and puts its first reference in a
+// place. What the place held is released afterward, so it's still there if this fails.
 //
 // It may trace first, which frees any object that no variable can reach.
-pub fn Heap.allocate(edit self, place: Place) -> ignorable Object fails Full {
+pub fn Heap.allocate(edit self, place: Place, kind: Size = 0) -> ignorable Object fails Full {
   claim never allocates
   claim never panics except [refuse, one_more_trace]
   claim terminates
-  claim @traces == old @traces + Int((old self).is_trace_due())
-  claim if (old self).is_trace_due() { Heap.run_trace called }
+  claim @traces == old @traces + Int((old self).is_trace_due(kind))
+  claim if (old self).is_trace_due(kind) { Heap.run_trace called }
 
-  // It refuses a place that doesn't exist, and never one that the variables can reach.
-  claim (old self).has_place(place)
-  claim before refuse(_) { not (old self).reaches(place) }
+  // It refuses a kind or a place that doesn't exist, and never a place that the variables can
+  // reach.
+  claim kind < @kinds() and (old self).has_place(place)
+  claim before refuse(_) { kind >= (old self).kinds() or not (old self).reaches(place) }
+
+  // The object is of the kind that was asked for.
+  claim if succeeds { @memory.layout().kind_of(result.index) == kind }
 
   // It never hands out an object that the variables could reach, and it disturbs no other.
   claim if succeeds {
@@ -324,14 +394,17 @@ pub fn Heap.allocate(edit self, place: Place) -> ignorable Object fails Full {
   claim if succeeds { @keeps_words_of(old self, place, result) } else { @memory == old @memory }
   claim if succeeds and @is_in_use(result.index) { @is_blank(result) }
 
-  // It only fails if no object is free. Unless tracing is off, they're then all reachable.
+  // It only fails if no object of its kind is free. Unless the kind never starts a trace, every
+  // object that's in use is then reachable.
   claim if fails {
-    @free == 0 and old @free == 0 and (@reserve == 0 or @is_freshly_traced())
+    @room(kind) == 0
+      and (old self).room(kind) == 0
+      and (@reserve(kind) == 0 or @is_freshly_traced())
   }
 
   // It takes a free object, and makes no count stick. If it traces, it does so first, and leaves
   // what the trace found alone.
-  claim if (old self).is_trace_due() {
+  claim if (old self).is_trace_due(kind) {
     any traced: Heap {
       traced.is_trace_of(old self) and @only_adds(traced, if succeeds { result } else { none })
     }
@@ -339,23 +412,22 @@ pub fn Heap.allocate(edit self, place: Place) -> ignorable Object fails Full {
     @only_adds(old self, if succeeds { result } else { none })
   }
 
-  if @free < @threshold { @run_trace() }
+  if @needs_trace(kind) { @run_trace() }
 
   // This heap is the claim's `traced`.
-  prove not (old self).is_trace_due() or @is_trace_of(old self)
+  prove not (old self).is_trace_due(kind) or @is_trace_of(old self)
 
   // This follows the trace, to catch a field of an object that the trace has freed.
   slot = @slot_of(place)
-  if @free == 0 { fail Full {} }
+  room = @vacancies.free(kind)
+  if room == 0 { fail Full {} }
   proof reachable_objects_are_in_use(self)
 
-  index = take_blank(edit @memory, @counts, edit @vacancies, 0)
+  edit trigger = @triggers[kind]
+  trigger.peak = max(trigger.peak, room)
+  index = take_blank(edit @memory, @counts, edit @vacancies, kind)
   freed = store(edit @memory, edit @counts, edit @vacancies, slot, index)
   @free += freed - 1
-  if freed > 1 {
-    note_free_space(@free, @reserve, edit @threshold, edit @most_free)
-  }
-
   object_at(index)
 }
 
@@ -390,15 +462,13 @@ pub inline fn Heap.set(edit self, place: Place, target: Object?) {
   spec unsettled = @counts.all
   @counts.settle(index)
   proof sticking_is_sound(@memory, unsettled, @counts.all, @vacancies, index)
-  if freed == 0 { return }
   @free += freed
-  note_free_space(@free, @reserve, edit @threshold, edit @most_free)
 }
 
 // An object's data, to read or to change in place. The heap never takes it for a reference.
 pub fn Heap.data(self, object: Object) -> edit [u32] { @memory.data(@index_of(object)) }
 
-// How many variables and fields refer to an object. This alone may be asked of a freed one.
+// How many variables and fields refer to an object. This may be asked of a freed one.
 pub fn Heap.count(self, object: Object) -> Count {
   claim never allocates
   claim never panics except [refuse]
@@ -411,16 +481,40 @@ pub fn Heap.count(self, object: Object) -> Count {
   @counts.get(@index_in_heap(object))
 }
 
-// Traces now if free space is below the reserve, and returns whether it did. A program can call
-// this when it's idle, to take the pause then.
+// The number of an object's kind. This may be asked of a freed one.
+pub fn Heap.kind(self, object: Object) -> Size {
+  claim never allocates
+  claim never panics except [refuse]
+  claim before refuse(_) { object.index >= @memory.objects }
+  claim result == @memory.layout().kind_of(object.index)
+  claim @memory.shapes.get(result) is some(shape) and shape.first <= object.index < shape.end
+
+  @memory.kind_of(@index_in_heap(object))
+}
+
+// How many objects of a kind are free.
+pub fn Heap.free_of(self, kind: Size) -> Size {
+  claim never allocates
+  claim never panics except [refuse]
+  claim before refuse(_) { kind >= @kinds() }
+  claim result == @room(kind)
+  claim @memory.shapes.get(kind) is some(shape)
+    and result == free_in(@counts.all[shape.first..shape.end])
+
+  if kind >= @triggers.size { refuse(:no_such_kind) }
+  @vacancies.free(kind)
+}
+
+// Traces now if any kind is below its reserve, and returns whether it did. A program can call this
+// when it's idle, to take the pause then.
 pub fn Heap.trace_if_low(edit self) -> ignorable Bool {
   claim never allocates
   claim never panics except [one_more_trace]
-  claim result == (old @free < @reserve)
+  claim result == any kind in 0..@kinds() { (old self).is_low(kind) }
   claim @traces == old @traces + Int(result)
   claim if result { @is_trace_of(old self) } else { identical(self, old self) }
 
-  if @free >= @reserve { return false }
+  if @first_low_kind() is none { return false }
   @run_trace()
   true
 }
@@ -456,12 +550,30 @@ pub fn Heap.footprint(self) -> Footprint {
   }
 }
 
-fn Heap.run_trace(edit self) {
-  proved require @free < @reserve
+// After a trace, an allocation waits until half of its kind's free space is used. Otherwise a
+// program that lives near a reserve would trace at almost every allocation, and gain next to
+// nothing each time.
+fn Heap.needs_trace(self, kind: Size) -> Bool {
+  free = @free_of(kind)
+  trigger = @triggers[kind]
+  free < trigger.reserve and (@traces == 0 or free <= trigger.peak / 2)
+}
 
-  claim @is_trace_of(old self) and @free >= old @free
-  claim @reserve == old @reserve and @traces == old @traces + 1
-  claim @most_free == @free
+fn Heap.first_low_kind(self) -> Size? {
+  for kind, trigger in @triggers {
+    if @vacancies.free(kind) < trigger.reserve { return kind }
+  }
+
+  none
+}
+
+fn Heap.run_trace(edit self) {
+  proved require any kind in 0..@kinds() { @is_low(kind) }
+
+  claim @is_trace_of(old self) and @free >= old @free and @traces == old @traces + 1
+  claim every kind in 0..@kinds() {
+    @reserve(kind) == (old self).reserve(kind) and @peak(kind) == @room(kind)
+  }
 
   proof reachable_is_in_use(@memory, @counts.all)
   totals = recount(edit @memory, edit @counts, edit @ranking)
@@ -469,27 +581,12 @@ fn Heap.run_trace(edit self) {
   @outcome = Outcome { free_before: @free, freed: free - @free, stuck: totals.stuck }
   @free = free
   @vacancies.restart(@memory, @counts, free)
-  @threshold = threshold_for(@free, @reserve)
-  @most_free = proof_only(free)
+  for kind, edit trigger in @triggers { trigger.peak = @vacancies.free(kind) }
   @traces = one_more_trace(@traces)
 }
 
 // This is apart so that its overflow can be the only panic that a trace is allowed.
 fn one_more_trace(traces: Size) -> Size { traces + 1 }
-
-fn note_free_space(
-  free: Size,
-  reserve: Size,
-  edit threshold: Size,
-  edit most_free: ProofOnly<Size>,
-) {
-  threshold = max(threshold, threshold_for(free, reserve))
-  most_free = proof_only(max(most_free, free))
-}
-
-// Puts off the next trace until half of the free space is used. Otherwise a program that lives near
-// its reserve would trace at almost every allocation, and gain next to nothing each time.
-fn threshold_for(free: Size, reserve: Size) -> Size { min(reserve, free / 2 + 1) }
 
 fn Heap.index_in_heap(self, object: Object) -> u32 {
   if object.index >= @memory.objects { refuse(:from_another_heap) }
@@ -524,6 +621,7 @@ fn Heap.slot_of(self, place: Place) -> Size {
 // Every check of an argument ends here, so that a claim can say when one may fail.
 fn refuse(mistake: Mistake) -> never {
   match mistake {
+    :no_such_kind => panic("the heap has no such kind")
     :no_such_variable => panic("the heap has no such variable")
     :no_such_field => panic("an object has no such field")
     :from_another_heap => panic("the object is from another heap")

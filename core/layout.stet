@@ -1,6 +1,6 @@
 // What each slot of a Memory is for, in the words that claims use.
 
-import ./shapes { Shape }
+import ./shapes { Kind, Shape, words_for }
 
 pub spec data Layout { shapes: List<Shape>, objects: u32, object_words: u32, size: Size }
   where are_packed(shapes, objects, object_words)
@@ -21,6 +21,15 @@ pub spec fn are_packed(shapes: [Shape], objects: Int, words: Int) -> Bool {
 
 pub spec fn end_slot(shape: Shape) -> Int {
   shape.first_slot + (shape.end - shape.first) * shape.stride
+}
+
+// Whether it has room for just these kinds and variables.
+pub spec fn Layout.is_of(self, kinds: [Kind], variables: Int) -> Bool {
+  @shapes.size == kinds.size
+    and @objects == kinds.sum(kind => kind.objects)
+    and @first_variable() == words_for(kinds)
+    and @size == @first_variable() + variables
+    and every number, kind in kinds { @shapes[number].is_of(kind) }
 }
 
 // There's a slot for all of every object, and a slot's number leaves a spare bit in a word.

@@ -12,14 +12,23 @@ pub data Kind {
   data_words: DataWords = 1,  // The 32-bit words of data in each object.
 }
 
+// The words that all the objects of these kinds take.
+pub spec fn words_for(kinds: [Kind]) -> Int {
+  kinds.sum(kind => kind.objects * (kind.data_words + kind.fields))
+}
+
 // A kind that has been given its room. It has the objects from `first` up to `end`, and their words
 // follow each other from `first_slot` on.
 pub data Shape { first: u32, end: u32, first_slot: u32, data_words: u32, stride: u32 }
   where first <= end, 1 <= data_words <= stride
 
-pub fn Shape.objects(self) -> u32 { @end - @first }
+pub spec fn Shape.is_of(self, kind: Kind) -> Bool {
+  @end - @first == kind.objects
+    and @data_words == kind.data_words
+    and @stride == kind.data_words + kind.fields
+}
 
-pub fn Shape.fields(self) -> u32 { @stride - @data_words }
+pub fn Shape.objects(self) -> u32 { @end - @first }
 
 // The number of the last kind that starts at or before a position. A kind with no objects starts
 // where the next one does, so it's passed over.

@@ -98,6 +98,8 @@ pub spec fn Vacancies.cover(self, memory: Memory, counts: [Count], busy: [u32]) 
     and every kind, pool in @pools { pool.covers(kind, memory, counts, busy) }
 }
 
+pub spec fn Vacancies.room(self, kind: Int) -> Int { @pools.get(kind)?.free else 0 }
+
 // For a memory whose objects are all free.
 pub fn Vacancies.new(memory: Memory) -> Vacancies {
   Vacancies { pools: memory.shapes.map(shape => Pool.new(shape, shape.objects())) }

@@ -10,6 +10,9 @@ type Mistake =
   | allocate_in_stranded
   | store_from_a_larger_heap
   | count_from_a_larger_heap
+  | kind_from_a_larger_heap
+  | allocate_past_the_kinds
+  | free_past_the_kinds
   | past_the_variables
   | past_the_fields
   | past_the_data
@@ -39,6 +42,9 @@ fn make(mistake: Mistake) {
     }
     :store_from_a_larger_heap => heap.set(:variable(0), from_a_larger_heap())
     :count_from_a_larger_heap => _ = heap.count(from_a_larger_heap())
+    :kind_from_a_larger_heap => _ = heap.kind(from_a_larger_heap())
+    :allocate_past_the_kinds => heap.allocate(:variable(1), kind: 1)
+    :free_past_the_kinds => _ = heap.free_of(1)
     :past_the_variables => heap.set(:variable(2), live)
     :past_the_fields => heap.set(:field(live, 2), live)
     :past_the_data => heap.data(live)[1] = 1

@@ -1,0 +1,97 @@
+import sim
+import tasks
+import threebit { Full, Heap, Kind, Object, TooLarge, WrongNumberOfKinds }
+
+const pair = 0
+const string = 2
+const vector = 3
+
+pub fn kind(objects: Size, fields: Size, data_words: Size, reserve: Size) -> Kind {
+  Kind { objects, fields, data_words, reserve }
+}
+
+pub fn free_by_kind(heap: Heap, kinds: Size) -> List<Int> {
+  List.filled_by(kinds, number => heap.free_of(number))
+}
+
+// Pairs, numbers, strings and vectors.
+fn runtime_heap() -> Heap {
+  kinds = [kind(6000, 2, 1, 0), kind(3000, 0, 1, 0), kind(800, 0, 8, 0), kind(200, 16, 1, 0)]
+  Heap.with_kinds(kinds, variables: 10)
+}
+
+test "no object is padded" {
+  heap = runtime_heap()
+  footprint = heap.footprint()
+  expect (footprint.objects, footprint.counts, footprint.table) == (123_240, 3816, 408)
+  expect heap.free == 10_000 and free_by_kind(heap, 4) == [6000, 3000, 800, 200]
+}
+
+test "an object has its own kind's index, data and fields" {
+  var heap = runtime_heap()
+  text = heap.allocate(:variable(0), kind: string)
+  expect heap.kind(text) == string and 9000 <= text.index <= 9799
+  expect heap.data(text) == [0; 8]
+  expect heap.get(:field(heap.allocate(:variable(1), kind: vector), 15)) is none
+  expect heap.kind(heap.allocate(:variable(2))) == pair
+}
+
+fn read_new_field(kind: Size, number: Size) -> Object? {
+  var heap = runtime_heap()
+  heap.get(:field(heap.allocate(:variable(0), kind), number))
+}
+
+test "a field that only another kind has panics, and so does a kind that doesn't exist" {
+  sim.allow_panics(1)
+  (number, field) = each((string, 0), (vector, 16), (pair, 2), (4, 0))
+  expect tasks.isolated(() => read_new_field(number, field)) fails tasks.StopReport { .. }
+}
+
+test "room is never lent between kinds, and goes back to the kind that it came from" {
+  var heap = Heap.with_kinds([kind(2, 2, 1, 0), kind(1, 0, 8, 0)], variables: 2)
+  parent = heap.allocate(:variable(0), kind: 0)
+  child = heap.allocate(:field(parent, 0), kind: 1)
+  expect heap.allocate(:variable(1), kind: 1) fails Full {}
+  expect heap.traces == 0 and free_by_kind(heap, 2) == [1, 0]
+
+  heap.set(:variable(0), none)
+  expect free_by_kind(heap, 2) == [2, 1]
+  expect heap.count(child) == :free and heap.kind(child) == 1
+}
+
+test "a heap has 1 to 64 kinds" {
+  kinds = List.filled(each(0, 65), kind(1, 1, 1, 0))
+  expect Heap.with_kinds(kinds, variables: 1) fails WrongNumberOfKinds {}
+}
+
+test "a chain through 64 kinds is freed" {
+  var heap = Heap.with_kinds(List.filled(64, kind(1, 1, 1, 0)), variables: 1)
+  expect heap.footprint().counts == 32
+
+  var last = heap.allocate(:variable(0))
+  for number in 1..64 { last = heap.allocate(:field(last, 0), kind: number) }
+  expect heap.free == 0
+
+  heap.set(:variable(0), none)
+  expect free_by_kind(heap, 64) == List.filled(64, 1)
+}
+
+test "the limit on size is for all the kinds and variables together" {
+  half = kind(1 << 30, 0, 1, 0)
+  expect Heap.with_kinds([half, half], variables: 1) fails TooLarge {}
+
+  huge = kind(each(0, 1 << 56), 1 << 56, 1 << 56, 0)
+  expect Heap.with_kinds(List.filled(64, huge), variables: 1 << 56) fails TooLarge {}
+}
+
+test "a kind with no reserve never starts a trace, but another kind's frees its stranded objects" {
+  var heap = Heap.with_kinds([kind(1, 1, 1, 0), kind(1, 0, 1, 2)], variables: 1)
+  knot = heap.allocate(:variable(0))
+  heap.set(:field(knot, 0), knot)
+  heap.set(:variable(0), none)
+  expect heap.allocate(:variable(0)) fails Full {}
+  expect heap.traces == 0
+
+  heap.allocate(:variable(0), kind: 1)
+  expect heap.traces == 1 and free_by_kind(heap, 2) == [1, 0]
+}
