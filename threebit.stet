@@ -49,12 +49,17 @@ pub type Place = variable(Size) | field(Object, Size)
 
 // What a trace found. It describes that moment, so an object in it may have been freed since.
 pub data Report {
-  free_before: Size,  // How many objects were free when it started.
-  freed: Size,        // How many stranded objects it freed.
+  free_before: Size,  // How many objects were free when it started, of all kinds.
+  freed: Size,        // How many stranded objects it freed, of all kinds.
   stuck: Size,        // How many counts it left stuck, for want of a place in the table.
   // The objects that got the table's places, most referenced first. A tie goes to the lower index.
   placed: [Tally],
+  started_by: Size = 0,      // The kind that was below its reserve.
+  kinds: [KindReport] = [],  // One for each kind, in order.
 }
+
+// One kind's share of a report's totals.
+pub data KindReport { free_before: Size, freed: Size }
 
 // The bytes that a heap took when it was made.
 pub data Footprint {
@@ -63,7 +68,7 @@ pub data Footprint {
   table: Size,    // The overflow table, and the report of who's in it.
 }
 
-data Outcome { free_before: Size, freed: Size, stuck: Size }
+data Outcome { free_before: Size, freed: Size, stuck: Size, started_by: Size }
 
 // The objects and variables would take more than 2^31 words, which is 8 GiB.
 pub data TooLarge {}
@@ -108,17 +113,23 @@ pub type Heap {
   // How many traces have run.
   pub readonly traces: Size = 0,
   outcome: Outcome? = none,
+  kind_reports: List<KindReport>,
   ranking: Ranking,
 }
   claim is_sound(@memory, @counts.all, @vacancies) and @ranking.places() == @counts.places()
   claim @counts.placed() <= @counts.places()
   // `free` is the true number of free objects.
   claim @free == free_in(@counts.all)
-  claim @triggers.size == @memory.shapes.size
+  claim @triggers.size == @memory.shapes.size and @kind_reports.size == @memory.shapes.size
   // `most_free` is the most of a kind that has been free since the latest trace.
   claim every pub method except [data] {
     every kind in 0..@kinds() {
-      earlier = if @traces == old @traces { (old self).most_free(kind) } else { @peak(kind) }
+      earlier = if @traces == old @traces {
+        (old self).most_free(kind)
+      } else {
+        @free_after_trace(kind)
+      }
+
       @most_free(kind) == max(earlier, @room(kind))
     }
   }
@@ -126,12 +137,13 @@ pub type Heap {
     every kind in 0..@kinds() { @reserve(kind) == (old self).reserve(kind) }
   }
   claim every pub method except [data] {
-    @traces == old @traces or any kind in 0..@kinds() { (old self).is_low(kind) }
+    @traces == old @traces or (@outcome is some(outcome) and (old self).is_low(outcome.started_by))
   }
   // Only a trace changes a stuck count, or the report.
   claim every pub method except [data] {
     if @traces == old @traces {
       @outcome == old @outcome
+        and @kind_reports == old @kind_reports
         and @ranking.kept() == (old @ranking).kept()
         and every object, count in old @counts.all {
           count is not :stuck or @counts.all.get(object) == :stuck
@@ -252,6 +264,10 @@ spec fn Heap.is_trace_due(self, kind: Int) -> Bool {
   @is_low(kind) and (@traces == 0 or 2 * @room(kind) <= @most_free(kind))
 }
 
+spec fn Heap.free_after_trace(self, kind: Int) -> Int {
+  if @kind_reports.get(kind) is some(report) { report.free_before + report.freed } else { 0 }
+}
+
 // What a trace leaves behind.
 spec fn Heap.is_freshly_traced(self) -> Bool {
   (every index in 0..@memory.objects { @is_in_use(index) == is_reachable(@memory, index) })
@@ -264,6 +280,9 @@ spec fn Heap.reports_trace_of(self, before: Heap) -> Bool {
     and outcome.free_before == before.free
     and outcome.freed == @free - before.free
     and outcome.stuck == stuck_in(@counts.all)
+    and every kind, report in @kind_reports {
+      report.free_before == before.room(kind) and report.freed == @room(kind) - before.room(kind)
+    }
 }
 
 // Whether this heap is what a trace makes of `before`.
@@ -277,6 +296,7 @@ spec fn Heap.is_trace_of(self, before: Heap) -> Bool {
 // The report and the stuck counts are as they were, and only `made` has come into use.
 spec fn Heap.only_adds(self, before: Heap, made: Object?) -> Bool {
   @outcome == before.outcome
+    and @kind_reports == before.kind_reports
     and @ranking.kept() == before.ranking.kept()
     and every index, count in before.counts.all {
       (@counts.all.get(index) == :stuck) == (count is :stuck)
@@ -363,6 +383,7 @@ fn empty_heap(kinds: [Kind], variables: Size, table_places: Size) -> Heap fails 
     free: objects,
     vacancies: all_vacant,
     triggers: kinds.map(kind => Trigger { reserve: kind.reserve }),
+    kind_reports: List.filled(kinds.size, KindReport { free_before: 0, freed: 0 }),
     ranking: Ranking.new(places),
   }
 }
@@ -376,7 +397,7 @@ pub fn Heap.allocate(edit self, place: Place, kind: Size = 0) -> ignorable Objec
   claim never panics except [refuse, one_more_trace]
   claim terminates
   claim @traces == old @traces + Int((old self).is_trace_due(kind))
-  claim if (old self).is_trace_due(kind) { Heap.run_trace called }
+  claim if (old self).is_trace_due(kind) { Heap.run_trace called and @outcome?.started_by == kind }
 
   // It refuses a kind or a place that doesn't exist, and never a place that the variables can
   // reach.
@@ -412,7 +433,7 @@ pub fn Heap.allocate(edit self, place: Place, kind: Size = 0) -> ignorable Objec
     @only_adds(old self, if succeeds { result } else { none })
   }
 
-  if @needs_trace(kind) { @run_trace() }
+  if @needs_trace(kind) { @run_trace(kind) }
 
   // This heap is the claim's `traced`.
   prove not (old self).is_trace_due(kind) or @is_trace_of(old self)
@@ -514,8 +535,14 @@ pub fn Heap.trace_if_low(edit self) -> ignorable Bool {
   claim @traces == old @traces + Int(result)
   claim if result { @is_trace_of(old self) } else { identical(self, old self) }
 
-  if @first_low_kind() is none { return false }
-  @run_trace()
+  // The lowest-numbered kind that's low counts as having started it.
+  claim if result {
+    @outcome is some(outcome)
+      and every kind in 0..outcome.started_by { not (old self).is_low(kind) }
+  }
+
+  kind = @first_low_kind() else return false
+  @run_trace(kind)
   true
 }
 
@@ -529,10 +556,12 @@ pub fn Heap.last_trace(self) -> Report? {
       and report.freed == outcome.freed
       and report.stuck == outcome.stuck
       and report.placed == @ranking.kept()
+      and report.started_by == outcome.started_by
+      and report.kinds == @kind_reports
   }
 
-  Outcome { free_before, freed, stuck } = try @outcome
-  Report { free_before, freed, stuck, placed: @ranking.winners() }
+  Outcome { free_before, freed, stuck, started_by } = try @outcome
+  Report { free_before, freed, stuck, placed: @ranking.winners(), started_by, kinds: @kind_reports }
 }
 
 pub fn Heap.footprint(self) -> Footprint {
@@ -567,10 +596,11 @@ fn Heap.first_low_kind(self) -> Size? {
   none
 }
 
-fn Heap.run_trace(edit self) {
-  proved require any kind in 0..@kinds() { @is_low(kind) }
+fn Heap.run_trace(edit self, started_by: Size) {
+  proved require @is_low(started_by)
 
   claim @is_trace_of(old self) and @free >= old @free and @traces == old @traces + 1
+  claim @outcome?.started_by == started_by
   claim every kind in 0..@kinds() {
     @reserve(kind) == (old self).reserve(kind) and @peak(kind) == @room(kind)
   }
@@ -578,9 +608,14 @@ fn Heap.run_trace(edit self) {
   proof reachable_is_in_use(@memory, @counts.all)
   totals = recount(edit @memory, edit @counts, edit @ranking)
   free = @memory.objects - totals.live
-  @outcome = Outcome { free_before: @free, freed: free - @free, stuck: totals.stuck }
+  @outcome = Outcome { free_before: @free, freed: free - @free, stuck: totals.stuck, started_by }
   @free = free
+  for kind, edit report in @kind_reports { report.free_before = @vacancies.free(kind) }
   @vacancies.restart(@memory, @counts, free)
+  for kind, edit report in @kind_reports {
+    report.freed = @vacancies.free(kind) - report.free_before
+  }
+
   for kind, edit trigger in @triggers { trigger.peak = @vacancies.free(kind) }
   @traces = one_more_trace(@traces)
 }

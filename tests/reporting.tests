@@ -1,8 +1,9 @@
-import threebit { Config, Heap, Object, Tally }
+import threebit { Config, Full, Heap, KindReport, Object, Tally }
+import ./kinds { free_by_kind, kind }
 
 // Makes an object, and puts it in each of a range of variables.
-fn shared_by(edit heap: Heap, from: Size, to: Size) -> Object {
-  object = heap.allocate(:variable(from))
+fn shared_by(edit heap: Heap, from: Size, to: Size, of_kind: Size = 0) -> Object {
+  object = heap.allocate(:variable(from), of_kind)
   for number in from..to { heap.set(:variable(number), object) }
   object
 }
@@ -45,4 +46,79 @@ test "counts take 8 bytes for 21 objects, and the table doesn't grow with the he
   footprint = Heap.new(Config { objects: 21 * words, variables: 4, reserve: 1 }).footprint()
   expect footprint.counts == 8 * words and footprint.table == 24 * 16 + 24
   expect footprint.objects == 21 * words * 12 + 4 * 4
+}
+
+test "a heap of one kind reports it as kind 0" {
+  var heap = Heap.new(Config { objects: 100, variables: 2, reserve: 10 })
+  parent = heap.allocate(:variable(0))
+  child = heap.allocate(:field(parent, 0))
+  heap.set(:field(parent, 1), child)
+  expect heap.count(child) == :small(2) and heap.kind(child) == 0
+
+  for _ in 0..100 {
+    knot = heap.allocate(:variable(1))
+    heap.set(:field(knot, 0), knot)
+  }
+
+  report = try heap.last_trace()
+  expect report.freed == 88 and report.started_by == 0
+  expect report.kinds == [KindReport { free_before: 9, freed: 88 }]
+}
+
+test "a trace frees cycles that cross kinds, and reports each kind's share" {
+  var heap = Heap.with_kinds([kind(4, 1, 1, 0), kind(2, 1, 3, 1)], variables: 2)
+  for _ in 0..2 {
+    parent = heap.allocate(:variable(0), kind: 0)
+    child = heap.allocate(:field(parent, 0), kind: 1)
+    heap.set(:field(child, 0), parent)
+    heap.set(:variable(0), none)
+  }
+
+  expect free_by_kind(heap, 2) == [2, 0]
+  heap.allocate(:variable(0), kind: 0)
+  expect heap.traces == 0
+
+  heap.allocate(:variable(1), kind: 1)
+  report = try heap.last_trace()
+  expect heap.traces == 1 and report.started_by == 1
+  expect report.kinds.map(share => (share.free_before, share.freed)) == [(1, 2), (0, 2)]
+  expect (report.free_before, report.freed) == (1, 4) and free_by_kind(heap, 2) == [3, 1]
+}
+
+test "each kind waits for half of its own free space, whichever kind started the latest trace" {
+  var heap = Heap.with_kinds([kind(8, 0, 1, 8), kind(8, 0, 1, 8)], variables: 16)
+  var traced = List<(Int, Int, List<Int>)>()
+  for at, number in [0, 0, 0, 0, 0, 1, 1, 1, 1, 1, 0, 0, 0] {
+    heap.allocate(:variable(at), kind: number)
+    if heap.traces == traced.size { continue }
+    report = try heap.last_trace()
+    traced.push((at + 1, report.started_by, report.kinds.map(share => Int(share.free_before))))
+  }
+
+  expect traced == [(2, 0, [7, 8]), (10, 1, [3, 4]), (13, 0, [1, 3])] and heap.traces == 3
+}
+
+test "the contest for the table ignores kinds, and the first low kind is said to start the trace" {
+  kinds = [kind(1, 0, 1, 0), kind(1, 0, 4, 1), kind(1, 0, 2, 1)]
+  var heap = Heap.with_kinds(kinds, variables: 25, table_places: 1)
+  first = shared_by(edit heap, 0, 7, of_kind: 2)
+  second = shared_by(edit heap, 7, 16, of_kind: 1)
+  third = shared_by(edit heap, 16, 25, of_kind: 0)
+  expect [first, second, third].map(object => heap.count(object)) == [:spilled(7), :stuck, :stuck]
+
+  expect heap.trace_if_low()
+  expect heap.traces == 1 and heap.last_trace()?.started_by == 1
+  expect [first, second, third].map(object => heap.count(object)) == [:stuck, :stuck, :spilled(9)]
+}
+
+test "one low kind is enough for a trace, however much of the others is free" {
+  kinds = [kind(10, 1, 1, 2), kind(0, 1, 1, 0), kind(3, 1, 1, 3)]
+  var heap = Heap.with_kinds(kinds, variables: 2)
+  expect not heap.trace_if_low()
+  expect heap.allocate(:variable(0), kind: 1) fails Full {}
+  expect 10 <= heap.allocate(:variable(0), kind: 2).index <= 12
+  expect heap.traces == 0
+
+  expect heap.trace_if_low()
+  expect heap.last_trace()?.started_by == 2 and heap.free == 12
 }
