@@ -2,8 +2,9 @@
 // step.
 
 import random { Rng }
-import threebit { Config, Count, Heap, Object, Place }
-import ./plain { PlainHeap, PlainObject, PlainReport }
+import threebit { Config, Count, Heap, Kind, Object, Place }
+import ./kinds { free_by_kind, kind }
+import ./plain { PlainHeap, PlainKind, PlainObject, PlainReport }
 
 type Objects = Int where 1 <= it <= 25
 type Variables = Int where 1 <= it <= 24
@@ -11,7 +12,7 @@ type Few = Int where 0 <= it <= 4
 type Reserve = Int where 0 <= it <= 26
 
 type Both {
-  config: Config,
+  kinds: List<Kind>,
   heap: Heap,
   plain: PlainHeap,
   rng: Rng,
@@ -22,10 +23,24 @@ type Both {
 }
 
 fn Both.new(config: Config, seed: u32) -> Both {
-  variables = List<Int?>.filled(config.variables, none)
-  Config { objects, reserve, table_places, .. } = config
-  plain = PlainHeap { capacity: objects, reserve, table_places, variables }
-  Both { config, heap: Heap.new(config), plain, rng: random.new(seed) }
+  Config { objects, variables, reserve, fields, data_words, table_places } = config
+  kinds = [Kind { objects, reserve, fields, data_words }]
+  Both { ..Both.with_kinds(kinds, variables, table_places, seed), heap: Heap.new(config) }
+}
+
+fn Both.with_kinds(kinds: [Kind], variables: Size, table_places: Size, seed: u32) -> Both {
+  plain = PlainHeap {
+    kinds: kinds.map(each => PlainKind { capacity: each.objects, reserve: each.reserve }),
+    table_places,
+    variables: List.filled(variables, none),
+  }
+
+  Both {
+    kinds,
+    heap: Heap.with_kinds(kinds, variables, table_places),
+    plain,
+    rng: random.new(seed),
+  }
 }
 
 fn id_of(object: Object?) -> Int? { Int((try object).index) }
@@ -35,11 +50,12 @@ fn Both.any_place(edit self, will_trace: Bool = false) -> Place {
   may_be_stranded = not will_trace and @rng.chance(0.1)
   owners = if may_be_stranded { Set.of(@plain.objects.keys()) } else { @plain.reachable() }
   owner = @rng.choice(@seen.filter(object => owners.has(object.index)))
-  if owner is some(object) and @config.fields > 0 and @rng.chance(0.6) {
-    return :field(object, @rng.below(@config.fields))
+  if owner is some(object) {
+    fields = @plain.object(object.index).fields.size
+    if fields > 0 and @rng.chance(0.6) { return :field(object, @rng.below(fields)) }
   }
 
-  :variable(@rng.below(@config.variables))
+  :variable(@rng.below(@plain.variables.size))
 }
 
 // Usually one of three favorites, so that they compete for the table. It may be a stranded object.
@@ -62,18 +78,26 @@ fn Both.set(edit self, target: Object?) {
 }
 
 fn Both.allocate(edit self) {
-  place = @any_place(will_trace: @plain.is_trace_due())
-  made = some(@heap.allocate(place)) catch _ { none }
-  if @plain.is_trace_due() { @plain.run_trace() } else if @plain.is_low() { @traces_put_off += 1 }
+  number = @rng.below(@kinds.size)
+  is_due = @plain.is_trace_due(number)
+  place = @any_place(will_trace: is_due)
+  made = some(@heap.allocate(place, number)) catch _ { none }
+  if is_due { @plain.run_trace(number) } else if @plain.is_low(number) { @traces_put_off += 1 }
   expect @heap.traces == @plain.reports.size
 
-  expect (made is none) == (@plain.free() == 0)
+  expect (made is none) == (@plain.free(number) == 0)
   object = made else return
-  expect not @plain.objects.has(object.index)
+  expect not @plain.objects.has(object.index) and @plain.kinds_by_id()[object.index] == number
   @seen.push_unique(object)
 
-  data = List.filled_by(@config.data_words, _ => u32.wrap(@rng.next()) >> @rng.below(32))
-  @plain.objects[object.index] = PlainObject { data, fields: List.filled(@config.fields, none) }
+  Kind { fields, data_words, .. } = @kinds[number]
+  data = List.filled_by(data_words, _ => u32.wrap(@rng.next()) >> @rng.below(32))
+  @plain.objects[object.index] = PlainObject {
+    kind: number,
+    data,
+    fields: List.filled(fields, none),
+  }
+
   @store_plainly(place, object)
 
   // It's gone already if its place held the last reference to that place's own object.
@@ -83,8 +107,9 @@ fn Both.allocate(edit self) {
 }
 
 fn Both.trace_if_low(edit self) {
-  expect @heap.trace_if_low() == @plain.is_low()
-  if @plain.is_low() { @plain.run_trace() }
+  low = List.filled_by(@kinds.size, number => @plain.is_low(number)).find(true)
+  expect @heap.trace_if_low() == (low is not none)
+  if low is some(number) { @plain.run_trace(number) }
 }
 
 fn expected_count(plain: PlainHeap, id: Int) -> Count {
@@ -94,9 +119,13 @@ fn expected_count(plain: PlainHeap, id: Int) -> Count {
 }
 
 fn Both.compare(self) {
-  expect @heap.free == @plain.free() and @heap.traces == @plain.reports.size
+  free = @plain.free_by_kind()
+  expect @heap.free == free.sum() and free_by_kind(@heap, @kinds.size) == free
+  expect @heap.traces == @plain.reports.size
   for number, target in @plain.variables { expect id_of(@heap.get(:variable(number))) == target }
+  kinds_by_id = @plain.kinds_by_id()
   for object in @seen {
+    expect @heap.kind(object) == kinds_by_id[object.index]
     expect @heap.count(object) == expected_count(@plain, object.index)
     twin = @plain.objects.get(object.index) else continue
     expect @heap.data(object) == twin.data
@@ -108,6 +137,8 @@ fn Both.compare(self) {
     freed: last.freed,
     stuck: last.stuck,
     placed: last.placed.map(tally => (Int(tally.object.index), Int(tally.references))),
+    started_by: last.started_by,
+    kinds: last.kinds.map(share => (Int(share.free_before), Int(share.freed))),
   })
 
   expect report == @plain.reports.last()
@@ -154,4 +185,40 @@ test "they agree on when to trace, through a long run that's always below the re
   both.run(5000, asks_for_traces: false)
   expect both.traces_put_off >= 100
   expect both.plain.reports.count(report => report.free_before > 0) >= 10
+}
+
+test "a heap of any kinds agrees with the plain one" (
+  more_kinds: Few,
+  variables: Variables,
+  table_places: Few,
+  seed: u32,
+) {
+  var rng = random.new(seed)
+  kinds = List.filled_by(2 + more_kinds, _ => {
+    objects = rng.below(9)
+    kind(objects, rng.below(5), 1 + rng.below(3), rng.below(objects + 2))
+  })
+
+  var both = Both.with_kinds(kinds, variables, table_places, seed)
+  both.run(300, asks_for_traces: seed % 2 == 0)
+}
+
+test "they agree through a long run in which several kinds start traces and fight over the table" {
+  kinds = [
+    kind(6, 4, 1, 7),
+    kind(0, 3, 2, 0),
+    kind(9, 0, 3, 10),
+    kind(3, 6, 2, 0),
+    kind(8, 3, 1, 6),
+  ]
+  var both = Both.with_kinds(kinds, variables: 20, table_places: 1, seed: 1)
+  both.run(10_000, asks_for_traces: false)
+  reports = both.plain.reports
+  for number in [0, 2, 4] {
+    expect reports.count(report => report.started_by == number) >= 10
+  }
+
+  expect reports.count(report => report.stuck > 0) >= 10
+  expect reports.count(report => report.kinds[3].1 > 0) >= 10
+  expect both.traces_put_off >= 100
 }

@@ -1,30 +1,52 @@
 // A plain heap, written from SPEC.md and NOTES.md. It shares no code with the real one, and keeps
 // no counts: it finds one by looking at every reference there is.
 
-pub data PlainObject { data: List<u32>, fields: List<Int?> }
+pub data PlainObject { kind: Int, data: List<u32>, fields: List<Int?> }
 
-pub data PlainReport { free_before: Int, freed: Int, stuck: Int, placed: List<(Int, Int)> }
+pub data PlainKind { capacity: Int, reserve: Int }
+
+pub data PlainReport {
+  free_before: Int,
+  freed: Int,
+  stuck: Int,
+  placed: List<(Int, Int)>,
+  started_by: Int,
+  kinds: List<(Int, Int)>,  // How many were free before, and how many were freed.
+}
 
 pub data PlainHeap {
-  capacity: Int,
-  reserve: Int,
+  kinds: List<PlainKind>,
   table_places: Size,
   variables: List<Int?>,
   objects: Map<Int, PlainObject> = Map(),
   table: List<Int> = [],
   stuck: List<Int> = [],
   reports: List<PlainReport> = [],
-  // What free space was after the latest trace, and after each store since.
-  free_history: List<Int> = [],
+  // What each kind's free space was after the latest trace, and after each store since.
+  free_history: List<List<Int>> = [],
 }
 
-pub fn PlainHeap.free(self) -> Int { @capacity - @objects.size }
+pub fn PlainHeap.free(self, kind: Int) -> Int {
+  @kinds[kind].capacity - @objects.count((_, object) => object.kind == kind)
+}
 
-pub fn PlainHeap.is_low(self) -> Bool { @free() < @reserve }
+pub fn PlainHeap.free_by_kind(self) -> List<Int> {
+  List.filled_by(@kinds.size, kind => @free(kind))
+}
+
+// The kind of every index, in order.
+pub fn PlainHeap.kinds_by_id(self) -> List<Int> {
+  var all = List<Int>()
+  for number, kind in @kinds { all.grow_by(kind.capacity, number) }
+  all
+}
+
+pub fn PlainHeap.is_low(self, kind: Int) -> Bool { @free(kind) < @kinds[kind].reserve }
 
 // Whether an allocation has to start with a trace.
-pub fn PlainHeap.is_trace_due(self) -> Bool {
-  @is_low() and (@reports.is_empty() or @free_history.any(earlier => 2 * @free() <= earlier))
+pub fn PlainHeap.is_trace_due(self, kind: Int) -> Bool {
+  free = @free(kind)
+  @is_low(kind) and (@reports.is_empty() or @free_history.any(earlier => 2 * free <= earlier[kind]))
 }
 
 pub fn PlainHeap.object(self, id: Int) -> edit PlainObject {
@@ -58,7 +80,7 @@ pub fn PlainHeap.store(edit self, owner: Int?, number: Size, target: Int?) {
     if @table.size < @table_places { @table.push(id) } else { @stuck.push(id) }
   }
 
-  @free_history.push(@free())
+  @free_history.push(@free_by_kind())
 }
 
 fn PlainHeap.unreferenced(self) -> Int? {
@@ -67,20 +89,23 @@ fn PlainHeap.unreferenced(self) -> Int? {
   @objects.keys().first_where(id => not kept.has(id))
 }
 
-pub fn PlainHeap.run_trace(edit self) {
-  free_before = @free()
+pub fn PlainHeap.run_trace(edit self, started_by: Int) {
+  before = @free_by_kind()
   live = @reachable()
   @objects.retain((id, _) => live.has(id))
-  @free_history = [@free()]
+  after = @free_by_kind()
+  @free_history = [after]
 
   large = @objects.keys().filter(id => @references(id) >= 7).sorted_by(id => (-@references(id), id))
   @table = large.first_items(@table_places).list()
   @stuck = large[@table.size..].list()
   placed = @table.map(id => (id, @references(id)))
   @reports.push(PlainReport {
-    free_before,
-    freed: @free() - free_before,
+    free_before: before.sum(),
+    freed: after.sum() - before.sum(),
     stuck: @stuck.size,
     placed,
+    started_by,
+    kinds: List.filled_by(@kinds.size, kind => (before[kind], after[kind] - before[kind])),
   })
 }
