@@ -207,7 +207,7 @@ spec fn Heap.is_in_use(self, index: Int) -> Bool {
 spec fn Heap.has_place(self, place: Place) -> Bool {
   match place {
     :variable(_) => @memory.layout().is_variable(@slot(place))
-    :field(object, number) =>
+    :field(object, _) =>
       @is_in_use(object.index) and @slot(place) < @memory.layout().end(object.index)
   }
 }
@@ -628,7 +628,7 @@ fn Heap.index_in_heap(self, object: Object) -> u32 {
   object.index
 }
 
-fn Heap.index_of(self, object: Object) -> u32 {
+inline fn Heap.index_of(self, object: Object) -> u32 {
   claim result == object.index and result < @memory.objects and @counts.all[result] is not :free
 
   index = @index_in_heap(object)
@@ -636,7 +636,7 @@ fn Heap.index_of(self, object: Object) -> u32 {
   index
 }
 
-fn Heap.slot_of(self, place: Place) -> Size {
+inline fn Heap.slot_of(self, place: Place) -> Size {
   claim result == @slot(place) and is_held(@memory.layout(), @counts.all, result)
 
   match place {
@@ -645,10 +645,9 @@ fn Heap.slot_of(self, place: Place) -> Size {
       @memory.first_variable() + number
     }
     :field(object, number) => {
-      index = @index_of(object)
-      slot = @memory.first_field(index) + number
-      if slot >= @memory.end(index) { refuse(:no_such_field) }
-      slot
+      extent = @memory.extent(@index_of(object))
+      if number >= extent.end - extent.first_field { refuse(:no_such_field) }
+      extent.first_field + number
     }
   }
 }

@@ -76,7 +76,7 @@ pub fn take_blank(
 // Puts a target in a slot, and returns how many objects that freed. The new target is counted
 // first, since the old one may be all that's keeping it alive. That may leave it in the table's
 // spare place, for `Counts.settle`.
-pub fn store(
+pub inline fn store(
   edit memory: Memory,
   edit counts: Counts,
   edit vacancies: Vacancies,
@@ -195,7 +195,8 @@ fn reclaim(
       and freed + waiting.items.size == free_in(counts.all) - free_in(old counts.all)
     decreases memory.objects - freed
 
-    for slot in memory.first_field(dead)..memory.end(dead) {
+    extent = memory.extent(dead)
+    for slot in extent.first_field..extent.end {
       invariant counts.places() == (old counts).places()
         and only_frees(old memory, old counts.all, memory, counts.all)
       invariant is_draining(memory, counts.all, targets, waiting.items, dead, slot)

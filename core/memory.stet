@@ -2,8 +2,9 @@
 // the variables come last. A slot is the position of a word. A field or a variable holds an
 // object's number or nil.
 
+import hint
 import ./layout { Layout, are_packed }
-import ./shapes { Kind, Shape, last_to_start }
+import ./shapes { Kind, Shape, kind_with_object, kind_with_slot }
 
 pub const nil: u32 = 0xffff_ffff
 
@@ -13,10 +14,16 @@ pub const max_words = 1 << 31
 pub type Memory {
   pub words: List<u32>,
   pub readonly shapes: List<Shape>,
+  // A copy of kind 0's shape, so that a heap of one kind never has to look one up.
+  first: Shape,
   pub readonly objects: u32,
   object_words: u32,
 }
   claim are_packed(@shapes, @objects, @object_words) and @objects <= @object_words <= max_words
+  claim @shapes.get(0) == @first
+
+// Where an object's words are. Its data is from `head` on, and its fields from `first_field` on.
+pub data Extent { head: Size, first_field: Size, end: Size }
 
 pub spec fn Memory.layout(self) -> Layout {
   Layout { shapes: @shapes, objects: @objects, object_words: @object_words, size: @words.size }
@@ -24,6 +31,8 @@ pub spec fn Memory.layout(self) -> Layout {
 
 // Returns none if a slot couldn't name every word.
 pub fn Memory.new(kinds: [Kind], variables: Size) -> Memory? {
+  proved require not kinds.is_empty()
+
   var shapes = List<Shape>(), objects: u32 = 0, object_words: u32 = 0
   shapes.reserve_exact(kinds.size)
   for kind in kinds {
@@ -42,55 +51,65 @@ pub fn Memory.new(kinds: [Kind], variables: Size) -> Memory? {
   }
 
   if variables > max_words - object_words { return none }
-  Memory { words: List.filled(object_words + variables, nil), shapes, objects, object_words }
+  words = List.filled(object_words + variables, nil)
+  Memory { words, first: shapes[0], shapes, objects, object_words }
 }
 
-pub fn Memory.kind_of(self, object: u32) -> Size {
+pub inline fn Memory.kind_of(self, object: u32) -> Size {
   proved require object < @objects
 
   claim never panics
   claim result == @layout().kind_of(object)
 
-  last_to_start(@shapes, object, shape => shape.first)
+  if object < @first.end {
+    0
+  } else {
+    hint.cold_path()
+    kind_with_object(@shapes, object)
+  }
+}
+
+pub inline fn Memory.extent(self, object: u32) -> Extent {
+  spec layout = @layout()
+
+  proved require object < @objects
+
+  claim never panics
+  claim result.head == layout.head(object)
+    and result.first_field == layout.first_field(object)
+    and result.end == layout.end(object)
+
+  if object < @first.end { return extent_at(object * @first.stride, @first) }
+  hint.cold_path()
+  shape = @shapes[kind_with_object(@shapes, object)]
+  extent_at(shape.first_slot + (object - shape.first) * shape.stride, shape)
+}
+
+fn extent_at(head: u32, shape: Shape) -> Extent {
+  Extent { head, first_field: head + shape.data_words, end: head + shape.stride }
 }
 
 // The slot of an object's first data word. The heap keeps its own links there while the program
 // can't look: once the object is free, and during a trace.
-pub fn Memory.head(self, object: u32) -> Size {
+pub inline fn Memory.head(self, object: u32) -> Size {
   proved require object < @objects
 
   claim never panics
   claim result == @layout().head(object)
 
-  shape = @shapes[@kind_of(object)]
-  shape.first_slot + (object - shape.first) * shape.stride
-}
-
-pub fn Memory.first_field(self, object: u32) -> Size {
-  proved require object < @objects
-
-  claim result == @layout().first_field(object)
-
-  @head(object) + @shapes[@kind_of(object)].data_words
-}
-
-// The slot after an object's last field.
-pub fn Memory.end(self, object: u32) -> Size {
-  proved require object < @objects
-
-  claim result == @layout().end(object)
-
-  @head(object) + @shapes[@kind_of(object)].stride
+  @extent(object).head
 }
 
 // The object that a field belongs to.
-pub fn Memory.owner(self, slot: u32) -> u32 {
+pub inline fn Memory.owner(self, slot: u32) -> u32 {
   proved require slot < @first_variable()
 
   claim never panics
   claim result == @layout().owner(slot)
 
-  shape = @shapes[last_to_start(@shapes, slot, each => each.first_slot)]
+  if slot / @first.stride < @first.end { return slot / @first.stride }
+  hint.cold_path()
+  shape = @shapes[kind_with_slot(@shapes, slot)]
   shape.first + (slot - shape.first_slot) / shape.stride
 }
 
@@ -101,7 +120,8 @@ pub fn Memory.variables(self) -> Int { @words.size - @first_variable() }
 pub fn Memory.data(self, object: u32) -> edit [u32] {
   require object < @objects
 
-  @words[@head(object)..@first_field(object)]
+  extent = @extent(object)
+  @words[extent.head..extent.first_field]
 }
 
 // Zeroes an object's data and empties its fields.
@@ -123,8 +143,9 @@ pub fn Memory.reset(edit self, object: u32) {
       }
   }
 
-  @data(object).fill(0)
-  @words[@first_field(object)..@end(object)].fill(nil)
+  Extent { head, first_field, end } = @extent(object)
+  @words[head..first_field].fill(0)
+  @words[first_field..end].fill(nil)
 }
 
 pub fn Memory.bytes(self) -> Int { @words.size * 4 }

@@ -1,9 +1,10 @@
 type Few = Int where 0 <= it <= 3
 
 test "the objects of any kinds fill the words in order, with no gaps" (
-  sizes: List<(Few, Few, Few)>,
+  first: (Few, Few, Few),
+  others: List<(Few, Few, Few)>,
 ) {
-  kinds = sizes.map(((objects, fields, extra)) => {
+  kinds = ([first] + others).map(((objects, fields, extra)) => {
     Kind { objects, reserve: 0, fields, data_words: 1 + extra }
   })
 
@@ -13,7 +14,8 @@ test "the objects of any kinds fill the words in order, with no gaps" (
     for _ in 0..kind.objects {
       end = slot + kind.data_words + kind.fields
       expect memory.kind_of(object) == number and memory.head(object) == slot
-      expect memory.first_field(object) == slot + kind.data_words and memory.end(object) == end
+      expect memory.extent(object)
+        == Extent { head: slot, first_field: slot + kind.data_words, end }
       for word in slot..end { expect memory.owner(u32(word)) == object }
       object += 1
       slot = end

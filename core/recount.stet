@@ -240,7 +240,7 @@ fn walk(
 
   // `back` is the field that led to `object`. For now, it holds the field that led to its own
   // object.
-  var object = root, slot = memory.first_field(root), back = nil, found = 1
+  var object = root, extent = memory.extent(root), slot = extent.first_field, back = nil, found = 1
   spec var path: List<Int> = []
   proof reversal_starts(start, chains, root)
   loop {
@@ -248,17 +248,19 @@ fn walk(
     invariant is_counted(memory, counts.all, chains, seen)
     invariant is_scanning(start, counts.all, seen, variable, path, object, slot)
     invariant is_reversed(start, chains, path, object) and back == (path.last() else nil)
+    invariant extent.end == layout.end(object)
     invariant found == free_in(old counts.all) - free_in(counts.all) + 1
     decreases (free_in(counts.all), path.size, layout.end(object) - slot)
 
     spec (counts_before, seen_before, chains_before) = (counts.all, seen, chains)
-    if slot == memory.end(object) {
+    if slot == extent.end {
       proof object_is_finished(start, counts.all, seen, variable, path, object)
       proof goes_up(start, chains, path, object)
       if back == nil { return found }
       field = back
       back = swap_field(edit memory, field, object, edit chains, proof_only(counts.all), seen)
       object = memory.owner(field)
+      extent = memory.extent(object)
       slot = field + 1
       spec path = path[..path.size - 1]
       continue
@@ -277,7 +279,8 @@ fn walk(
       spec path = path + [slot]
       back = u32(slot)
       object = child
-      slot = memory.first_field(child)
+      extent = memory.extent(child)
+      slot = extent.first_field
       found += 1
     } else {
       slot += 1

@@ -36,7 +36,8 @@ fn true_counts(memory: Memory) -> List<Int> {
     if object == nil { continue }
     references[object] += 1
     if references[object] == 1 {
-      waiting.extend(memory.words[memory.first_field(object)..memory.end(object)])
+      extent = memory.extent(object)
+      waiting.extend(memory.words[extent.first_field..extent.end])
     }
   }
 

@@ -1,5 +1,7 @@
 // Where each kind's objects are. An object has no tag: its index says which kind it is.
 
+import hint
+
 // An object has at least one word of data, which the heap borrows in place of a header.
 pub type DataWords = Size where it >= 1
 
@@ -30,9 +32,19 @@ pub spec fn Shape.is_of(self, kind: Kind) -> Bool {
 
 pub fn Shape.objects(self) -> u32 { @end - @first }
 
+pub fn kind_with_object(shapes: [Shape], object: u32) -> Size {
+  hint.no_inline()
+  last_to_start(shapes, object, shape => shape.first)
+}
+
+pub fn kind_with_slot(shapes: [Shape], slot: u32) -> Size {
+  hint.no_inline()
+  last_to_start(shapes, slot, shape => shape.first_slot)
+}
+
 // The number of the last kind that starts at or before a position. A kind with no objects starts
 // where the next one does, so it's passed over.
-pub inline fn last_to_start(shapes: [Shape], position: u32, start: fn(Shape) -> u32) -> Size {
+inline fn last_to_start(shapes: [Shape], position: u32, start: fn(Shape) -> u32) -> Size {
   var low = 0, high = shapes.size
   while high - low > 1 {
     middle = (low + high) / 2

@@ -62,7 +62,7 @@ pub fn Stack.pop(edit self, memory: Memory) -> u32? {
 }
 
 // The free objects of one kind.
-type Pool { recycled: Stack, cursor: u32, free: Size }
+type Pool { recycled: Stack, cursor: u32, free: u32 }
 
 // Only free objects of its kind are recycled, and each free one is either recycled, or at or after
 // the cursor. That leaves out the `busy` ones, which are on their way into use or out of it.
@@ -85,7 +85,7 @@ spec fn Pool.covers(self, kind: Int, memory: Memory, counts: [Count], busy: [u32
 }
 
 // This does for any counts, since the cursor starts before every object of the kind.
-fn Pool.new(shape: Shape, free: Size) -> Pool {
+fn Pool.new(shape: Shape, free: u32) -> Pool {
   Pool { recycled: Stack.new(), cursor: shape.first, free }
 }
 
@@ -111,7 +111,7 @@ pub fn Vacancies.restart(edit self, memory: Memory, counts: Counts, free: Size) 
   var left = free
   for kind, shape in reverse memory.shapes {
     own = if kind == 0 { left } else { counts.free_between(shape.first, shape.end) }
-    @pools[kind] = Pool.new(shape, own)
+    @pools[kind] = Pool.new(shape, u32(own))
     left -= own
   }
 }
