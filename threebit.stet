@@ -63,10 +63,14 @@ pub data KindReport { free_before: Size, freed: Size }
 
 // The bytes that a heap took when it was made.
 pub data Footprint {
-  objects: Size,  // The objects' data and fields, and the variables.
-  counts: Size,   // Three bits an object.
-  table: Size,    // The overflow table, and the report of who's in it.
+  objects: Size,                 // The objects' data and fields, and the variables.
+  counts: Size,                  // Three bits an object.
+  table: Size,                   // The overflow table, and the report of who's in it.
+  kinds: Size = bytes_per_kind,  // A fixed amount for each kind.
 }
+
+// A kind's Shape, its pool of vacancies, its Trigger and its KindReport.
+const bytes_per_kind = 20 + 12 + 16 + 16
 
 data Outcome { free_before: Size, freed: Size, stuck: Size, started_by: Size }
 
@@ -571,11 +575,13 @@ pub fn Heap.footprint(self) -> Footprint {
   // Three bits an object, with 21 to a word, and a table whose size doesn't depend on the objects.
   claim result.counts == 8 * Int(@memory.objects).ceil_div(21)
   claim result.table == 24 * @counts.places() + 24
+  claim result.kinds == 64 * @kinds()
 
   Footprint {
     objects: @memory.bytes(),
     counts: @counts.code_bytes(),
     table: @counts.table_bytes() + @ranking.bytes(),
+    kinds: @memory.shapes.size * bytes_per_kind,
   }
 }
 

@@ -1,6 +1,6 @@
 import sim
 import tasks
-import threebit { Full, Heap, Kind, Object, TooLarge, WrongNumberOfKinds }
+import threebit { Footprint, Full, Heap, Kind, Object, TooLarge, WrongNumberOfKinds }
 
 const pair = 0
 const string = 2
@@ -24,7 +24,17 @@ test "no object is padded" {
   heap = runtime_heap()
   footprint = heap.footprint()
   expect (footprint.objects, footprint.counts, footprint.table) == (123_240, 3816, 408)
+  expect footprint.kinds == 4 * 64
   expect heap.free == 10_000 and free_by_kind(heap, 4) == [6000, 3000, 800, 200]
+}
+
+test "the footprint is all the memory that a heap asks for" {
+  kinds = List.filled(each(1, 3, 64), kind(100, 3, 2, 1))
+  Footprint { objects, counts, table, kinds: fixed } = Heap.with_kinds(kinds, 10).footprint()
+  allocated = sim.bytes_allocated(() => _ = Heap.with_kinds(kinds, 10))
+
+  // Each kind has a ProofOnly field, which takes 4 bytes in a test and none in a built program.
+  expect allocated == objects + counts + table + fixed + 4 * kinds.size
 }
 
 test "an object has its own kind's index, data and fields" {
