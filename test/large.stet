@@ -1,8 +1,8 @@
-// Checks a large heap against a whole counter for each object, and times each stage. An argument
-// sets the number of objects.
+// Checks a large heap against a whole counter for each object, and times each stage. It does that
+// with one kind and with 64. An argument sets the number of objects.
 
 import random
-import threebit { Config, Heap, Object, Place }
+import threebit { Heap, Kind, Object, Place, max_kinds }
 
 const table_places = 256
 const list: Place = :variable(0)
@@ -21,10 +21,17 @@ fn timed<E>(title: Str, objects: Int, work: fn() fails E) {
   Console.print("{title}: {(nanoseconds / F64(objects)).to_fixed(1)} ns an object")
 }
 
-// Each object's first field leads to the one before it, and its data is its position.
-fn fill_with_a_list(edit heap: Heap, edit objects: List<Object>) {
+fn next_kind(kind: Size, kinds: Size) -> Size {
+  if kind + 1 == kinds { 0 } else { kind + 1 }
+}
+
+// Each object's first field leads to the one before it, and its data is its position. The kinds
+// take turns.
+fn fill_with_a_list(edit heap: Heap, kinds: Size, edit objects: List<Object>) {
+  var kind = 0
   while heap.free > 0 {
-    object = heap.allocate(scratch)
+    object = heap.allocate(scratch, kind)
+    kind = next_kind(kind, kinds)
     heap.data(object)[0] = u32(objects.size)
     heap.set(:field(object, 0), heap.get(list))
     heap.set(list, object)
@@ -61,23 +68,30 @@ fn verify_trace(heap: Heap, objects: [Object], references: [u32]) {
   verify(stuck == report.stuck, "stuck counts")
 }
 
-fn main() {
-  size = match Env.args() {
-    [] => 4_000_000
-    [number] => number.to_int() else 0
-    else => 0
-  }
+// The kinds share the objects as evenly as they can, and differ in their fields and data.
+fn check(size: Size, kinds: Size) {
+  Console.print("With {kinds.with_noun("kind", "kinds")}")
+  shares = List.filled_by(kinds, kind => Kind {
+    objects: (size - kind).ceil_div(kinds),
+    reserve: 1,
+    fields: 2 + kind % 2,
+    data_words: 1 + kind % 3,
+  })
 
-  verify(size >= 2, "the argument should be a number of objects, from 2 up")
-  var heap = Heap.new(Config { objects: size, variables: 2, reserve: 1, table_places })
+  var heap = Heap.with_kinds(shares, variables: 2, table_places)
   var objects = List<Object>()
   objects.reserve(size)
 
   timed("Allocate and free", size, () => {
-    for _ in 0..size { heap.allocate(scratch) }
+    var kind = 0
+    for _ in 0..size {
+      heap.allocate(scratch, kind)
+      kind = next_kind(kind, kinds)
+    }
   })
 
-  timed("Build a list", size, () => fill_with_a_list(edit heap, edit objects))
+  heap.set(scratch, none)
+  timed("Build a list", size, () => fill_with_a_list(edit heap, kinds, edit objects))
   timed("Trace the list", size, () => verify(heap.trace_if_low(), "a full heap is low"))
   timed("Share at random", size, () => add_shared_references(edit heap, objects))
 
@@ -91,11 +105,28 @@ fn main() {
 
   heap.set(list, none)
   timed("Strand cycles, with their traces", 2 * size, () => {
+    var kind = 0
     for _ in 0..2 * size {
-      object = heap.allocate(scratch)
+      object = heap.allocate(scratch, kind)
       heap.set(:field(object, 0), object)
+      kind = next_kind(kind, kinds)
     }
   })
 
-  verify(heap.last_trace()?.freed == size - 1, "all but the newest cycle is freed")
+  report = heap.last_trace() else fail Wrong { what: "there was no trace" }
+  verify(report.kinds.sum(share => share.freed) == report.freed, "the kinds' shares")
+  verify(report.freed == size - 1 - report.free_before, "all but the newest cycle is freed")
+  verify(report.kinds[report.started_by].free_before == 0, "a full kind started the trace")
+}
+
+fn main() {
+  size = match Env.args() {
+    [] => 4_000_000
+    [number] => number.to_int() else 0
+    else => 0
+  }
+
+  verify(size >= 2 * max_kinds, "the argument should be a number of objects, from 128 up")
+  check(size, kinds: 1)
+  check(size, kinds: max_kinds)
 }
