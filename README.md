@@ -47,13 +47,15 @@ variable. Using a freed object panics, but once its index is reused, the old han
 | Call | What it does |
 |-|-|
 | `Heap.new(config)` | Takes all the memory that the heap will use. Fails with `TooLarge` above 8 GiB of objects and variables. |
-| `allocate(place)` | Puts a new object in a place. It may trace first. Fails with `Full`. |
+| `Heap.with_kinds(kinds, variables, table_places)` | The same, with several kinds of object. Fails with `WrongNumberOfKinds` unless there are 1 to 64. |
+| `allocate(place, kind)` | Puts a new object in a place. It's of kind 0 unless you name one. It may trace first. Fails with `Full` if that kind has nothing free. |
 | `get(place)`, `set(place, object)` | Read and change a reference. `none` empties a place. |
 | `data(object)` | The object's 32-bit words, to read or change. |
-| `count(object)` | Its count, as in the table above. Only this may be asked of a freed object. |
-| `trace_if_low()` | Traces now if free space is below the reserve. Call it when you can afford a pause. |
-| `last_trace()` | How many objects the latest trace freed and left stuck, and who got the table's places. |
-| `free`, `traces`, `footprint()` | The free objects, the traces so far, and the bytes that each part takes. |
+| `count(object)`, `kind(object)` | Its count, as in the table above, and its kind's number. Only these may be asked of a freed object. |
+| `trace_if_low()` | Traces now if any kind is below its reserve. Call it when you can afford a pause. |
+| `last_trace()` | How many objects the latest trace freed and left stuck, who got the table's places, and which kind started it. |
+| `free`, `free_of(kind)` | The free objects of all kinds, and of one. |
+| `traces`, `footprint()` | The traces so far, and the bytes that each part takes. |
 
 A `Config` needs `objects`, `variables` and `reserve`, which is in objects. It may also set each object's
 `fields` (2) and `data_words` (1, and no fewer), and `table_places` (16). If reports keep showing stuck
@@ -63,15 +65,58 @@ demo/main.stet shows a trace moving the table's place to the object that deserve
 
     stet build demo/main.stet -o tmp/demo && tmp/demo
 
+## Several kinds of object
+
+A `Config` makes a heap with one kind. If your objects differ in size, list their kinds, and none is padded.
+
+```stet
+import local/threebit { Heap, Kind }
+
+const pair = 0
+const string = 1
+
+fn main() {
+  kinds = [
+    Kind { objects: 100, reserve: 10 },
+    Kind { objects: 20, reserve: 2, fields: 0, data_words: 8 },
+  ]
+
+  var heap = Heap.with_kinds(kinds, variables: 1)
+  Console.print("{heap.footprint().objects} bytes")  // 1844 bytes
+
+  // Each pair holds a string and refers to itself, so only a trace can free them.
+  for _ in 0..20 {
+    knot = heap.allocate(:variable(0), kind: pair)
+    heap.set(:field(knot, 0), knot)
+    name = heap.allocate(:field(knot, 1), kind: string)
+    heap.data(name)[7] = 42
+  }
+
+  Console.print("{heap.free_of(pair)} and {heap.free_of(string)} free")  // 99 and 19 free
+  if heap.last_trace() is some(report) {
+    Console.print("kind {report.started_by} ran low")  // kind 1 ran low
+    Console.print("{report.kinds[string].freed} strings freed")  // 19 strings freed
+  }
+}
+```
+
+A `Kind` has a `Config`'s `objects`, `reserve`, `fields` and `data_words`. Kinds are numbered from 0, and objects'
+indexes run through them in order. They share the variables and the table, any place can refer to any kind, and
+every trace covers them all. But room is never lent between them, and an allocation only looks at its own kind's
+reserve. So if one kind keeps starting traces, enlarge it. A report's `kinds` has each one's `free_before` and `freed`.
+
 ## What it costs
 
-Counts take 8 bytes for every 21 objects, and the table takes 24 bytes a place and 24 more. A field, a
-variable and a data word take 4 bytes each, and there's no header. A trace needs no more: it borrows the
-objects' own words for its stack and its counters, as core/recount.stet explains.
+Counts take 8 bytes for every 21 objects of the whole heap, and the table takes 24 bytes a place and 24 more.
+Each kind takes 64 bytes. A field, a variable and a data word take 4 bytes each, and there's no header or tag.
+A trace needs no more: it borrows the objects' own words for its stack and its counters, as core/recount.stet
+explains.
 
 With 60,000 objects on an x86-64 server, allocating an object and freeing it took about 15 ns, and a trace
 took 5 to 15 ns for each live object. With 4 million objects linked at random, a trace took about 110 ns for
-each. test/large.stet measures these.
+each. Those are for one kind. An object of any kind but 0 is found by a binary search, so put the busiest kind
+first. With 64 kinds used in turn, allocating and freeing took about three times as long, and a trace two to
+ten times. test/large.stet measures these.
 
 ## What's proved, and what's only tested
 
