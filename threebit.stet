@@ -6,7 +6,9 @@
 
 pub module
 
-import ./core/counting { is_sound, sticking_is_sound, store, take_blank }
+import ./core/counting {
+  is_sound, rooms_are_sound, rooms_only_grow, sticking_is_sound, store, take_blank,
+}
 import ./core/counts { Counts }
 import ./core/graph {
   free_in, is_held, is_reachable, nothing_dangles, nothing_is_counted, reachable_is_in_use,
@@ -16,7 +18,7 @@ import ./core/handles { object_at }
 import ./core/memory { Memory, max_words, nil }
 import ./core/ranking { Ranking }
 import ./core/recount { are_most_referenced, recount }
-import ./core/shapes { words_for }
+import ./core/shapes { are_too_large }
 import ./core/vacancies { Vacancies }
 
 pub type Count = counts.Count
@@ -312,11 +314,6 @@ spec fn Heap.only_adds(self, before: Heap, made: Object?) -> Bool {
     }
 }
 
-spec fn are_too_large(kinds: [Kind], variables: Int) -> Bool {
-  words_for(kinds) + variables > 1 << 31
-    or any kind in kinds { kind.data_words + kind.fields > 1 << 31 }
-}
-
 // Whether a heap has just what was asked for, with every object free and every variable empty.
 spec fn Heap.is_new(self, kinds: [Kind], variables: Int, table_places: Int) -> Bool {
   @memory.layout().is_of(kinds, variables)
@@ -379,7 +376,7 @@ fn empty_heap(kinds: [Kind], variables: Size, table_places: Size) -> Heap fails 
   objects = words.objects
   places = min(table_places, objects)  // Any more could never be used.
   all_free = Counts.new(objects, places)
-  all_vacant = Vacancies.new(words)
+  all_vacant = Vacancies.new(words, all_free.all)
   proof nothing_is_counted(words, all_free.all)
   Heap {
     memory: words,
@@ -440,6 +437,7 @@ pub fn Heap.allocate(edit self, place: Place, kind: Size = 0) -> ignorable Objec
   if @needs_trace(kind) { @run_trace(kind) }
 
   // This heap is the claim's `traced`.
+  spec traced = self
   prove not (old self).is_trace_due(kind) or @is_trace_of(old self)
 
   // This follows the trace, to catch a field of an object that the trace has freed.
@@ -452,6 +450,9 @@ pub fn Heap.allocate(edit self, place: Place, kind: Size = 0) -> ignorable Objec
   trigger.peak = max(trigger.peak, room)
   index = take_blank(edit @memory, @counts, edit @vacancies, kind)
   freed = store(edit @memory, edit @counts, edit @vacancies, slot, index)
+  proof rooms_only_grow(
+    traced.memory, traced.counts.all, traced.vacancies, @memory, @counts.all, @vacancies, kind,
+  )
   @free += freed - 1
   object_at(index)
 }
@@ -487,6 +488,15 @@ pub inline fn Heap.set(edit self, place: Place, target: Object?) {
   spec unsettled = @counts.all
   @counts.settle(index)
   proof sticking_is_sound(@memory, unsettled, @counts.all, @vacancies, index)
+  proof rooms_only_grow(
+    old @memory,
+    old @counts.all,
+    old @vacancies,
+    @memory,
+    @counts.all,
+    @vacancies,
+    -1,
+  )
   @free += freed
 }
 
@@ -527,6 +537,7 @@ pub fn Heap.free_of(self, kind: Size) -> Size {
     and result == free_in(@counts.all[shape.first..shape.end])
 
   if kind >= @triggers.size { refuse(:no_such_kind) }
+  proof rooms_are_sound(@memory, @counts.all, @vacancies)
   @vacancies.free(kind)
 }
 
@@ -618,6 +629,15 @@ fn Heap.run_trace(edit self, started_by: Size) {
   @free = free
   for kind, edit report in @kind_reports { report.free_before = @vacancies.free(kind) }
   @vacancies.restart(@memory, @counts, free)
+  proof rooms_only_grow(
+    old @memory,
+    old @counts.all,
+    old @vacancies,
+    @memory,
+    @counts.all,
+    @vacancies,
+    -1,
+  )
   for kind, edit report in @kind_reports {
     report.freed = @vacancies.free(kind) - report.free_before
   }

@@ -111,8 +111,12 @@ pub fn Codes.zeros_between(self, from: u32, to: u32) -> Int {
 
   var total = 0, object = Int(from)
   while object < to {
+    invariant from <= object <= to and total == @all[from..object].count(code => code == 0)
+    decreases to - object
+
     position = object % per_word
     length = min(per_word - position, to - object)
+    proof zeros_are_counted(@words, @all, object, length)
     total += zeros_in(@words[object / per_word], position, length)
     object += length
   }
@@ -123,6 +127,7 @@ pub fn Codes.zeros_between(self, from: u32, to: u32) -> Int {
 pub fn Codes.bytes(self) -> Int { @words.size * 8 }
 
 type Position = Int where 0 <= it < per_word
+type Length = Int where 0 <= it <= per_word
 
 fn code_in(word: u64, position: Position) -> Code { Int((word >> (3 * position)) & max_code) }
 
@@ -144,7 +149,7 @@ fn maximums_from(word: u64, from: Position) -> u64 {
 }
 
 // How many of `length` codes are 0, from a position on.
-fn zeros_in(word: u64, from: Position, length: Int) -> Int {
+fn zeros_in(word: u64, from: Position, length: Length) -> Int {
   ((maximums_in(~word) >> (3 * from)) & ~(u64.max_value() <<% (3 * length))).count_ones()
 }
 

@@ -5,13 +5,17 @@ part proofs/counting
 import ./counts { Count, Counts }
 import ./graph { are_true, free_in, is_held, references, targets_of }
 import ./memory { Memory, nil }
-import ./vacancies { Stack, Vacancies, differ_in_head, still_cover }
+import ./vacancies { Stack, Vacancies, differ_in_head, rooms_are_true, still_cover }
 
 // What holds between any two calls on a heap: the counts are true, and the vacancies are right.
 pub spec fn is_sound(memory: Memory, counts: [Count], vacancies: Vacancies) -> Bool {
   opaque
 
-  claim if result { memory.layout().fits() and counts.size == memory.objects }
+  claim if result {
+    memory.layout().fits()
+      and counts.size == memory.objects
+      and vacancies.kinds() == memory.shapes.size
+  }
 
   memory.layout().fits()
     and counts.size == memory.objects
@@ -54,7 +58,7 @@ pub fn take_blank(
   claim never panics
   claim counts.all.get(result) == :free
     and is_sound_with_blank(memory, counts.all, vacancies, result)
-  claim memory.layout() == layout
+  claim memory.layout() == layout and layout.kind_of(result) == kind
   claim every slot, word in memory.words {
     word
       == if layout.owner(slot) != result {
@@ -255,6 +259,47 @@ pub proof fn sticking_is_sound(
   }
 
   prove targets_of(memory, after) == targets_of(memory, before)
+}
+
+// Each kind's room is the number of its objects that are free.
+pub proof fn rooms_are_sound(memory: Memory, counts: [Count], vacancies: Vacancies) {
+  require is_sound(memory, counts, vacancies)
+  claim every kind, shape in memory.shapes {
+    shape.end <= counts.size and vacancies.room(kind) == free_in(counts[shape.first..shape.end])
+  }
+
+  rooms_are_true(vacancies, memory, counts)
+}
+
+// If only objects of one kind have come into use, every other kind has at least the room that it
+// had.
+pub proof fn rooms_only_grow(
+  before: Memory,
+  counts_before: [Count],
+  vacancies_before: Vacancies,
+  memory: Memory,
+  counts: [Count],
+  vacancies: Vacancies,
+  taken_from: Int,
+) {
+  require is_sound(before, counts_before, vacancies_before), is_sound(memory, counts, vacancies)
+  require memory.layout() == before.layout()
+  require every object, count in counts {
+    count is :free
+      or counts_before[object] is not :free
+      or memory.layout().kind_of(object) == taken_from
+  }
+
+  claim every kind in 0..memory.shapes.size {
+    kind == taken_from or vacancies.room(kind) >= vacancies_before.room(kind)
+  } by {
+    rooms_are_sound(before, counts_before, vacancies_before)
+    rooms_are_sound(memory, counts, vacancies)
+    shape = memory.shapes[kind]
+    if kind != taken_from {
+      frees_only_grow(counts_before, counts, shape.first, shape.end)
+    }
+  }
 }
 
 // What a program writes to an object's data can't harm the heap.

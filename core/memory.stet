@@ -3,8 +3,12 @@
 // object's number or nil.
 
 import hint
-import ./layout { Layout, are_packed }
-import ./shapes { Kind, Shape, kind_with_object, kind_with_slot }
+import ./layout {
+  Layout, are_packed, end_slot, extent_is_right, one_more_is_packed, owner_is_right,
+}
+import ./shapes {
+  Kind, Shape, are_too_large, kind_with_object, kind_with_slot, words_add_up, words_for,
+}
 
 pub const nil: u32 = 0xffff_ffff
 
@@ -33,19 +37,35 @@ pub spec fn Memory.layout(self) -> Layout {
 pub fn Memory.new(kinds: [Kind], variables: Size) -> Memory? {
   proved require not kinds.is_empty()
 
+  claim never panics
+  claim (result is none) == are_too_large(kinds, variables)
+  claim if result is some(memory) {
+    memory.layout().is_of(kinds, variables) and every word in memory.words { word == nil }
+  }
+
   var shapes = List<Shape>(), objects: u32 = 0, object_words: u32 = 0
   shapes.reserve_exact(kinds.size)
-  for kind in kinds {
+  for at, kind in kinds {
+    invariant are_packed(shapes, objects, object_words) and objects <= object_words <= max_words
+    invariant objects == kinds[..at].sum(each => each.objects)
+      and object_words == words_for(kinds[..at])
+    invariant shapes.size == at and every number in 0..at {
+      shapes[number].is_of(kinds[number]) and shapes[number].stride <= max_words
+    }
+
+    proof words_add_up(kinds, at)
     stride = kind.data_words + kind.fields
     if stride > max_words or i128(kind.objects) * stride > max_words - object_words { return none }
-    shapes.push(Shape {
+    shape = Shape {
       first: objects,
       end: objects + u32(kind.objects),
       first_slot: object_words,
       data_words: u32(kind.data_words),
       stride: u32(stride),
-    })
+    }
 
+    proof one_more_is_packed(shapes, shape)
+    shapes.push(shape)
     objects += u32(kind.objects)
     object_words += u32(kind.objects * stride)
   }
@@ -79,9 +99,16 @@ pub inline fn Memory.extent(self, object: u32) -> Extent {
     and result.first_field == layout.first_field(object)
     and result.end == layout.end(object)
 
-  if object < @first.end { return extent_at(object * @first.stride, @first) }
+  proof unfold are_packed(@shapes, @objects, @object_words)
+  if object < @first.end {
+    proof extent_is_right(layout, 0, object)
+    return extent_at(object * @first.stride, @first)
+  }
+
   hint.cold_path()
-  shape = @shapes[kind_with_object(@shapes, object)]
+  kind = kind_with_object(@shapes, object)
+  proof extent_is_right(layout, kind, object)
+  shape = @shapes[kind]
   extent_at(shape.first_slot + (object - shape.first) * shape.stride, shape)
 }
 
@@ -107,9 +134,17 @@ pub inline fn Memory.owner(self, slot: u32) -> u32 {
   claim never panics
   claim result == @layout().owner(slot)
 
-  if slot / @first.stride < @first.end { return slot / @first.stride }
+  proof unfold are_packed(@shapes, @objects, @object_words)
+  if slot / @first.stride < @first.end {
+    proof unfold end_slot(@first)
+    proof owner_is_right(@layout(), 0, slot)
+    return slot / @first.stride
+  }
+
   hint.cold_path()
-  shape = @shapes[kind_with_slot(@shapes, slot)]
+  kind = kind_with_slot(@shapes, slot)
+  proof owner_is_right(@layout(), kind, slot)
+  shape = @shapes[kind]
   shape.first + (slot - shape.first_slot) / shape.stride
 }
 

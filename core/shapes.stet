@@ -19,6 +19,22 @@ pub spec fn words_for(kinds: [Kind]) -> Int {
   kinds.sum(kind => kind.objects * (kind.data_words + kind.fields))
 }
 
+pub proof fn words_add_up(kinds: [Kind], at: Int) {
+  require 0 <= at < kinds.size
+
+  words = kinds[at].objects * (kinds[at].data_words + kinds[at].fields)
+  claim words >= kinds[at].objects
+  claim words_for(kinds[..at]) + words == words_for(kinds[..at + 1]) <= words_for(kinds)
+
+  prove words_for(kinds[at + 1..]) >= 0
+}
+
+// Whether the objects and the variables, or even one object, would take more than 2^31 words.
+pub spec fn are_too_large(kinds: [Kind], variables: Int) -> Bool {
+  words_for(kinds) + variables > 1 << 31
+    or any kind in kinds { kind.data_words + kind.fields > 1 << 31 }
+}
+
 // A kind that has been given its room. It has the objects from `first` up to `end`, and their words
 // follow each other from `first_slot` on.
 pub data Shape { first: u32, end: u32, first_slot: u32, data_words: u32, stride: u32 }
@@ -33,11 +49,25 @@ pub spec fn Shape.is_of(self, kind: Kind) -> Bool {
 pub fn Shape.objects(self) -> u32 { @end - @first }
 
 pub fn kind_with_object(shapes: [Shape], object: u32) -> Size {
+  proved require shapes.first()?.first == 0
+
+  claim never panics
+  claim terminates
+  claim result < shapes.size and shapes[result].first <= object
+  claim result + 1 == shapes.size or object < shapes[result + 1].first
+
   hint.no_inline()
   last_to_start(shapes, object, shape => shape.first)
 }
 
 pub fn kind_with_slot(shapes: [Shape], slot: u32) -> Size {
+  proved require shapes.first()?.first_slot == 0
+
+  claim never panics
+  claim terminates
+  claim result < shapes.size and shapes[result].first_slot <= slot
+  claim result + 1 == shapes.size or slot < shapes[result + 1].first_slot
+
   hint.no_inline()
   last_to_start(shapes, slot, shape => shape.first_slot)
 }
@@ -45,8 +75,14 @@ pub fn kind_with_slot(shapes: [Shape], slot: u32) -> Size {
 // The number of the last kind that starts at or before a position. A kind with no objects starts
 // where the next one does, so it's passed over.
 inline fn last_to_start(shapes: [Shape], position: u32, start: fn(Shape) -> u32) -> Size {
+  proved require shapes.size > 0 and start(shapes[0]) <= position
+
   var low = 0, high = shapes.size
   while high - low > 1 {
+    invariant 0 <= low < high <= shapes.size and start(shapes[low]) <= position
+    invariant high == shapes.size or position < start(shapes[high])
+    decreases high - low
+
     middle = (low + high) / 2
     if start(shapes[middle]) <= position { low = middle } else { high = middle }
   }

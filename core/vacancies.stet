@@ -1,9 +1,11 @@
 // Where the free objects of each kind are. They're tracked in their own words, and in a few more
 // for each kind.
 
+part proofs/vacancies
+
 import ./counts { Count, Counts }
 import ./graph { free_in }
-import ./layout { all_own_their_heads }
+import ./layout { all_own_their_heads, are_packed }
 import ./memory { Memory, nil }
 import ./shapes { Shape }
 
@@ -89,29 +91,83 @@ fn Pool.new(shape: Shape, free: u32) -> Pool {
   Pool { recycled: Stack.new(), cursor: shape.first, free }
 }
 
+// The counts are searched only when nothing is recycled, so no object is handed out twice.
+inline fn Pool.pick(edit self, memory: Memory, counts: Counts, kind: ProofOnly<Int>) -> u32 {
+  proved require @covers(kind, memory, counts.all, []) and @free > 0
+  proved require counts.all.size == memory.objects
+
+  claim never panics
+  claim counts.all.get(result) == :free and @covers(kind, memory, counts.all, [result])
+  claim memory.layout().kind_of(result) == kind
+
+  proof unfold @covers(kind, memory, counts.all, [])
+  spec shape = memory.shapes[kind]
+  proof some_is_vacant(counts.all, [], shape.first, shape.end)
+  object = @recycled.pop(memory) else {
+    @cursor = counts.next_free(@cursor) else panic("a free object is recycled or past the cursor")
+    @cursor
+  }
+
+  prove shape.first <= object < shape.end and is_vacant(counts.all, [], object)
+  proof one_differs(counts.all, [], counts.all, [object], object, shape.first, shape.end)
+  @free -= 1
+  object
+}
+
 pub type Vacancies { pools: List<Pool> }
 
 pub spec fn Vacancies.cover(self, memory: Memory, counts: [Count], busy: [u32]) -> Bool {
   opaque
+
+  claim if result { @kinds() == memory.shapes.size }
+
   counts.size == memory.objects
     and @pools.size == memory.shapes.size
     and every kind, pool in @pools { pool.covers(kind, memory, counts, busy) }
 }
 
+pub spec fn Vacancies.kinds(self) -> Int { @pools.size }
+
 pub spec fn Vacancies.room(self, kind: Int) -> Int { @pools.get(kind)?.free else 0 }
 
 // For a memory whose objects are all free.
-pub fn Vacancies.new(memory: Memory) -> Vacancies {
-  Vacancies { pools: memory.shapes.map(shape => Pool.new(shape, shape.objects())) }
+pub fn Vacancies.new(memory: Memory, counts: ProofOnly<List<Count>>) -> Vacancies {
+  proved require memory.layout().fits() and counts.size == memory.objects
+  proved require every count in counts { count is :free }
+
+  claim never panics
+  claim result.cover(memory, counts, [])
+  claim every kind, shape in memory.shapes { result.room(kind) == shape.end - shape.first }
+
+  pools = memory.shapes.map(shape => Pool.new(shape, shape.objects()))
+  proof unfold are_packed(memory.shapes, memory.objects, memory.first_variable())
+  prove every kind, pool in pools { pool.covers(kind, memory, counts, []) } by {
+    new_pool_covers(pool, kind, memory, counts)
+  }
+
+  Vacancies { pools }
 }
 
 // Starts again from the counts that a trace has left, of which `free` are free. The first kind has
 // whatever the others don't, so a heap of one kind needs no search.
 pub fn Vacancies.restart(edit self, memory: Memory, counts: Counts, free: Size) {
+  proved require memory.layout().fits() and @kinds() == memory.shapes.size
+  proved require counts.all.size == memory.objects and free == free_in(counts.all)
+
+  claim never panics
+  claim @cover(memory, counts.all, [])
+
+  proof unfold are_packed(memory.shapes, memory.objects, memory.first_variable())
   var left = free
   for kind, shape in reverse memory.shapes {
+    invariant @kinds() == memory.shapes.size
+    invariant kind == 0 or left == free_in(counts.all[..memory.shapes[kind - 1].end])
+    invariant every done in kind..@kinds() { @pools[done].covers(done, memory, counts.all, []) }
+
     own = if kind == 0 { left } else { counts.free_between(shape.first, shape.end) }
+    prove own == free_in(counts.all[shape.first..shape.end])
     @pools[kind] = Pool.new(shape, u32(own))
+    proof new_pool_covers(@pools[kind], kind, memory, counts.all)
     left -= own
   }
 }
@@ -119,20 +175,18 @@ pub fn Vacancies.restart(edit self, memory: Memory, counts: Counts, free: Size) 
 // How many objects of a kind are free.
 pub fn Vacancies.free(self, kind: Size) -> Size { @pools[kind].free }
 
-// Picks a free object of a kind. The counts are searched only when nothing is recycled, so no
-// object is handed out twice.
+// Picks a free object of a kind.
 pub fn Vacancies.pick(edit self, kind: Size, memory: Memory, counts: Counts) -> u32 {
   proved require @cover(memory, counts.all, []) and kind < memory.shapes.size and @free(kind) > 0
 
   claim never panics
   claim counts.all.get(result) == :free and @cover(memory, counts.all, [result])
+  claim memory.layout().kind_of(result) == kind
 
-  edit pool = @pools[kind]
-  pool.free -= 1
-  if pool.recycled.pop(memory) is some(index) { return index }
-  pool.cursor =
-    counts.next_free(pool.cursor) else panic("a free object is recycled or past the cursor")
-  pool.cursor
+  proof unfold @cover(memory, counts.all, [])
+  object = @pools[kind].pick(memory, counts, proof_only(kind))
+  proof others_still_cover(old self, memory, counts.all, [], self, memory, [object], object)
+  object
 }
 
 // Gives an object's room back to its own kind.
@@ -150,9 +204,32 @@ pub fn Vacancies.recycle(
   claim never panics
   claim @cover(memory, counts, busy) and differ_in_head(old memory, memory, object)
 
-  edit pool = @pools[memory.kind_of(object)]
+  proof unfold @cover(memory, counts, busy + [object])
+  kind = memory.kind_of(object)
+  edit pool = @pools[kind]
+  proof unfold pool.covers(kind, memory, counts, busy + [object])
+  proof one_differs(
+    counts,
+    busy + [object],
+    counts,
+    busy,
+    object,
+    memory.shapes[kind].first,
+    memory.shapes[kind].end,
+  )
   pool.recycled.push(edit memory, object)
   pool.free += 1
+  prove pool.covers(kind, memory, counts, busy)
+  proof others_still_cover(
+    old self,
+    old memory,
+    counts,
+    busy + [object],
+    self,
+    memory,
+    busy,
+    object,
+  )
 }
 
 // What the vacancies can ignore: any change to the words of objects that are busy or in use, and to
@@ -177,6 +254,24 @@ pub proof fn still_cover(
   }
 
   claim vacancies.cover(memory, counts, busy)
+
+  unfold vacancies.cover(before, counts_before, busy_before)
+  prove every kind, pool in vacancies.pools { pool.covers(kind, memory, counts, busy) } by {
+    pool_still_covers(pool, kind, before, counts_before, busy_before, memory, counts, busy)
+  }
+}
+
+// Each kind's room is the number of its objects that are free.
+pub proof fn rooms_are_true(vacancies: Vacancies, memory: Memory, counts: [Count]) {
+  require vacancies.cover(memory, counts, [])
+  claim every kind, shape in memory.shapes {
+    shape.end <= counts.size and vacancies.room(kind) == free_in(counts[shape.first..shape.end])
+  } by {
+    unfold vacancies.cover(memory, counts, [])
+    unfold are_packed(memory.shapes, memory.objects, memory.first_variable())
+    unfold vacancies.pools[kind].covers(kind, memory, counts, [])
+    none_is_busy(counts, shape.first, shape.end)
+  }
 }
 
 pub spec fn is_vacant(counts: [Count], busy: [u32], object: Int) -> Bool {
@@ -185,5 +280,11 @@ pub spec fn is_vacant(counts: [Count], busy: [u32], object: Int) -> Bool {
 
 spec fn vacant_between(counts: [Count], busy: [u32], from: Int, to: Int) -> Int {
   opaque
-  range_list(from, to).count(object => is_vacant(counts, busy, object))
+
+  decreases to - from
+
+  claim 0 <= result <= max(to - from, 0)
+
+  if to <= from { return 0 }
+  vacant_between(counts, busy, from, to - 1) + Int(is_vacant(counts, busy, to - 1))
 }

@@ -15,7 +15,9 @@ fn Vacancies.use(edit self, kind: Size, memory: Memory, edit counts: Counts) -> 
 fn Vacancies.all_free(self) -> List<Int> { List.filled_by(4, kind => @free(kind)) }
 
 test "an object comes from its own kind's room, and goes back there" {
-  var memory = mixed_memory(), counts = Counts.new(35, 0), vacancies = Vacancies.new(memory)
+  var memory = mixed_memory()
+  var counts = Counts.new(35, 0)
+  var vacancies = Vacancies.new(memory, proof_only(counts.all))
   expect vacancies.use(2, memory, edit counts) == 3 and vacancies.use(2, memory, edit counts) == 4
   expect vacancies.all_free() == [3, 0, 28, 2]
 
@@ -27,7 +29,9 @@ test "an object comes from its own kind's room, and goes back there" {
 }
 
 test "a restart finds how many of each kind the counts leave free" {
-  var memory = mixed_memory(), counts = Counts.new(35, 0), vacancies = Vacancies.new(memory)
+  var memory = mixed_memory()
+  var counts = Counts.new(35, 0)
+  var vacancies = Vacancies.new(memory, proof_only(counts.all))
   for object in [2, 3, 20, 21, 32, 34] { counts.increment(u32(object)) }
   vacancies.restart(memory, counts, 29)
   expect vacancies.all_free() == [2, 0, 26, 1] and vacancies.use(2, memory, edit counts) == 4

@@ -82,3 +82,24 @@ proof fn first_maximum_in(words: [u64], codes: [Code], at: Int, from: Position) 
     maximum_bits(words[at], from, object - at * 21)
   }
 }
+
+proof fn one_more_zero(word: u64, from: Position, length: Position) {
+  require from + length < 21
+  claim zeros_in(word, from, 0) == 0 by bits
+  claim zeros_in(word, from, length + 1)
+    == zeros_in(word, from, length) + Int(code_in(word, from + length) == 0) by bits
+}
+
+proof fn zeros_are_counted(words: [u64], codes: [Code], object: Int, length: Length) {
+  require packs(words, codes), 0 <= object, object + length <= codes.size
+  require object / 21 < words.size, object % 21 + length <= 21
+  decreases length
+
+  claim zeros_in(words[object / 21], object % 21, length)
+    == codes[object..object + length].count(code => code == 0)
+
+  one_more_zero(words[object / 21], object % 21, max(length - 1, 0))
+  if length == 0 { return }
+  zeros_are_counted(words, codes, object, length - 1)
+  prove bits_of(words[object / 21], object % 21 + length - 1) == codes[object + length - 1]
+}

@@ -241,3 +241,13 @@ proof fn object_is_drained(
     are_true(counts, targets_of(memory, counts))
   }
 }
+
+proof fn frees_only_grow(before: [Count], counts: [Count], from: Int, to: Int) {
+  require 0 <= from <= to <= counts.size, before.size == counts.size
+  require every object in from..to { counts[object] is :free or before[object] is not :free }
+  decreases to - from
+
+  claim free_in(counts[from..to]) >= free_in(before[from..to])
+
+  if from < to { frees_only_grow(before, counts, from, to - 1) }
+}
