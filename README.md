@@ -120,7 +120,9 @@ ten times. test/large.stet measures these.
 
 ## What's proved, and what's only tested
 
-Proved, for a heap of any shape after any calls, whatever you write to an object's data:
+Proved, for a heap of any kinds after any calls, whatever you write to an object's data:
+- No two objects share a word, and each has exactly its own kind's fields and data. Indexes run through the kinds
+  in order, and `kind` tells which one an object is in.
 - An object that a variable can reach is never freed, or handed out again. `allocate` and `set` change no
   variable, field or data of an object in use, apart from the place that you name. A new object is blank.
 - A count that isn't stuck is the true number of references, from variables and from objects that haven't
@@ -129,27 +131,30 @@ Proved, for a heap of any shape after any calls, whatever you write to an object
   one that's in the table never does. It then stays stuck until a trace, and its object isn't freed.
 - A trace keeps exactly the reachable objects, and puts back every word that it borrows. The table then holds
   the most referenced, and a count is only stuck if every place went to an object with more references, or
-  as many and a lower index. `last_trace` reports those objects in order, with true totals. All of that
-  holds of an allocation's trace too, which comes before it takes a free object.
-- `free` is the true number of free objects. A trace starts only when that's below your reserve.
-  `trace_if_low` always starts one then, and `allocate` does exactly when NOTES.md says.
-- `allocate` fails only if no object is free. Unless the reserve is 0, every object is then reachable.
+  as many and a lower index. `last_trace` reports those objects in order, with true figures for each kind and
+  for the whole heap. All of that holds of an allocation's trace too, which comes before it takes a free object.
+- `free` is the true number of free objects, and `free_of` the true number of one kind's. `allocate` makes an object
+  of the kind that you name, and takes no room from any other.
+- A trace starts only when the kind that the report names is below its reserve. `trace_if_low` always starts one
+  if any kind is, and names the lowest. `allocate` starts one exactly when NOTES.md says, and names its own kind.
+- `allocate` fails only if no object of its kind is free. Unless that kind's reserve is 0, every object that's in use
+  is then reachable.
+- Making a heap fails just when it's too large, or has no kinds or more than 64.
 - `allocate`, `set` and the trace always end. The counting and the tracing never panic, short of an overflow of
   `traces`.
 - `allocate`, `get`, `set` and `data` panic if a variable or a field doesn't exist, or an object isn't in use.
-  `count` panics if an object's index is past the end of the heap. `get`, `set` and `count` panic for nothing
-  else, and `allocate` takes any place that your variables can reach.
+  `count` and `kind` panic if an object's index is past the end of the heap, and `allocate` and `free_of` if a kind
+  doesn't exist. `get`, `set`, `count`, `kind` and `free_of` panic for nothing else, and `allocate` takes any place
+  that your variables can reach.
 - `footprint` reports 8 bytes of counts for every 21 objects, and the other sizes above.
-- `allocate`, `get`, `set`, `count`, `trace_if_low` and `last_trace` never ask the system for memory.
+- `allocate`, `get`, `set`, `count`, `kind`, `free_of`, `trace_if_low` and `last_trace` never ask the system for memory.
 
 These claims are in threebit.stet. core/graph.stet defines references and reachability for them, and
 core/layout.stet says which word is which. The proofs know an object by its index, so they can't tell a stale
 handle, or one from another heap, from the object that has that index now.
 
-Only tested: that `data` takes every object that's in use.
+Only tested: that `data` takes every object that's in use, and that `footprint` is all the memory that making a heap
+asks for. The times above are measured.
 
-That `footprint` is all the memory that a heap takes was measured by hand, on the largest heap. The times above
-are measured too.
-
-The tests also compare the heap with a plain one on random programs, and with whole counters on 4 million
-objects. The plain heap shares nothing with the code or the claims.
+The tests also compare the heap with a plain one on random programs and random kinds, and with whole counters on
+4 million objects. The plain heap shares nothing with the code or the claims. test/readme.sh runs the examples above.

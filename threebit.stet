@@ -15,6 +15,7 @@ import ./core/graph {
   references, stuck_in, targets_of,
 }
 import ./core/handles { object_at }
+import ./core/layout { extent_is_right }
 import ./core/memory { Memory, max_words, nil }
 import ./core/ranking { Ranking }
 import ./core/recount { are_most_referenced, recount }
@@ -190,6 +191,34 @@ pub proof fn data_is_the_objects_own(heap: Heap, object: Object) {
     heap.is_in_use(object.index)
       and words == heap.memory.words[layout.head(object.index)..layout.first_field(object.index)]
   }
+}
+
+// Whatever their kinds, no word is part of two objects, or of an object and a variable.
+pub proof fn objects_share_no_word(heap: Heap, one: Object, other: Object, slot: Int) {
+  layout = heap.memory.layout()
+
+  require one.index < layout.objects, other.index < layout.objects
+  require layout.head(one.index) <= slot < layout.end(one.index)
+
+  claim one == other or not (layout.head(other.index) <= slot < layout.end(other.index))
+  claim 0 <= slot < layout.size and not layout.is_variable(slot)
+
+  prove layout.owner(slot) == one.index
+}
+
+// An object has exactly the data and the fields that its kind was given.
+pub proof fn objects_are_not_padded(heap: Heap, kinds: [Kind], variables: Size, object: Object) {
+  layout = heap.memory.layout()
+
+  require layout.is_of(kinds, variables), heap.is_in_use(object.index)
+
+  kind = kinds[layout.kind_of(object.index)]
+  claim if heap.data(object) returns words { words.size == kind.data_words }
+  claim every number: Size {
+    heap.has_place(:field(object, number)) == (number < kind.fields)
+  }
+
+  extent_is_right(layout, layout.kind_of(object.index), object.index)
 }
 
 spec fn Heap.kinds(self) -> Int { @memory.shapes.size }
@@ -405,7 +434,8 @@ pub fn Heap.allocate(edit self, place: Place, kind: Size = 0) -> ignorable Objec
   claim kind < @kinds() and (old self).has_place(place)
   claim before refuse(_) { kind >= (old self).kinds() or not (old self).reaches(place) }
 
-  // The object is of the kind that was asked for.
+  // The object is of the kind that was asked for, and no other kind loses any room.
+  claim every other in 0..@kinds() { other == kind or @room(other) >= (old self).room(other) }
   claim if succeeds { @memory.layout().kind_of(result.index) == kind }
 
   // It never hands out an object that the variables could reach, and it disturbs no other.
