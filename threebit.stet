@@ -15,7 +15,6 @@ import ./core/graph {
   references, stuck_in, targets_of,
 }
 import ./core/handles { object_at }
-import ./core/layout { extent_is_right }
 import ./core/memory { Memory, max_words, nil }
 import ./core/ranking { Ranking }
 import ./core/recount { are_most_referenced, recount }
@@ -217,8 +216,6 @@ pub proof fn objects_are_not_padded(heap: Heap, kinds: [Kind], variables: Size, 
   claim every number: Size {
     heap.has_place(:field(object, number)) == (number < kind.fields)
   }
-
-  extent_is_right(layout, layout.kind_of(object.index), object.index)
 }
 
 spec fn Heap.kinds(self) -> Int { @memory.shapes.size }

@@ -70,7 +70,6 @@ pub fn take_blank(
       }
   }
 
-  proof unfold is_sound(memory, counts.all, vacancies)
   blank = vacancies.pick(kind, memory, counts)
   memory.reset(blank)
   proof still_cover(vacancies, old memory, counts.all, [blank], memory, counts.all, [blank])
@@ -315,6 +314,5 @@ pub proof fn data_is_ignored(before: Memory, after: Memory, counts: [Count], vac
 
   claim is_sound(after, counts, vacancies)
 
-  unfold is_sound(before, counts, vacancies)
   still_cover(vacancies, before, counts, [], after, counts, [])
 }

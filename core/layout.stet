@@ -145,11 +145,6 @@ pub proof fn extent_is_right(layout: Layout, kind: Int, object: Int) {
     and layout.first_field(object) == head + shape.data_words
     and layout.end(object) == head + shape.stride
   claim head + shape.stride <= layout.first_variable()
-
-  prove object < layout.objects and layout.kind_of(object) == kind
-  prove layout.head(object) == head_in(shape, object)
-  unfold head_in(shape, object)
-  is_in_its_kind(layout, object)
 }
 
 pub proof fn owner_is_right(layout: Layout, kind: Int, slot: Int) {
@@ -161,9 +156,6 @@ pub proof fn owner_is_right(layout: Layout, kind: Int, slot: Int) {
 
   object = shape.first + (slot - shape.first_slot) / shape.stride
   claim layout.owner(slot) == object and object < shape.end
-
-  slot_is_in_shape(shape, slot)
-  extent_is_right(layout, kind, object)
 }
 
 pub proof fn one_more_is_packed(shapes: [Shape], next: Shape) {

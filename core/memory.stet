@@ -6,9 +6,7 @@ import hint
 import ./layout {
   Layout, are_packed, end_slot, extent_is_right, one_more_is_packed, owner_is_right,
 }
-import ./shapes {
-  Kind, Shape, are_too_large, kind_with_object, kind_with_slot, words_add_up, words_for,
-}
+import ./shapes { Kind, Shape, are_too_large, kind_with_object, kind_with_slot, words_for }
 
 pub const nil: u32 = 0xffff_ffff
 
@@ -53,7 +51,6 @@ pub fn Memory.new(kinds: [Kind], variables: Size) -> Memory? {
       shapes[number].is_of(kinds[number]) and shapes[number].stride <= max_words
     }
 
-    proof words_add_up(kinds, at)
     stride = kind.data_words + kind.fields
     if stride > max_words or i128(kind.objects) * stride > max_words - object_words { return none }
     shape = Shape {
@@ -75,6 +72,8 @@ pub fn Memory.new(kinds: [Kind], variables: Size) -> Memory? {
   Memory { words, first: shapes[0], shapes, objects, object_words }
 }
 
+// The searches for the other kinds are marked cold to keep them out of the way of a heap that has
+// none.
 pub inline fn Memory.kind_of(self, object: u32) -> Size {
   proved require object < @objects
 
@@ -99,7 +98,6 @@ pub inline fn Memory.extent(self, object: u32) -> Extent {
     and result.first_field == layout.first_field(object)
     and result.end == layout.end(object)
 
-  proof unfold are_packed(@shapes, @objects, @object_words)
   if object < @first.end {
     proof extent_is_right(layout, 0, object)
     return extent_at(object * @first.stride, @first)
@@ -137,7 +135,6 @@ pub inline fn Memory.owner(self, slot: u32) -> u32 {
   proof unfold are_packed(@shapes, @objects, @object_words)
   if slot / @first.stride < @first.end {
     proof unfold end_slot(@first)
-    proof owner_is_right(@layout(), 0, slot)
     return slot / @first.stride
   }
 

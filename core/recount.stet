@@ -242,9 +242,10 @@ fn walk(
   // object.
   var object = root, extent = memory.extent(root), slot = extent.first_field, back = nil, found = 1
   spec var path: List<Int> = []
-  proof reversal_starts(start, chains, root)
   loop {
     invariant memory.layout() == layout and counts.places() == (old counts).places()
+
+    // Each reference that the walk has seen is in a count or a chain.
     invariant is_counted(memory, counts.all, chains, seen)
     invariant is_scanning(start, counts.all, seen, variable, path, object, slot)
     invariant is_reversed(start, chains, path, object) and back == (path.last() else nil)

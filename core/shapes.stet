@@ -19,16 +19,6 @@ pub spec fn words_for(kinds: [Kind]) -> Int {
   kinds.sum(kind => kind.objects * (kind.data_words + kind.fields))
 }
 
-pub proof fn words_add_up(kinds: [Kind], at: Int) {
-  require 0 <= at < kinds.size
-
-  words = kinds[at].objects * (kinds[at].data_words + kinds[at].fields)
-  claim words >= kinds[at].objects
-  claim words_for(kinds[..at]) + words == words_for(kinds[..at + 1]) <= words_for(kinds)
-
-  prove words_for(kinds[at + 1..]) >= 0
-}
-
 // Whether the objects and the variables, or even one object, would take more than 2^31 words.
 pub spec fn are_too_large(kinds: [Kind], variables: Int) -> Bool {
   words_for(kinds) + variables > 1 << 31

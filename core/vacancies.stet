@@ -5,7 +5,7 @@ part proofs/vacancies
 
 import ./counts { Count, Counts }
 import ./graph { free_in }
-import ./layout { all_own_their_heads, are_packed }
+import ./layout { all_own_their_heads }
 import ./memory { Memory, nil }
 import ./shapes { Shape }
 
@@ -100,7 +100,6 @@ inline fn Pool.pick(edit self, memory: Memory, counts: Counts, kind: ProofOnly<I
   claim counts.all.get(result) == :free and @covers(kind, memory, counts.all, [result])
   claim memory.layout().kind_of(result) == kind
 
-  proof unfold @covers(kind, memory, counts.all, [])
   spec shape = memory.shapes[kind]
   proof some_is_vacant(counts.all, [], shape.first, shape.end)
   object = @recycled.pop(memory) else {
@@ -108,7 +107,6 @@ inline fn Pool.pick(edit self, memory: Memory, counts: Counts, kind: ProofOnly<I
     @cursor
   }
 
-  prove shape.first <= object < shape.end and is_vacant(counts.all, [], object)
   proof one_differs(counts.all, [], counts.all, [object], object, shape.first, shape.end)
   @free -= 1
   object
@@ -140,7 +138,6 @@ pub fn Vacancies.new(memory: Memory, counts: ProofOnly<List<Count>>) -> Vacancie
   claim every kind, shape in memory.shapes { result.room(kind) == shape.end - shape.first }
 
   pools = memory.shapes.map(shape => Pool.new(shape, shape.objects()))
-  proof unfold are_packed(memory.shapes, memory.objects, memory.first_variable())
   prove every kind, pool in pools { pool.covers(kind, memory, counts, []) } by {
     new_pool_covers(pool, kind, memory, counts)
   }
@@ -157,15 +154,14 @@ pub fn Vacancies.restart(edit self, memory: Memory, counts: Counts, free: Size) 
   claim never panics
   claim @cover(memory, counts.all, [])
 
-  proof unfold are_packed(memory.shapes, memory.objects, memory.first_variable())
   var left = free
   for kind, shape in reverse memory.shapes {
-    invariant @kinds() == memory.shapes.size
     invariant kind == 0 or left == free_in(counts.all[..memory.shapes[kind - 1].end])
+
+    // The later kinds are done.
     invariant every done in kind..@kinds() { @pools[done].covers(done, memory, counts.all, []) }
 
     own = if kind == 0 { left } else { counts.free_between(shape.first, shape.end) }
-    prove own == free_in(counts.all[shape.first..shape.end])
     @pools[kind] = Pool.new(shape, u32(own))
     proof new_pool_covers(@pools[kind], kind, memory, counts.all)
     left -= own
@@ -183,7 +179,6 @@ pub fn Vacancies.pick(edit self, kind: Size, memory: Memory, counts: Counts) -> 
   claim counts.all.get(result) == :free and @cover(memory, counts.all, [result])
   claim memory.layout().kind_of(result) == kind
 
-  proof unfold @cover(memory, counts.all, [])
   object = @pools[kind].pick(memory, counts, proof_only(kind))
   proof others_still_cover(old self, memory, counts.all, [], self, memory, [object], object)
   object
@@ -207,7 +202,6 @@ pub fn Vacancies.recycle(
   proof unfold @cover(memory, counts, busy + [object])
   kind = memory.kind_of(object)
   edit pool = @pools[kind]
-  proof unfold pool.covers(kind, memory, counts, busy + [object])
   proof one_differs(
     counts,
     busy + [object],
@@ -255,7 +249,6 @@ pub proof fn still_cover(
 
   claim vacancies.cover(memory, counts, busy)
 
-  unfold vacancies.cover(before, counts_before, busy_before)
   prove every kind, pool in vacancies.pools { pool.covers(kind, memory, counts, busy) } by {
     pool_still_covers(pool, kind, before, counts_before, busy_before, memory, counts, busy)
   }
@@ -267,10 +260,7 @@ pub proof fn rooms_are_true(vacancies: Vacancies, memory: Memory, counts: [Count
   claim every kind, shape in memory.shapes {
     shape.end <= counts.size and vacancies.room(kind) == free_in(counts[shape.first..shape.end])
   } by {
-    unfold vacancies.cover(memory, counts, [])
-    unfold are_packed(memory.shapes, memory.objects, memory.first_variable())
     unfold vacancies.pools[kind].covers(kind, memory, counts, [])
-    none_is_busy(counts, shape.first, shape.end)
   }
 }
 

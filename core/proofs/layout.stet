@@ -28,9 +28,6 @@ proof fn slot_is_in_shape(shape: Shape, slot: Int) {
   object = owner_in(shape, slot)
   claim shape.first <= object < shape.end
   claim head_in(shape, object) <= slot < head_in(shape, object) + shape.stride
-
-  unfold end_slot(shape)
-  unfold head_in(shape, object)
 }
 
 proof fn heads_rise(shape: Shape, earlier: Int, later: Int) {
@@ -56,12 +53,8 @@ proof fn has_an_owner(layout: Layout, slot: Int) {
     object == layout.objects
   }
 
-  unfold find_owner(layout, slot)
-  unfold are_packed(layout.shapes, layout.objects, layout.object_words)
   if layout.shapes.find_where(shape => slot < end_slot(shape)) is some(kind) {
     slot_is_in_shape(layout.shapes[kind], slot)
-    prove layout.kind_of(object) == kind
-    is_in_its_kind(layout, object)
   }
 }
 
@@ -69,9 +62,5 @@ proof fn are_apart(layout: Layout, earlier: Int, later: Int) {
   claim if 0 <= earlier < later < layout.objects { layout.end(earlier) <= layout.head(later) }
 
   if not (0 <= earlier < later < layout.objects) { return }
-  is_in_its_kind(layout, earlier)
-  is_in_its_kind(layout, later)
   heads_rise(layout.shapes[layout.kind_of(earlier)], earlier, later)
-  unfold are_packed(layout.shapes, layout.objects, layout.object_words)
-  prove layout.kind_of(earlier) <= layout.kind_of(later)
 }

@@ -256,11 +256,6 @@ proof fn object_is_finished(
   }
 }
 
-proof fn reversal_starts(start: Memory, chains: Threads, root: Int) {
-  require start.layout().fits(), chains.plain == start.words
-  claim is_reversed(start, chains, [], root)
-}
-
 proof fn field_is_plain(start: Memory, chains: Threads, path: [Int], object: Int, slot: Int) {
   require is_reversed(start, chains, path, object), not path.has(slot)
   claim chains.plain.get(slot) == start.words.get(slot)

@@ -2,15 +2,6 @@
 
 part of vacancies
 
-proof fn none_is_busy(counts: [Count], from: Int, to: Int) {
-  require 0 <= from <= to <= counts.size
-  decreases to - from
-
-  claim vacant_between(counts, [], from, to) == free_in(counts[from..to])
-
-  if from < to { none_is_busy(counts, from, to - 1) }
-}
-
 proof fn some_is_vacant(counts: [Count], busy: [u32], from: Int, to: Int) {
   require vacant_between(counts, busy, from, to) > 0
   decreases to - from
@@ -55,8 +46,6 @@ proof fn new_pool_covers(pool: Pool, kind: Int, memory: Memory, counts: [Count])
   require shape.end <= counts.size, pool.free == free_in(counts[shape.first..shape.end])
 
   claim pool.covers(kind, memory, counts, [])
-
-  none_is_busy(counts, shape.first, shape.end)
 }
 
 proof fn pool_still_covers(
@@ -89,8 +78,6 @@ proof fn pool_still_covers(
   claim pool.covers(kind, memory, counts, busy)
 
   unfold pool.covers(kind, before, counts_before, busy_before)
-  all_own_their_heads(layout)
-  one_differs(counts_before, busy_before, counts, busy, -1, shape.first, shape.end)
 }
 
 // Taking an object or giving it back only concerns its own kind's pool.
@@ -120,8 +107,6 @@ proof fn others_still_cover(
 
   claim vacancies.cover(memory, counts, busy)
 
-  unfold vacancies_before.cover(before, counts, busy_before)
-  all_own_their_heads(before.layout())
   prove every kind, pool in vacancies.pools { pool.covers(kind, memory, counts, busy) } by {
     if kind != own {
       pool_still_covers(pool, kind, before, counts, busy_before, memory, counts, busy)
