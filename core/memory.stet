@@ -2,7 +2,6 @@
 // the variables come last. A slot is the position of a word. A field or a variable holds an
 // object's number or nil.
 
-import hint
 import ./layout {
   Layout, are_packed, end_slot, extent_is_right, one_more_is_packed, owner_is_right,
 }
@@ -72,20 +71,13 @@ pub fn Memory.new(kinds: [Kind], variables: Size) -> Memory? {
   Memory { words, first: shapes[0], shapes, objects, object_words }
 }
 
-// The searches for the other kinds are marked cold to keep them out of the way of a heap that has
-// none.
 pub inline fn Memory.kind_of(self, object: u32) -> Size {
   proved require object < @objects
 
   claim never panics
   claim result == @layout().kind_of(object)
 
-  if object < @first.end {
-    0
-  } else {
-    hint.cold_path()
-    kind_with_object(@shapes, object)
-  }
+  if object < @first.end { 0 } else { kind_with_object(@shapes, object) }
 }
 
 pub inline fn Memory.extent(self, object: u32) -> Extent {
@@ -103,7 +95,6 @@ pub inline fn Memory.extent(self, object: u32) -> Extent {
     return extent_at(object * @first.stride, @first)
   }
 
-  hint.cold_path()
   kind = kind_with_object(@shapes, object)
   proof extent_is_right(layout, kind, object)
   shape = @shapes[kind]
@@ -138,7 +129,6 @@ pub inline fn Memory.owner(self, slot: u32) -> u32 {
     return slot / @first.stride
   }
 
-  hint.cold_path()
   kind = kind_with_slot(@shapes, slot)
   proof owner_is_right(@layout(), kind, slot)
   shape = @shapes[kind]

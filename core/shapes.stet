@@ -1,7 +1,5 @@
 // Where each kind's objects are. An object has no tag: its index says which kind it is.
 
-import hint
-
 // An object has at least one word of data, which the heap borrows in place of a header.
 pub type DataWords = Size where it >= 1
 
@@ -46,7 +44,6 @@ pub fn kind_with_object(shapes: [Shape], object: u32) -> Size {
   claim result < shapes.size and shapes[result].first <= object
   claim result + 1 == shapes.size or object < shapes[result + 1].first
 
-  hint.no_inline()
   last_to_start(shapes, object, shape => shape.first)
 }
 
@@ -58,7 +55,6 @@ pub fn kind_with_slot(shapes: [Shape], slot: u32) -> Size {
   claim result < shapes.size and shapes[result].first_slot <= slot
   claim result + 1 == shapes.size or slot < shapes[result + 1].first_slot
 
-  hint.no_inline()
   last_to_start(shapes, slot, shape => shape.first_slot)
 }
 
