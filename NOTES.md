@@ -2,9 +2,9 @@
 
 ## Open questions about the spec
 - **May `Report` and `Footprint` gain fields, when old programs have to build unchanged?** I took it that they
-  may, since both have to say more. A program that reads their fields or builds one is unaffected. But a pattern
-  that lists every field now needs a `..`, printing one shows more, and a whole report no longer equals one that
-  was built without `kinds`.
+  may, since both have to say more. A program that reads their fields is unaffected, and the new ones have
+  defaults. But a pattern that lists every field now needs a `..`, a printed footprint shows `kinds` too, and a
+  whole report doesn't equal one that was written out without `kinds`.
 
 ## Rules that must always hold
 1. An object that my variables can reach is never freed, and keeps what I stored in it.
