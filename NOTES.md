@@ -1,10 +1,10 @@
 # Notes
 
 ## Open questions about the spec
-- **May `Report` and `Footprint` gain fields, when old programs have to build unchanged?** I took it that they
-  may, since both have to say more. A program that reads their fields is unaffected, and the new ones have
-  defaults. But a pattern that lists every field now needs a `..`, a printed footprint shows `kinds` too, and a
-  whole report doesn't equal one that was written out without `kinds`.
+- **What should a copy do if its own trace frees the original?** That happens when the original is stranded: it
+  hasn't been freed, but no variable can reach it. I took it that the copy panics, as an allocation into a stranded
+  object's field does. Keeping the original through the trace would break rule 4, and copying it once it's freed
+  would break rule 10. If no trace is due, a stranded object is copied like any other.
 
 ## Rules that must always hold
 1. An object that my variables can reach is never freed, and keeps what I stored in it.
@@ -19,8 +19,11 @@
 8. No two objects share a word, whatever their kinds. An object only takes room from its own kind, and gives
    it back there.
 9. An allocation fails only when its own kind has nothing free.
+10. A new copy has exactly the kind, the data and the references that the original had when I asked for it.
+11. A copy is a different object from its original, so changing either one afterward never changes the other.
 
-Rules 1 to 5 and 7 are about the whole heap, and take no notice of kinds.
+Rules 1 to 5 and 7 are about the whole heap, and take no notice of kinds. A copy is an allocation of its
+original's kind, in these rules and in those below.
 
 ## Other rules
 - An allocation looks at its kind's free space before it takes an object. So the allocation that takes it
@@ -37,9 +40,14 @@ Rules 1 to 5 and 7 are about the whole heap, and take no notice of kinds.
 - An allocation into a field of a stranded object panics if its trace frees that object. If the field
   was all that kept that object, the new one is freed with it, before `allocate` returns.
 - Between traces, a count includes references from stranded objects that haven't been freed yet.
-- Whether a count sticks depends on what a `set` leaves, once the old reference is released and the dead
-  are freed. So an object that ends with six references doesn't stick, and one that ends with seven can
-  take a place that the same call vacated.
+- Whether a count sticks depends on what a `set` or a copy leaves, once the old reference is released and the
+  dead are freed. So an object that ends with six references doesn't stick, one that ends with seven can
+  take a place that the same call vacated, and one that starts and ends with seven or more keeps its place.
+- If a copy takes several counts to seven, they get the table's places in the order that they reach it, counting
+  the copy's fields from the first to the last.
+- A copy into one of the original's own fields refers to what that field held before. That reference has only
+  moved, so it isn't counted again.
+- A copy of a freed object panics before it can trace.
 - The table's places are only for counts of seven or more, so a trace may leave some of them empty.
 - A count that falls to six gives up its place in the table. The place goes to the next count that
   reaches seven, and never to one that's already stuck.
