@@ -136,27 +136,32 @@ pub inline fn store(
     counts.all,
     [],
   )
-  if previous == nil { return 0 }
+  release(edit memory, edit counts, edit vacancies, previous)
+}
+
+// Gives up a reference that's still counted but is in no slot, and returns how many objects that
+// freed.
+pub inline fn release(
+  edit memory: Memory,
+  edit counts: Counts,
+  edit vacancies: Vacancies,
+  target: u32,
+) -> Size {
+  if target == nil { return 0 }
 
   spec raised = counts.all
-  proof owed_is_in_use(raised, targets_of(memory, raised), previous)
-  is_dead = counts.decrement(previous)
-  proof debt_is_paid(raised, counts.all, targets_of(memory, raised), previous)
+  proof owed_is_in_use(raised, targets_of(memory, raised), target)
+  is_dead = counts.decrement(target)
+  proof debt_is_paid(raised, counts.all, targets_of(memory, raised), target)
   if not is_dead {
     prove targets_of(memory, counts.all) == targets_of(memory, raised)
     proof still_cover(vacancies, memory, raised, [], memory, counts.all, [])
     return 0
   }
 
-  proof still_cover(vacancies, memory, raised, [], memory, counts.all, [previous])
-  proof draining_starts(memory, raised, counts.all, previous)
-  reclaim(
-    edit memory,
-    edit counts,
-    edit vacancies,
-    previous,
-    proof_only(targets_of(memory, raised)),
-  )
+  proof still_cover(vacancies, memory, raised, [], memory, counts.all, [target])
+  proof draining_starts(memory, raised, counts.all, target)
+  reclaim(edit memory, edit counts, edit vacancies, target, proof_only(targets_of(memory, raised)))
 }
 
 // Recycles an object whose count has reached 0, and each one whose count reaches 0 as a result.
