@@ -6,6 +6,7 @@
 
 pub module
 
+import ./core/copying { store_copy }
 import ./core/counting {
   is_sound, rooms_are_sound, rooms_only_grow, sticking_is_sound, store, take_blank,
 }
@@ -480,6 +481,29 @@ pub fn Heap.allocate(edit self, place: Place, kind: Size = 0) -> ignorable Objec
   proof rooms_only_grow(
     traced.memory, traced.counts.all, traced.vacancies, @memory, @counts.all, @vacancies, kind,
   )
+  @free += freed - 1
+  object_at(index)
+}
+
+// Makes an object with the same kind, data and references as another, and puts its first reference
+// in a place. The objects that it refers to aren't copied. The place may be one of the original's
+// own fields, or hold its last reference.
+//
+// It traces, fails and releases what the place held just as `allocate` does.
+pub fn Heap.copy(edit self, original: Object, place: Place) -> ignorable Object fails Full {
+  kind = @memory.kind_of(@index_of(original))
+  if @needs_trace(kind) { @run_trace(kind) }
+
+  // These follow the trace, to catch an object that it has freed.
+  source = @index_of(original)
+  slot = @slot_of(place)
+  room = @vacancies.free(kind)
+  if room == 0 { fail Full {} }
+
+  edit trigger = @triggers[kind]
+  trigger.peak = max(trigger.peak, room)
+  index = take_blank(edit @memory, @counts, edit @vacancies, kind)
+  freed = store_copy(edit @memory, edit @counts, edit @vacancies, slot, source, index)
   @free += freed - 1
   object_at(index)
 }

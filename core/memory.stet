@@ -170,4 +170,10 @@ pub fn Memory.reset(edit self, object: u32) {
   @words[first_field..end].fill(nil)
 }
 
+// Gives an object the data of another of its kind.
+pub fn Memory.copy_data(edit self, from: u32, to: u32) {
+  Extent { head, first_field, .. } = @extent(from)
+  @words.copy_items(head, @head(to), first_field - head)
+}
+
 pub fn Memory.bytes(self) -> Int { @words.size * 4 }
