@@ -20,7 +20,11 @@ type Both {
   seen: List<Object> = [],
   // How many allocations found the heap low, and didn't trace.
   traces_put_off: Int = 0,
+  copies: List<Copying> = [],
 }
+
+// What one copy did, so that a test can tell that it has reached the hard cases.
+data Copying { traced: Bool, freed_original: Bool, freed_itself: Bool, sevenths: Int }
 
 fn Both.new(config: Config, seed: u32) -> Both {
   Config { objects, variables, reserve, fields, data_words, table_places } = config
@@ -73,6 +77,10 @@ fn Both.store_plainly(edit self, place: Place, target: Object?) {
 
 fn Both.set(edit self, target: Object?) {
   place = @any_place()
+  @set_at(place, target)
+}
+
+fn Both.set_at(edit self, place: Place, target: Object?) {
   @heap.set(place, target)
   @store_plainly(place, target)
 }
@@ -104,6 +112,66 @@ fn Both.allocate(edit self) {
   if not @plain.objects.has(object.index) { return }
   expect @heap.data(object).all(word => word == 0)
   @heap.data(object).copy_from(data)
+}
+
+// The original may be stranded, unless a trace would free it first.
+fn Both.copy(edit self) {
+  original = @rng.choice(@seen.filter(object => @plain.objects.has(object.index))) else return
+  number = @plain.object(original.index).kind
+  is_due = @plain.is_trace_due(number)
+  if is_due and not @plain.reachable().has(original.index) { return }
+
+  place = @place_for_copy(original, will_trace: is_due)
+  made = some(@heap.copy(original, place)) catch _ { none }
+  if is_due { @plain.run_trace(number) }
+  expect (made is none) == (@plain.free(number) == 0)
+  object = made else return
+  expect not @plain.objects.has(object.index) and @plain.kinds_by_id()[object.index] == number
+  @seen.push_unique(object)
+
+  large = Set.of(@plain.table + @plain.stuck)
+  match place {
+    :variable(variable) => @plain.store_copy(none, variable, original.index, object.index)
+    :field(owner, field) => @plain.store_copy(id_of(owner), field, original.index, object.index)
+  }
+
+  @copies.push(Copying {
+    traced: is_due,
+    freed_original: not @plain.objects.has(original.index),
+    freed_itself: not @plain.objects.has(object.index),
+    sevenths: (@plain.table + @plain.stuck).count(id => not large.has(id)),
+  })
+}
+
+// Often it holds the original, is one of its own fields, or is all that keeps a stranded object.
+fn Both.place_for_copy(edit self, original: Object, will_trace: Bool) -> Place {
+  fields = @plain.object(original.index).fields.size
+  match @rng.below(4) {
+    0 if @plain.variables.find(id_of(original)) is some(number) => :variable(number)
+    1 if fields > 0 => :field(original, @rng.below(fields))
+    2 if not will_trace and @last_link() is some(place) => place
+    else => @any_place(will_trace)
+  }
+}
+
+// A field that holds the only reference to its own object.
+fn Both.last_link(self) -> Place? {
+  for object in @seen {
+    twin = @plain.objects.get(object.index) else continue
+    number = twin.fields.find(id_of(object)) else continue
+    if @plain.references(object.index) == 1 { return :field(object, number) }
+  }
+
+  none
+}
+
+// Points a field of an object at that object, and empties a variable that holds it.
+fn Both.tie_knot(edit self) {
+  number = @rng.below(@plain.variables.size)
+  object = @heap.get(:variable(number)) else return
+  if @plain.object(object.index).fields.is_empty() { return }
+  @set_at(:field(object, 0), object)
+  @set_at(:variable(number), none)
 }
 
 fn Both.trace_if_low(edit self) {
@@ -145,11 +213,13 @@ fn Both.compare(self) {
 }
 
 // Spells of building up alternate with spells of tearing down, so counts cross seven both ways.
-fn Both.run(edit self, steps: Int, asks_for_traces: Bool = true) {
+fn Both.run(edit self, steps: Int, asks_for_traces: Bool = true, copies: Bool = false) {
   for step in 0..steps {
     if step % 150 == 0 { @rng.shuffle(edit @seen) }
     match @rng.below(20) {
       0 if asks_for_traces => @trace_if_low()
+      3..=6 if copies => @copy()
+      7 if copies => @tie_knot()
       0..=4 => @allocate()
       else => @set(if step % 150 < 100 { @any_target() } else { none })
     }
@@ -221,4 +291,30 @@ test "they agree through a long run in which several kinds start traces and figh
   expect reports.count(report => report.stuck > 0) >= 10
   expect reports.count(report => report.kinds[3].1 > 0) >= 10
   expect both.traces_put_off >= 100
+}
+
+test "a heap of any kinds agrees with the plain one when objects are copied" (
+  more_kinds: Few,
+  variables: Variables,
+  table_places: Few,
+  seed: u32,
+) {
+  var rng = random.new(seed)
+  kinds = List.filled_by(1 + more_kinds, _ => {
+    objects = rng.below(12)
+    kind(objects, rng.below(7), 1 + rng.below(3), rng.below(objects + 2))
+  })
+
+  var both = Both.with_kinds(kinds, variables, table_places, seed)
+  both.run(300, asks_for_traces: seed % 2 == 0, copies: true)
+}
+
+test "they agree through a long run in which copies trace, free and fight over the table" {
+  kinds = [kind(14, 6, 1, 3), kind(10, 2, 3, 2)]
+  var both = Both.with_kinds(kinds, variables: 8, table_places: 1, seed: 1)
+  both.run(20_000, asks_for_traces: false, copies: true)
+  expect both.copies.count(made => made.traced) >= 10
+  expect both.copies.count(made => made.freed_original) >= 10
+  expect both.copies.count(made => made.freed_itself) >= 10
+  expect both.copies.count(made => made.sevenths >= 2) >= 10
 }

@@ -69,18 +69,33 @@ pub fn PlainHeap.reachable(self) -> Set<Int> {
 }
 
 // Stores in a field of `owner`, or in a variable if there's no owner. Who has a place in the table,
-// and who's stuck, depends only on the references that are left at the end.
-pub fn PlainHeap.store(edit self, owner: Int?, number: Size, target: Int?) {
+// and who's stuck, depends only on the references that are left at the end. If the call has `added`
+// others, their objects ask for places in the order that they reach seven.
+pub fn PlainHeap.store(edit self, owner: Int?, number: Size, target: Int?, added: [Int] = []) {
   if owner is some(id) { @object(id).fields[number] = target } else { @variables[number] = target }
 
   while @unreferenced() is some(id) { _ = @objects.swap_remove(id) }
   @table = @table.filter(id => @references(id) >= 7)
-  for id in @objects.keys() {
+  var first_served = List<Int>()
+  for at, id in added {
+    if @references(id) - added[at + 1..].count(later => later == id) == 7 { first_served.push(id) }
+  }
+
+  for id in first_served + @objects.keys() {
     if @references(id) < 7 or @table.has(id) or @stuck.has(id) { continue }
     if @table.size < @table_places { @table.push(id) } else { @stuck.push(id) }
   }
 
   @free_history.push(@free_by_kind())
+}
+
+// Makes `id` a copy of `original`, and stores it. If that's in one of the original's own fields,
+// the reference that was there has only moved.
+pub fn PlainHeap.store_copy(edit self, owner: Int?, number: Size, original: Int, id: Int) {
+  @objects[id] = @object(original)
+  var added = copy @object(id).fields
+  if owner == original { added[number] = none }
+  @store(owner, number, id, added.filter_map(target => target))
 }
 
 fn PlainHeap.unreferenced(self) -> Int? {
