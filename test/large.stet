@@ -1,8 +1,9 @@
 // Checks a large heap against a whole counter for each object, and times each stage. It does that
-// with one kind and with 64. An argument sets the number of objects.
+// with one kind and with 64, and then copies a very wide object. An argument sets the number of
+// objects.
 
 import random
-import threebit { Heap, Kind, Object, Place, max_kinds }
+import threebit { Count, Heap, Kind, Object, Place, max_kinds }
 
 const table_places = 256
 const list: Place = :variable(0)
@@ -119,6 +120,39 @@ fn check(size: Size, kinds: Size) {
   verify(report.kinds[report.started_by].free_before == 0, "a full kind started the trace")
 }
 
+// Copies one object whose fields all refer to objects with six references, so every one is lent.
+fn check_wide_copy(size: Size) {
+  Console.print("With one object of {size} fields")
+  kinds = [
+    Kind { objects: 2, reserve: 0, fields: size, data_words: size },
+    Kind { objects: size, reserve: 0, fields: 5 },
+  ]
+
+  var heap = Heap.with_kinds(kinds, variables: 2, table_places)
+  first = heap.allocate(list)
+  children = List.filled_by(size, field => heap.allocate(:field(first, field), kind: 1))
+  for position, child in children {
+    heap.data(first)[position] = u32(position)
+    for field in 0..5 { heap.set(:field(child, field), child) }
+  }
+
+  timed("Copy it over itself", size, () => _ = heap.copy(first, list))
+  verify(heap.count(first) == :free, "the original is freed")
+  verify(children.all(child => heap.count(child) == :small(6)), "no count has changed")
+
+  second = heap.get(list) else fail Wrong { what: "the copy isn't in its place" }
+  timed("Copy it and keep both", size, () => _ = heap.copy(second, scratch))
+  third = heap.get(scratch) else fail Wrong { what: "the copy isn't in its place" }
+  for position, child in children {
+    expected: Count = if position < table_places { :spilled(7) } else { :stuck }
+    verify(heap.count(child) == expected, "the first fields get the table's places")
+    for object in [second, third] {
+      verify(heap.data(object)[position] == position, "data")
+      verify(heap.get(:field(object, position)) == child, "a field")
+    }
+  }
+}
+
 fn main() {
   size = match Env.args() {
     [] => 4_000_000
@@ -129,4 +163,5 @@ fn main() {
   verify(size >= 2 * max_kinds, "the argument should be a number of objects, from 128 up")
   check(size, kinds: 1)
   check(size, kinds: max_kinds)
+  check_wide_copy(size)
 }
