@@ -6,7 +6,7 @@
 
 pub module
 
-import ./core/copying { store_copy }
+import ./core/copying { is_copy, sticks_only_when_full, store_copy }
 import ./core/counting {
   is_sound, rooms_are_sound, rooms_only_grow, sticking_is_sound, store, take_blank,
 }
@@ -341,6 +341,21 @@ spec fn Heap.only_adds(self, before: Heap, made: Object?) -> Bool {
     }
 }
 
+// The same, but the references that a copy adds may have made small counts stick.
+spec fn Heap.adds_copy(self, before: Heap, made: Object?) -> Bool {
+  @outcome == before.outcome
+    and @kind_reports == before.kind_reports
+    and @ranking.kept() == before.ranking.kept()
+    and sticks_only_when_full(before.counts.all, @memory, @counts)
+    and every index, count in before.counts.all {
+      if made?.index == index {
+        count is :free
+      } else {
+        count is not :free or not @is_in_use(index)
+      }
+    }
+}
+
 // Whether a heap has just what was asked for, with every object free and every variable empty.
 spec fn Heap.is_new(self, kinds: [Kind], variables: Int, table_places: Int) -> Bool {
   @memory.layout().is_of(kinds, variables)
@@ -491,19 +506,78 @@ pub fn Heap.allocate(edit self, place: Place, kind: Size = 0) -> ignorable Objec
 //
 // It traces, fails and releases what the place held just as `allocate` does.
 pub fn Heap.copy(edit self, original: Object, place: Place) -> ignorable Object fails Full {
+  spec own_kind = (old @memory).layout().kind_of(original.index)
+  spec is_due = (old self).is_trace_due(own_kind)
+
+  claim never allocates
+  claim never panics except [refuse, one_more_trace]
+  claim terminates
+  claim @traces == old @traces + Int(is_due)
+  claim if is_due { Heap.run_trace called and @outcome?.started_by == own_kind }
+
+  // It refuses an original or a place that isn't there. Otherwise it only refuses one that the
+  // variables can't reach, and only if a trace is due.
+  claim (old self).can_set(place, original)
+  claim before refuse(_) {
+    not (old self).can_set(place, original)
+      or (is_due and not ((old self).reaches(place) and is_reachable(old @memory, original.index)))
+  }
+
+  // The copy has the kind, the data and the references that the original had. It's in use unless
+  // its place has been freed.
+  claim if succeeds { @memory.layout().kind_of(result.index) == own_kind }
+  claim if succeeds and @is_in_use(result.index) {
+    is_copy(@memory, result.index, old @memory, original.index)
+  }
+
+  claim if succeeds and @has_place(place) { @is_in_use(result.index) }
+
+  // It isn't the original, or any object that the variables could reach, and it disturbs no other.
+  claim if succeeds {
+    result != original and not is_reachable(old @memory, result.index) and @holds(place, result)
+  }
+
+  claim if succeeds { @keeps_words_of(old self, place, result) } else { @memory == old @memory }
+
+  // It takes room and fails as an allocation of that kind does.
+  claim every other in 0..@kinds() { other == own_kind or @room(other) >= (old self).room(other) }
+  claim if fails {
+    @room(own_kind) == 0
+      and (old self).room(own_kind) == 0
+      and (@reserve(own_kind) == 0 or @is_freshly_traced())
+  }
+
+  // It takes a free object. If it traces, it does so first, and leaves the report alone.
+  claim if is_due {
+    any traced: Heap {
+      traced.is_trace_of(old self) and @adds_copy(traced, if succeeds { result } else { none })
+    }
+  } else {
+    @adds_copy(old self, if succeeds { result } else { none })
+  }
+
   kind = @memory.kind_of(@index_of(original))
   if @needs_trace(kind) { @run_trace(kind) }
+
+  // This heap is the claim's `traced`.
+  spec traced = self
+  prove not is_due or @is_trace_of(old self)
 
   // These follow the trace, to catch an object that it has freed.
   source = @index_of(original)
   slot = @slot_of(place)
   room = @vacancies.free(kind)
   if room == 0 { fail Full {} }
+  proof reachable_objects_are_in_use(self)
 
   edit trigger = @triggers[kind]
   trigger.peak = max(trigger.peak, room)
   index = take_blank(edit @memory, @counts, edit @vacancies, kind)
   freed = store_copy(edit @memory, edit @counts, edit @vacancies, slot, source, index)
+  proof rooms_only_grow(
+    traced.memory, traced.counts.all, traced.vacancies, @memory, @counts.all, @vacancies, kind,
+  )
+  proof nothing_dangles(@counts.all, @targets())
   @free += freed - 1
   object_at(index)
 }

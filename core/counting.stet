@@ -42,7 +42,24 @@ pub spec fn is_sound_with_blank(
     }
 }
 
-// Picks a free object of a kind and resets it. The next `store` has to give it its first reference.
+// The same, in the middle of a call, when the counts include up to two references that are in no
+// slot: one that's `owed` a release, and one that's `held` for longer. Either may be nil.
+pub spec fn is_sound_but_for(
+  memory: Memory,
+  counts: [Count],
+  vacancies: Vacancies,
+  owed: u32,
+  held: u32,
+) -> Bool {
+  memory.layout().fits()
+    and counts.size == memory.objects
+    and are_true_but_for(counts, targets_of(memory, counts), owed, held)
+    and vacancies.cover(memory, counts, [])
+}
+
+fn nothing_held() -> ProofOnly<u32> { proof_only(nil) }
+
+// Picks a free object of a kind and resets it. It has to be given its first reference next.
 pub fn take_blank(
   edit memory: Memory,
   counts: Counts,
@@ -85,6 +102,7 @@ pub inline fn store(
   edit vacancies: Vacancies,
   slot: Size,
   target: u32,
+  held: ProofOnly<u32> = nothing_held(),
 ) -> Size {
   spec layout = (old memory).layout()
   spec before = old counts.all
@@ -93,9 +111,11 @@ pub inline fn store(
   proved require is_held(layout, before, slot) and (target == nil or target < memory.objects)
   proved require counts.placed() <= counts.places()
   proved require if is_blank {
-    is_sound_with_blank(memory, before, vacancies, target)
-  } else {
+    held == nil and is_sound_with_blank(memory, before, vacancies, target)
+  } else if held == nil {
     is_sound(memory, before, vacancies)
+  } else {
+    is_sound_but_for(memory, before, vacancies, nil, held)
   }
 
   claim never panics
@@ -103,7 +123,12 @@ pub inline fn store(
   claim memory.layout() == layout
     and counts.places() == (old counts).places()
     and counts.all.size == before.size
-  claim is_sound(memory, counts.all, vacancies)
+  claim if held == nil {
+    is_sound(memory, counts.all, vacancies)
+  } else {
+    is_sound_but_for(memory, counts.all, vacancies, nil, held)
+  }
+
   claim free_in(counts.all) == free_in(before) - Int(is_blank) + result
   claim memory.words[slot] == target
   claim every other, word in memory.words {
@@ -120,13 +145,15 @@ pub inline fn store(
 
   claim counts.placed() <= (old counts).placed()
     or (before.get(target) == :small(6) and counts.all.get(target) is some(:spilled(_)))
+  claim if before.get(target) == :small(1) { counts.all[target] is not :spilled(_) }
 
   proof unfold is_sound(memory, before, vacancies)
   proof unfold is_sound_with_blank(memory, before, vacancies, target)
-  proof counts_are_bounded(before, targets_of(memory, before))
+  proof nothing_extra(before, targets_of(memory, before))
+  proof counts_are_bounded(before, targets_of(memory, before), held)
   if target != nil { counts.increment(target) }
   previous = replace(edit memory.words[slot], target)
-  proof slot_is_stored(old memory, before, memory, counts.all, slot, target)
+  proof slot_is_stored(old memory, before, memory, counts.all, slot, target, held)
   proof still_cover(
     vacancies,
     old memory,
@@ -136,7 +163,7 @@ pub inline fn store(
     counts.all,
     [],
   )
-  release(edit memory, edit counts, edit vacancies, previous)
+  release(edit memory, edit counts, edit vacancies, previous, held)
 }
 
 // Gives up a reference that's still counted but is in no slot, and returns how many objects that
@@ -146,22 +173,51 @@ pub inline fn release(
   edit counts: Counts,
   edit vacancies: Vacancies,
   target: u32,
+  held: ProofOnly<u32> = nothing_held(),
 ) -> Size {
+  spec before = old counts.all
+
+  proved require is_sound_but_for(memory, before, vacancies, target, held)
+
+  claim never panics
+  claim terminates
+  claim counts.places() == (old counts).places()
+    and only_frees(old memory, before, memory, counts.all)
+  claim is_sound_but_for(memory, counts.all, vacancies, nil, held)
+  claim held != nil or is_sound(memory, counts.all, vacancies)
+  claim free_in(counts.all) == free_in(before) + result
+
+  // Nothing else changes unless it was the last reference.
+  claim if before.get(target) == :small(1) {
+    counts.all[target] is :free
+  } else {
+    memory == old memory
+      and is_moved(before, counts.all, target, -1)
+      and targets_of(memory, counts.all) == targets_of(memory, before)
+  }
+
+  proof nothing_extra(before, targets_of(memory, before))
   if target == nil { return 0 }
 
-  spec raised = counts.all
-  proof owed_is_in_use(raised, targets_of(memory, raised), target)
+  proof extras_are_in_use(before, targets_of(memory, before), target, held)
   is_dead = counts.decrement(target)
-  proof debt_is_paid(raised, counts.all, targets_of(memory, raised), target)
+  proof debt_is_paid(before, counts.all, targets_of(memory, before), target, held)
   if not is_dead {
-    prove targets_of(memory, counts.all) == targets_of(memory, raised)
-    proof still_cover(vacancies, memory, raised, [], memory, counts.all, [])
+    prove targets_of(memory, counts.all) == targets_of(memory, before)
+    proof still_cover(vacancies, memory, before, [], memory, counts.all, [])
     return 0
   }
 
-  proof still_cover(vacancies, memory, raised, [], memory, counts.all, [target])
-  proof draining_starts(memory, raised, counts.all, target)
-  reclaim(edit memory, edit counts, edit vacancies, target, proof_only(targets_of(memory, raised)))
+  proof still_cover(vacancies, memory, before, [], memory, counts.all, [target])
+  proof draining_starts(memory, before, counts.all, target, held)
+  reclaim(
+    edit memory,
+    edit counts,
+    edit vacancies,
+    target,
+    proof_only(targets_of(memory, before)),
+    held,
+  )
 }
 
 // Recycles an object whose count has reached 0, and each one whose count reaches 0 as a result.
@@ -172,17 +228,26 @@ fn reclaim(
   edit vacancies: Vacancies,
   first: u32,
   counted: ProofOnly<List<u32>>,
+  held: ProofOnly<u32>,
 ) -> Size {
   spec layout = (old memory).layout()
 
-  proved require is_draining(memory, counts.all, counted, [], first, layout.first_field(first))
+  proved require is_draining(
+    memory,
+    counts.all,
+    counted,
+    held,
+    [],
+    first,
+    layout.first_field(first),
+  )
   proved require vacancies.cover(memory, counts.all, [first])
 
   claim never panics
   claim terminates
   claim counts.places() == (old counts).places()
     and only_frees(old memory, old counts.all, memory, counts.all)
-  claim is_sound(memory, counts.all, vacancies)
+  claim is_sound_but_for(memory, counts.all, vacancies, nil, held)
   claim result == free_in(counts.all) - free_in(old counts.all) + 1
 
   var dead = first, waiting = Stack.new(), freed = 0
@@ -194,6 +259,7 @@ fn reclaim(
       memory,
       counts.all,
       targets,
+      held,
       waiting.items,
       dead,
       layout.first_field(dead),
@@ -207,18 +273,18 @@ fn reclaim(
     for slot in extent.first_field..extent.end {
       invariant counts.places() == (old counts).places()
         and only_frees(old memory, old counts.all, memory, counts.all)
-      invariant is_draining(memory, counts.all, targets, waiting.items, dead, slot)
+      invariant is_draining(memory, counts.all, targets, held, waiting.items, dead, slot)
       invariant waiting.is_in(memory)
         and vacancies.cover(memory, counts.all, waiting.items + [dead])
       invariant freed + waiting.items.size == free_in(counts.all) - free_in(old counts.all)
 
       spec (memory_before, counts_before, waiting_before) = (memory, counts.all, waiting.items)
-      proof field_is_counted(memory, counts.all, targets, waiting.items, dead, slot)
+      proof field_is_counted(memory, counts.all, targets, held, waiting.items, dead, slot)
       target = memory.words[slot]
       if target != nil and counts.decrement(target) { waiting.push(edit memory, target) }
       proof field_is_released(
         memory_before, counts_before, waiting_before, memory, counts.all, waiting.items, targets,
-        dead, slot, vacancies,
+        held, dead, slot, vacancies,
       )
       proof frees_add_up(
         old memory,
@@ -232,9 +298,17 @@ fn reclaim(
     }
 
     spec drained = memory
-    proof unfold is_draining(memory, counts.all, targets, waiting.items, dead, layout.end(dead))
+    proof unfold is_draining(
+      memory,
+      counts.all,
+      targets,
+      held,
+      waiting.items,
+      dead,
+      layout.end(dead),
+    )
     vacancies.recycle(edit memory, dead, proof_only(counts.all), waiting.items)
-    proof object_is_drained(drained, memory, counts.all, targets, waiting, dead)
+    proof object_is_drained(drained, memory, counts.all, targets, held, waiting, dead)
     proof frees_add_up(old memory, old counts.all, drained, counts.all, memory, counts.all)
     freed += 1
     spec busy = waiting.items

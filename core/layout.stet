@@ -125,6 +125,17 @@ pub spec fn Layout.is_field(self, slot: Int) -> Bool {
 // Whether a slot can hold a reference. The rest hold data.
 pub spec fn Layout.is_place(self, slot: Int) -> Bool { @is_variable(slot) or @is_field(slot) }
 
+// Whether two objects have as much data as each other, and as many fields.
+pub spec fn Layout.are_alike(self, one: Int, other: Int) -> Bool {
+  @first_field(one) - @head(one) == @first_field(other) - @head(other)
+    and @end(one) - @head(one) == @end(other) - @head(other)
+}
+
+pub proof fn same_kind_same_shape(layout: Layout, one: Int, other: Int) {
+  require layout.kind_of(one) == layout.kind_of(other)
+  claim layout.are_alike(one, other)
+}
+
 pub proof fn all_own_their_heads(layout: Layout) {
   claim every object in 0..layout.objects {
     layout.end(object) <= layout.first_variable() and layout.owner(layout.head(object)) == object

@@ -172,6 +172,21 @@ pub fn Memory.reset(edit self, object: u32) {
 
 // Gives an object the data of another of its kind.
 pub fn Memory.copy_data(edit self, from: u32, to: u32) {
+  spec layout = (old self).layout()
+
+  proved require layout.fits() and from < @objects and to < @objects and layout.are_alike(from, to)
+
+  claim never panics
+  claim @layout() == layout
+  claim every slot, word in @words {
+    word
+      == if layout.head(to) <= slot < layout.first_field(to) {
+        (old @words)[slot - layout.head(to) + layout.head(from)]
+      } else {
+        (old @words)[slot]
+      }
+  }
+
   Extent { head, first_field, .. } = @extent(from)
   @words.copy_items(head, @head(to), first_field - head)
 }

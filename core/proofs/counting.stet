@@ -4,7 +4,7 @@ part of counting
 
 // No object has come into use, spilled, stuck or unstuck. Only the data of free objects has
 // changed.
-spec fn only_frees(
+pub spec fn only_frees(
   before: Memory,
   counts_before: [Count],
   memory: Memory,
@@ -37,7 +37,7 @@ proof fn frees_add_up(
 }
 
 // `after` is `before` with one object's count moved by `change`, unless it's stuck.
-spec fn is_moved(before: [Count], after: [Count], object: u32, change: Int) -> Bool {
+pub spec fn is_moved(before: [Count], after: [Count], object: u32, change: Int) -> Bool {
   if object == nil { return after == before }
   object < before.size
     and after.size == before.size
@@ -49,54 +49,64 @@ spec fn is_moved(before: [Count], after: [Count], object: u32, change: Int) -> B
     }
 }
 
-// The counts are true, but for one more reference to `owed` than `targets` has.
-spec fn are_true_but_for(counts: [Count], targets: [u32], owed: u32) -> Bool {
+// The counts are true, but for one more reference than `targets` has to each of `owed` and `held`.
+pub spec fn are_true_but_for(counts: [Count], targets: [u32], owed: u32, held: u32) -> Bool {
   opaque
   counts.size <= nil
     and (owed == nil or owed < counts.size)
+    and (held == nil or held < counts.size)
     and (every target in targets { target == nil or target < counts.size })
     and every object, count in counts {
-      count is :stuck or count.is_exactly(references(targets, object) + Int(object == owed))
+      count is :stuck
+        or count.is_exactly(references(targets, object) + Int(object == owed) + Int(object == held))
     }
 }
 
-proof fn counts_are_bounded(counts: [Count], targets: [u32]) {
-  require are_true(counts, targets)
-  claim every count in counts { count is :stuck or count.number() <= targets.size }
+pub proof fn nothing_extra(counts: [Count], targets: [u32]) {
+  about are_true_but_for(counts, targets, nil, nil)
+  claim are_true_but_for(counts, targets, nil, nil) == are_true(counts, targets)
 }
 
-proof fn slot_is_stored(
+pub proof fn counts_are_bounded(counts: [Count], targets: [u32], held: u32) {
+  require are_true_but_for(counts, targets, nil, held)
+  claim every count in counts { count is :stuck or count.number() <= targets.size + 1 }
+}
+
+pub proof fn slot_is_stored(
   before: Memory,
   counts_before: [Count],
   memory: Memory,
   counts: [Count],
   slot: Int,
   target: u32,
+  held: u32,
 ) {
   layout = before.layout()
   targets = targets_of(before, counts_before)
 
-  require layout.fits(), are_true(counts_before, targets), is_held(layout, counts_before, slot)
+  require layout.fits(),
+    are_true_but_for(counts_before, targets, nil, held),
+    is_held(layout, counts_before, slot)
   require memory.layout() == layout, memory.words == before.words.with_item_at(slot, target)
   require is_moved(counts_before, counts, target, 1)
   require counts_before.get(target) != :free or every other, word in before.words {
     word == nil or not (layout.is_field(other) and layout.owner(other) == target)
   }
 
-  claim are_true_but_for(counts, targets_of(memory, counts), before.words[slot])
-  claim before.words[slot] != nil or are_true(counts, targets_of(memory, counts))
+  claim are_true_but_for(counts, targets_of(memory, counts), before.words[slot], held)
 
   prove targets_of(memory, counts) == targets.with_item_at(slot, target)
 }
 
-proof fn owed_is_in_use(counts: [Count], targets: [u32], owed: u32) {
-  require are_true_but_for(counts, targets, owed), owed != nil
-  claim owed < counts.size and counts[owed] is not :free
+pub proof fn extras_are_in_use(counts: [Count], targets: [u32], owed: u32, held: u32) {
+  require are_true_but_for(counts, targets, owed, held)
+  claim owed == nil or (owed < counts.size and counts[owed] is not :free)
+  claim held == nil or (held < counts.size and counts[held] is not :free)
 }
 
-proof fn debt_is_paid(before: [Count], counts: [Count], targets: [u32], owed: u32) {
-  require are_true_but_for(before, targets, owed), is_moved(before, counts, owed, -1)
-  claim are_true(counts, targets)
+proof fn debt_is_paid(before: [Count], counts: [Count], targets: [u32], owed: u32, held: u32) {
+  require are_true_but_for(before, targets, owed, held), is_moved(before, counts, owed, -1)
+  claim are_true_but_for(counts, targets, nil, held)
 }
 
 // The counts are true of `targets`, which still has the fields of the dead objects that are
@@ -105,6 +115,7 @@ spec fn is_draining(
   memory: Memory,
   counts: [Count],
   targets: [u32],
+  held: u32,
   waiting: [u32],
   dead: u32,
   next: Int,
@@ -122,7 +133,7 @@ spec fn is_draining(
   layout.fits()
     and counts.size == memory.objects
     and targets.size == memory.words.size
-    and are_true(counts, targets)
+    and are_true_but_for(counts, targets, nil, held)
     and counts.get(dead) == :free
     and not waiting.has(dead)
     and (every object in waiting { counts.get(object) == :free })
@@ -138,16 +149,18 @@ spec fn is_draining(
     }
 }
 
-proof fn draining_starts(memory: Memory, before: [Count], counts: [Count], dead: u32) {
+proof fn draining_starts(memory: Memory, before: [Count], counts: [Count], dead: u32, held: u32) {
   require memory.layout().fits(),
     before.size == memory.objects,
     dead < before.size,
     before[dead] is not :free
-  require counts == before.with_item_at(dead, :free), are_true(counts, targets_of(memory, before))
+  require counts == before.with_item_at(dead, :free),
+    are_true_but_for(counts, targets_of(memory, before), nil, held)
   claim is_draining(
     memory,
     counts,
     targets_of(memory, before),
+    held,
     [],
     dead,
     memory.layout().first_field(dead),
@@ -158,13 +171,14 @@ proof fn field_is_counted(
   memory: Memory,
   counts: [Count],
   targets: [u32],
+  held: u32,
   waiting: [u32],
   dead: u32,
   slot: Int,
 ) {
   layout = memory.layout()
 
-  require is_draining(memory, counts, targets, waiting, dead, slot),
+  require is_draining(memory, counts, targets, held, waiting, dead, slot),
     layout.first_field(dead) <= slot < layout.end(dead)
 
   claim layout.is_field(slot) and layout.owner(slot) == dead
@@ -182,13 +196,14 @@ proof fn field_is_released(
   counts: [Count],
   waiting: [u32],
   targets: [u32],
+  held: u32,
   dead: u32,
   slot: Int,
   vacancies: Vacancies,
 ) {
   layout = before.layout()
 
-  require is_draining(before, counts_before, targets, waiting_before, dead, slot)
+  require is_draining(before, counts_before, targets, held, waiting_before, dead, slot)
   require vacancies.cover(before, counts_before, waiting_before + [dead])
   require layout.first_field(dead) <= slot < layout.end(dead), slot < before.words.size
 
@@ -201,13 +216,13 @@ proof fn field_is_released(
     waiting == waiting_before and memory == before
   }
 
-  claim is_draining(memory, counts, targets.with_item_at(slot, nil), waiting, dead, slot + 1)
+  claim is_draining(memory, counts, targets.with_item_at(slot, nil), held, waiting, dead, slot + 1)
   claim vacancies.cover(memory, counts, waiting + [dead])
   claim only_frees(before, counts_before, memory, counts)
 
-  field_is_counted(before, counts_before, targets, waiting_before, dead, slot)
-  unfold is_draining(before, counts_before, targets, waiting_before, dead, slot)
-  prove are_true(counts, targets.with_item_at(slot, nil))
+  field_is_counted(before, counts_before, targets, held, waiting_before, dead, slot)
+  unfold is_draining(before, counts_before, targets, held, waiting_before, dead, slot)
+  prove are_true_but_for(counts, targets.with_item_at(slot, nil), nil, held)
 
   still_cover(
     vacancies,
@@ -225,20 +240,29 @@ proof fn object_is_drained(
   memory: Memory,
   counts: [Count],
   targets: [u32],
+  held: u32,
   waiting: Stack,
   dead: u32,
 ) {
   layout = before.layout()
   items = waiting.items
 
-  require is_draining(before, counts, targets, items, dead, layout.end(dead))
+  require is_draining(before, counts, targets, held, items, dead, layout.end(dead))
   require waiting.is_in(before), differ_in_head(before, memory, dead)
 
   claim waiting.is_in(memory) and only_frees(before, counts, memory, counts)
   claim if items.last() is some(next) {
-    is_draining(memory, counts, targets, items[..items.size - 1], next, layout.first_field(next))
+    is_draining(
+      memory,
+      counts,
+      targets,
+      held,
+      items[..items.size - 1],
+      next,
+      layout.first_field(next),
+    )
   } else {
-    are_true(counts, targets_of(memory, counts))
+    are_true_but_for(counts, targets_of(memory, counts), nil, held)
   }
 }
 
