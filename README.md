@@ -49,6 +49,7 @@ variable. Using a freed object panics, but once its index is reused, the old han
 | `Heap.new(config)` | Takes all the memory that the heap will use. Fails with `TooLarge` above 8 GiB of objects and variables. |
 | `Heap.with_kinds(kinds, variables, table_places)` | The same, with several kinds of object. Fails with `WrongNumberOfKinds` unless there are 1 to 64. |
 | `allocate(place, kind)` | Puts a new object in a place. It's of kind 0 unless you name one. It may trace first. Fails with `Full` if that kind has nothing free. |
+| `copy(object, place)` | Puts a new object in a place, with the same kind, data and references as this one. It traces and fails as `allocate` does. |
 | `get(place)`, `set(place, object)` | Read and change a reference. `none` empties a place. |
 | `data(object)` | The object's 32-bit words, to read or change. |
 | `count(object)`, `kind(object)` | Its count, as in the table above, and its kind's number. Only these may be asked of a freed object. |
@@ -64,6 +65,30 @@ counts, `stuck` is how many more places they'd need. An object in a report may h
 demo/main.stet shows a trace moving the table's place to the object that deserves it:
 
     stet build demo/main.stet -o tmp/demo && tmp/demo
+
+## Copying an object
+
+A copy refers to the same objects as its original, and they aren't copied. Its place may be any variable or field,
+even one that holds the original's last reference, or one of the original's own.
+
+```stet
+import local/threebit { Config, Heap }
+
+fn main() {
+  var heap = Heap.new(Config { objects: 100, variables: 2, reserve: 10 })
+
+  original = heap.allocate(:variable(0))
+  heap.data(original)[0] = 7
+  child = heap.allocate(:field(original, 0))
+
+  mine = heap.copy(original, :variable(1))
+  heap.data(mine)[0] += 1
+  Console.print("{heap.data(original)[0]} and {heap.data(mine)[0]}")  // 7 and 8
+  Console.print("{heap.count(child)}")  // small(2)
+}
+```
+
+A copy may trace first, so keep the original reachable from a variable. If that trace frees it, `copy` panics.
 
 ## Several kinds of object
 
@@ -116,15 +141,18 @@ With 60,000 objects on an x86-64 server, allocating an object and freeing it too
 took 5 to 15 ns for each live object. With 4 million objects linked at random, a trace took about 110 ns for
 each. Those are for one kind. An object of any kind but 0 is found by a binary search, so put the busiest kind
 first. With 64 kinds used in turn, allocating and freeing took about three times as long, and a trace two to
-ten times. test/large.stet measures these.
+ten times. A copy takes time in proportion to the object's size: 5 to 25 ns a field, for one with 4 million.
+test/large.stet measures these.
 
 ## What's proved, and what's only tested
 
 Proved, for a heap of any kinds after any calls, whatever you write to an object's data:
 - No two objects share a word, and each has exactly its own kind's fields and data. Indexes run through the kinds
   in order, and `kind` tells which one an object is in.
-- An object that a variable can reach is never freed, or handed out again. `allocate` and `set` change no
-  variable, field or data of an object in use, apart from the place that you name. A new object is blank.
+- An object that a variable can reach is never freed, or handed out again. `allocate`, `copy` and `set` change
+  no variable, field or data of an object in use, apart from the place that you name. `allocate`'s new object is blank.
+- A new copy has exactly the kind, the data and the references that its original had when you called `copy`. It's
+  a different object, so they share no word. It's in use when `copy` returns, unless its place's own object was freed.
 - A count that isn't stuck is the true number of references, from variables and from objects that haven't
   been freed. So an object with none is free at once, unless its count is stuck.
 - Between traces, a small count sticks only if a call leaves it with seven references and the table full, and
@@ -132,29 +160,34 @@ Proved, for a heap of any kinds after any calls, whatever you write to an object
 - A trace keeps exactly the reachable objects, and puts back every word that it borrows. The table then holds
   the most referenced, and a count is only stuck if every place went to an object with more references, or
   as many and a lower index. `last_trace` reports those objects in order, with true figures for each kind and
-  for the whole heap. All of that holds of an allocation's trace too, which comes before it takes a free object.
+  for the whole heap. All of that holds of an allocation's or a copy's trace too, which comes before it takes a
+  free object.
 - `free` is the true number of free objects, and `free_of` the true number of one kind's. `allocate` makes an object
   of the kind that you name, and takes no room from any other.
 - A trace starts only when the kind that the report names is below its reserve. `trace_if_low` always starts one
   if any kind is, and names the lowest. `allocate` starts one exactly when NOTES.md says, and names its own kind.
 - `allocate` fails only if no object of its kind is free. Unless that kind's reserve is 0, every object that's in use
   is then reachable.
+- `copy` takes room, traces and fails by those same rules, for its original's kind. If it fails, no place has changed.
 - Making a heap fails just when it's too large, or has no kinds or more than 64.
-- `allocate`, `set` and the trace always end. The counting and the tracing never panic, short of an overflow of
-  `traces`.
-- `allocate`, `get`, `set` and `data` panic if a variable or a field doesn't exist, or an object isn't in use.
+- `allocate`, `copy`, `set` and the trace always end. The counting and the tracing never panic, short of an overflow
+  of `traces`.
+- `allocate`, `copy`, `get`, `set` and `data` panic if a variable or a field doesn't exist, or an object isn't in use.
   `count` and `kind` panic if an object's index is past the end of the heap, and `allocate` and `free_of` if a kind
   doesn't exist. `get`, `set`, `count`, `kind` and `free_of` panic for nothing else, and `allocate` takes any place
-  that your variables can reach.
+  that your variables can reach. `copy` takes any original and place that they can reach, and stranded ones too
+  unless it has to trace.
 - `footprint` reports 8 bytes of counts for every 21 objects, and the other sizes above.
-- `allocate`, `get`, `set`, `count`, `kind`, `free_of`, `trace_if_low` and `last_trace` never ask the system for memory.
+- `allocate`, `copy`, `get`, `set`, `count`, `kind`, `free_of`, `trace_if_low` and `last_trace` never ask the system
+  for memory.
 
-These claims are in threebit.stet. core/graph.stet defines references and reachability for them, and
-core/layout.stet says which word is which. The proofs know an object by its index, so they can't tell a stale
-handle, or one from another heap, from the object that has that index now.
+These claims are in threebit.stet. core/graph.stet defines references and reachability for them, core/layout.stet
+says which word is which, and core/copying.stet what a copy is. The proofs know an object by its index, so they
+can't tell a stale handle, or one from another heap, from the object that has that index now.
 
-Only tested: that `data` takes every object that's in use, and that `footprint` is all the memory that making a heap
-asks for. The times above are measured.
+Only tested: that `data` takes every object that's in use, that `footprint` is all the memory that making a heap
+asks for, and which counts get the table's last places when one copy takes several to seven. The times above
+are measured.
 
 The tests also compare the heap with a plain one on random programs and random kinds, and with whole counters on
 4 million objects. The plain heap shares nothing with the code or the claims. test/readme.sh runs the examples above.
