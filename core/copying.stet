@@ -11,8 +11,8 @@
 part proofs/copying
 
 import ./counting {
-  are_true_but_for, counts_are_bounded, extras_are_in_use, is_moved, is_sound, is_sound_with_blank,
-  release, slot_is_stored, store,
+  are_true_but_for, extras_are_in_use, is_moved, is_sound, is_sound_with_blank, release,
+  slot_is_stored, store,
 }
 import ./counts { Count, Counts, max_small }
 import ./graph {
@@ -255,12 +255,10 @@ inline fn add_reference(
       or object == nil
   }
 
-  proof counts_are_bounded(before, targets, held)
   counts.increment(target)
   memory.words[slot] = target
   proof slot_is_stored(old memory, before, memory, counts.all, slot, target, held)
   prove targets_of(memory, counts.all) == targets.with_item_at(slot, target)
-  proof references_change(targets, slot, target)
 }
 
 // Moves a reference to an empty slot, which changes no count.

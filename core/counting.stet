@@ -196,7 +196,6 @@ pub inline fn release(
       and targets_of(memory, counts.all) == targets_of(memory, before)
   }
 
-  proof nothing_extra(before, targets_of(memory, before))
   if target == nil { return 0 }
 
   proof extras_are_in_use(before, targets_of(memory, before), target, held)
@@ -209,7 +208,6 @@ pub inline fn release(
   }
 
   proof still_cover(vacancies, memory, before, [], memory, counts.all, [target])
-  proof draining_starts(memory, before, counts.all, target, held)
   reclaim(
     edit memory,
     edit counts,

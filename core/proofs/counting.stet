@@ -62,12 +62,12 @@ pub spec fn are_true_but_for(counts: [Count], targets: [u32], owed: u32, held: u
     }
 }
 
-pub proof fn nothing_extra(counts: [Count], targets: [u32]) {
+proof fn nothing_extra(counts: [Count], targets: [u32]) {
   about are_true_but_for(counts, targets, nil, nil)
   claim are_true_but_for(counts, targets, nil, nil) == are_true(counts, targets)
 }
 
-pub proof fn counts_are_bounded(counts: [Count], targets: [u32], held: u32) {
+proof fn counts_are_bounded(counts: [Count], targets: [u32], held: u32) {
   require are_true_but_for(counts, targets, nil, held)
   claim every count in counts { count is :stuck or count.number() <= targets.size + 1 }
 }
@@ -147,24 +147,6 @@ spec fn is_draining(
           nil
         }
     }
-}
-
-proof fn draining_starts(memory: Memory, before: [Count], counts: [Count], dead: u32, held: u32) {
-  require memory.layout().fits(),
-    before.size == memory.objects,
-    dead < before.size,
-    before[dead] is not :free
-  require counts == before.with_item_at(dead, :free),
-    are_true_but_for(counts, targets_of(memory, before), nil, held)
-  claim is_draining(
-    memory,
-    counts,
-    targets_of(memory, before),
-    held,
-    [],
-    dead,
-    memory.layout().first_field(dead),
-  )
 }
 
 proof fn field_is_counted(
