@@ -38,7 +38,8 @@ original's kind, in these rules and in those below.
 - An allocation of a kind that doesn't exist panics before it can trace.
 - An allocation releases what its place held only afterward, so it needs a free object even then.
 - An allocation into a field of a stranded object panics if its trace frees that object. If the field
-  was all that kept that object, the new one is freed with it, before `allocate` returns.
+  was all that kept that object, the new one is freed with it before the call returns, unless it's a copy
+  that leads back to that object.
 - Between traces, a count includes references from stranded objects that haven't been freed yet.
 - Whether a count sticks depends on what a `set` or a copy leaves, once the old reference is released and the
   dead are freed. So an object that ends with six references doesn't stick, one that ends with seven can

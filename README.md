@@ -155,8 +155,8 @@ Proved, for a heap of any kinds after any calls, whatever you write to an object
   a different object, so they share no word. It's in use when `copy` returns, unless its place's own object was freed.
 - A count that isn't stuck is the true number of references, from variables and from objects that haven't
   been freed. So an object with none is free at once, unless its count is stuck.
-- Between traces, a small count sticks only if a call leaves it with seven references and the table full, and
-  one that's in the table never does. It then stays stuck until a trace, and its object isn't freed.
+- Between traces, a small count sticks only if a call leaves it with seven references or more and the table full,
+  and one that's in the table never does. It then stays stuck until a trace, and its object isn't freed.
 - A trace keeps exactly the reachable objects, and puts back every word that it borrows. The table then holds
   the most referenced, and a count is only stuck if every place went to an object with more references, or
   as many and a lower index. `last_trace` reports those objects in order, with true figures for each kind and

@@ -32,6 +32,14 @@ test "changing a copy leaves the original alone" {
   expect it.heap.get(:field(it.a, 0)) == it.b and it.heap.count(it.b) == :small(1)
 }
 
+test "changing the original leaves the copy alone" {
+  var it = copied()
+  it.heap.data(it.a)[0] = 9
+  it.heap.set(:field(it.a, 0), none)
+  expect it.heap.data(it.made) == [7, 4_294_967_295]
+  expect it.heap.get(:field(it.made, 0)) == it.b and it.heap.count(it.b) == :small(1)
+}
+
 test "a copy outlives its original, and keeps what they shared" {
   var it = copied()
   it.heap.set(:variable(0), none)
@@ -224,4 +232,15 @@ test "a copy in place of a stranded cycle's link is freed with it, and the origi
   expect heap.count(made) == :free and heap.count(knot) == :free and heap.free == 2
   expect fields_of(heap, original) == children
   expect children.all(child => heap.count(child) == :small(count))
+}
+
+test "a copy in place of a stranded cycle's link stays if it leads back to the cycle" {
+  var heap = Heap.with_kinds([kind(2, 1, 1, 0)], variables: 1)
+  knot = heap.allocate(:variable(0))
+  heap.set(:field(knot, 0), knot)
+  heap.set(:variable(0), none)
+
+  made = heap.copy(knot, :field(knot, 0))
+  expect heap.get(:field(knot, 0)) == made and heap.get(:field(made, 0)) == knot
+  expect heap.count(knot) == :small(1) and heap.count(made) == :small(1)
 }
