@@ -146,44 +146,61 @@ test/large.stet measures these.
 
 ## What's proved, and what's only tested
 
-Proved, for a heap of any kinds after any calls, whatever you write to an object's data:
+An object is *in use* until it's freed, and *stranded* if it's in use but no variable can reach it. These rules are
+proved for a heap of any kinds after any calls, whatever you write to an object's data.
+
+Objects:
 - No two objects share a word, and each has exactly its own kind's fields and data. Indexes run through the kinds
   in order, and `kind` tells which one an object is in.
-- An object that a variable can reach is never freed, or handed out again. `allocate`, `copy` and `set` change
-  no variable, field or data of an object in use, apart from the place that you name. `allocate`'s new object is blank.
+- An object that a variable can reach is never freed, or handed out again.
+- `allocate`, `copy` and `set` change the place that you name as you ask. They change no other variable, and no
+  other field or data of an object that stays in use.
+- `allocate`'s new object is of the kind that you name, with zeroed data and empty fields.
 - A new copy has exactly the kind, the data and the references that its original had when you called `copy`. It's
-  a different object, so they share no word. It's in use when `copy` returns, unless its place's own object was freed.
-- A count that isn't stuck is the true number of references, from variables and from objects that haven't
-  been freed. So an object with none is free at once, unless its count is stuck.
-- Between traces, a small count sticks only if a call leaves it with seven references or more and the table full,
-  and one that's in the table never does. It then stays stuck until a trace, and its object isn't freed.
-- A trace keeps exactly the reachable objects, and puts back every word that it borrows. The table then holds
-  the most referenced, and a count is only stuck if every place went to an object with more references, or
-  as many and a lower index. `last_trace` reports those objects in order, with true figures for each kind and
-  for the whole heap. All of that holds of an allocation's or a copy's trace too, which comes before it takes a
-  free object.
-- `free` is the true number of free objects, and `free_of` the true number of one kind's. `allocate` makes an object
-  of the kind that you name, and takes no room from any other.
-- A trace starts only when the kind that the report names is below its reserve. `trace_if_low` always starts one
-  if any kind is, and names the lowest. `allocate` starts one exactly when NOTES.md says, and names its own kind.
-- `allocate` fails only if no object of its kind is free. Unless that kind's reserve is 0, every object that's in use
-  is then reachable.
-- `copy` takes room, traces and fails by those same rules, for its original's kind. If it fails, no place has changed.
-- Making a heap fails just when it's too large, or has no kinds or more than 64.
-- `allocate`, `copy`, `set` and the trace always end. The counting and the tracing never panic, short of an overflow
-  of `traces`.
-- `allocate`, `copy`, `get`, `set` and `data` panic if a variable or a field doesn't exist, or an object isn't in use.
-  `count` and `kind` panic if an object's index is past the end of the heap, and `allocate` and `free_of` if a kind
-  doesn't exist. `get`, `set`, `count`, `kind` and `free_of` panic for nothing else, and `allocate` takes any place
-  that your variables can reach. `copy` takes any original and place that they can reach, and stranded ones too
-  unless it has to trace.
+  a different object, so they share no word.
+- A new object is in use when the call returns, unless you put it in a field of an object that the same call freed.
+
+Counts:
+- A count that isn't stuck is the true number of references, from variables and from objects in use. So an object
+  with none is free at once, unless its count is stuck.
+- Between traces, a count sticks only if a call takes it from six or fewer to seven or more, and leaves the table
+  full. It then stays stuck until a trace, and its object isn't freed.
+
+Traces, whichever call starts them:
+- A trace keeps exactly the reachable objects, and puts back every word that it borrows.
+- It gives the table's places to the most referenced of the objects with seven references or more. A tie goes to
+  the lower index. It only leaves a count stuck if no place is left for it.
+- `last_trace` lists who got the places, in that order, with true figures for each kind and for the whole heap.
+- A trace starts only when the kind that its report names is below its reserve. `trace_if_low` always starts one
+  if any kind is, and names the lowest-numbered. `allocate` and `copy` start one exactly when NOTES.md says, before
+  they take a free object, and name that object's kind.
+
+Room:
+- `free` is the true number of free objects, and `free_of` the true number of one kind's.
+- `allocate` and `copy` take no room from another kind, and fail only if their own has nothing free. No place has
+  changed then, and nothing is left stranded unless that kind's reserve is 0.
+- Making a heap fails just when it has no kinds or more than 64, or when its objects and variables, or one object
+  alone, would be over 8 GiB.
 - `footprint` reports 8 bytes of counts for every 21 objects, and the other sizes above.
 - `allocate`, `copy`, `get`, `set`, `count`, `kind`, `free_of`, `trace_if_low` and `last_trace` never ask the system
   for memory.
 
-These claims are in threebit.stet. core/graph.stet defines references and reachability for them, core/layout.stet
-says which word is which, and core/copying.stet what a copy is. The proofs know an object by its index, so they
-can't tell a stale handle, or one from another heap, from the object that has that index now.
+Panics:
+- A call panics if you name a variable, a field or a kind that doesn't exist, or an object that isn't in use.
+  `count` and `kind` take a freed object, but not one past the end of the heap.
+- `allocate` may also panic if its place is a field of a stranded object. So may `copy`, for that or for a stranded
+  original, but only if it has to trace.
+- Nothing else makes `allocate`, `copy`, `get`, `set`, `count`, `kind`, `free_of` or a trace panic, short of an
+  overflow of `traces`. `allocate`, `copy`, `set` and the trace always end.
+
+The proofs leave out two things:
+- **They know an object only by its index.** Once a freed object's index is reused, its old handle reads, writes and
+  copies the new object, with no panic. A handle from another heap does the same to this heap's object.
+- **They assume that the machine has the memory.** If it has too little for a new heap, the program stops, with no
+  failure that you can catch.
+
+The claims are in threebit.stet. core/graph.stet defines references and reachability for them, core/layout.stet
+says which word is which, and core/copying.stet what a copy is.
 
 Only tested: that `data` takes every object that's in use, that `footprint` is all the memory that making a heap
 asks for, and which counts get the table's last places when one copy takes several to seven. The times above
