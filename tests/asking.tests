@@ -1,0 +1,62 @@
+// Asking for a trace if space is low, as an idle loop does.
+
+import threebit { Full, Heap }
+import ./kinds { kind }
+
+// Whether each call traced.
+fn ask(edit heap: Heap, times: Size) -> List<Bool> {
+  List.filled_by(times, _ => heap.trace_if_low())
+}
+
+test "asking again only traces once a place has been set, even to what it held" {
+  var heap = Heap.with_kinds([kind(4, 1, 1, 3)], variables: 2)
+  a = heap.allocate(:variable(0))
+  heap.allocate(:field(a, 0))
+  expect heap.traces == 0
+  expect ask(edit heap, 3) == [true, false, false]
+
+  heap.data(a)[0] = 9
+  expect not heap.trace_if_low()
+
+  heap.set(:variable(1), a)
+  expect ask(edit heap, 2) == [true, false]
+
+  heap.set(:variable(1), a)
+  expect heap.trace_if_low()
+  expect heap.traces == 3
+}
+
+test "a new heap that's low is traced once, and asking in vain leaves the report alone" {
+  var heap = Heap.with_kinds([kind(4, 1, 1, 5)], variables: 2)
+  expect ask(edit heap, 2) == [true, false]
+
+  a = heap.allocate(:variable(0))
+  heap.set(:field(a, 0), a)
+  heap.set(:variable(0), none)
+  expect ask(edit heap, 2) == [true, false]
+  expect heap.traces == 2 and heap.last_trace()?.freed == 1
+}
+
+test "failing as full isn't a change, but succeeding is, even after the call's own trace" {
+  copies = each(false, true)
+  var heap = Heap.with_kinds([kind(2, 1, 1, 1)], variables: 2)
+  a = heap.allocate(:variable(0))
+  b = heap.allocate(:variable(1))
+  for traces in 1..=2 {
+    if copies {
+      expect heap.copy(a, :field(a, 0)) fails Full {}
+    } else {
+      expect heap.allocate(:field(a, 0)) fails Full {}
+    }
+
+    expect not heap.trace_if_low()
+    expect heap.traces == traces
+  }
+
+  heap.set(:field(b, 0), b)
+  heap.set(:variable(1), none)
+  if copies { heap.copy(a, :variable(1)) } else { heap.allocate(:variable(1)) }
+  expect heap.traces == 3
+  expect heap.trace_if_low()
+  expect heap.traces == 4
+}
