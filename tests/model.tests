@@ -20,6 +20,8 @@ type Both {
   seen: List<Object> = [],
   // How many allocations found the heap low, and didn't trace.
   traces_put_off: Int = 0,
+  // How many calls of `trace_if_low` did the same.
+  traces_spared: Int = 0,
   copies: List<Copying> = [],
 }
 
@@ -176,8 +178,30 @@ fn Both.tie_knot(edit self) {
 
 fn Both.trace_if_low(edit self) {
   low = List.filled_by(@kinds.size, number => @plain.is_low(number)).find(true)
-  expect @heap.trace_if_low() == (low is not none)
-  if low is some(number) { @plain.run_trace(number) }
+  traced = @heap.trace_if_low()
+  expect traced == (low is not none and not @plain.is_unchanged())
+  number = low else return
+  if traced { return @plain.run_trace(number) }
+
+  // The trace that it left out would have freed nothing, and moved no place.
+  @traces_spared += 1
+  var anyway = copy @plain
+  anyway.run_trace(number)
+  for object in @seen {
+    expect @heap.count(object) == expected_count(anyway, object.index)
+  }
+}
+
+// Asks for a trace twice, and writes some data in between.
+fn Both.idle(edit self) {
+  @trace_if_low()
+  for object in @seen {
+    edit twin = @plain.objects.get(object.index) else continue
+    twin.data[0] +%= 1
+    @heap.data(object)[0] +%= 1
+  }
+
+  @trace_if_low()
 }
 
 fn expected_count(plain: PlainHeap, id: Int) -> Count {
@@ -217,7 +241,7 @@ fn Both.run(edit self, steps: Int, asks_for_traces: Bool = true, copies: Bool = 
   for step in 0..steps {
     if step % 150 == 0 { @rng.shuffle(edit @seen) }
     match @rng.below(20) {
-      0 if asks_for_traces => @trace_if_low()
+      0 if asks_for_traces => @idle()
       3..=6 if copies => @copy()
       7 if copies => @tie_knot()
       0..=4 => @allocate()
@@ -255,6 +279,17 @@ test "they agree on when to trace, through a long run that's always below the re
   both.run(5000, asks_for_traces: false)
   expect both.traces_put_off >= 100
   expect both.plain.reports.count(report => report.free_before > 0) >= 10
+}
+
+test "they agree on when asking for a trace is needless, in a heap that's often full" {
+  var both = Both.with_kinds([kind(5, 3, 1, 3), kind(2, 2, 1, 0)], 16, table_places: 1, seed: 1)
+  for _ in 0..3000 {
+    both.run(2, asks_for_traces: false, copies: true)
+    both.trace_if_low()
+  }
+
+  expect both.traces_spared >= 100
+  expect both.plain.reports.count(report => report.stuck > 0) >= 10
 }
 
 test "a heap of any kinds agrees with the plain one" (

@@ -49,6 +49,10 @@ pub fn PlainHeap.is_trace_due(self, kind: Int) -> Bool {
   @is_low(kind) and (@reports.is_empty() or @free_history.any(earlier => 2 * free <= earlier[kind]))
 }
 
+// Whether there has been a trace, and no store since. Each allocation or copy that succeeds has
+// one.
+pub fn PlainHeap.is_unchanged(self) -> Bool { not @reports.is_empty() and @free_history.size == 1 }
+
 pub fn PlainHeap.object(self, id: Int) -> edit PlainObject {
   @objects.get(id) else panic("the object has been freed")
 }
