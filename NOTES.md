@@ -21,6 +21,8 @@
 9. An allocation fails only when its own kind has nothing free.
 10. A new copy has exactly the kind, the data and the references that the original had when I asked for it.
 11. A copy is a different object from its original, so changing either one afterward never changes the other.
+12. If a kind is below its reserve and `trace_if_low` doesn't trace, nothing is stranded, and the table holds the
+    most referenced objects.
 
 Rules 1 to 5 and 7 are about the whole heap, and take no notice of kinds. A copy is an allocation of its
 original's kind, in these rules and in those below.
@@ -31,8 +33,11 @@ original's kind, in these rules and in those below.
 - Once the heap has had any trace, an allocation traces only if its kind's free space is also down to half of
   the most that it has been since the latest one, whichever kind started that. Otherwise a program whose live
   objects reach into the reserve would pay for a trace at each allocation. `trace_if_low` doesn't wait for that.
-- `trace_if_low` traces once if any kind is below its reserve, and the lowest-numbered such kind counts as
-  having started it. A kind with fewer objects than its reserve is always below it.
+- `trace_if_low` traces once if any kind is below its reserve, and either there has been no trace yet or the heap has
+  changed since the latest one. The lowest-numbered such kind counts as having started it. A kind with fewer objects
+  than its reserve is always below it.
+- Setting a place is a change, even to what it already held. So is an allocation that succeeds, even one that started
+  the latest trace. Reading, writing data and failing as full aren't changes.
 - An allocation of a kind with nothing free always traces before it fails, unless that kind's reserve is 0.
   Such a kind never starts a trace, but any trace frees its stranded objects.
 - An allocation of a kind that doesn't exist panics before it can trace.

@@ -53,7 +53,7 @@ variable. Using a freed object panics, but once its index is reused, the old han
 | `get(place)`, `set(place, object)` | Read and change a reference. `none` empties a place. |
 | `data(object)` | The object's 32-bit words, to read or change. |
 | `count(object)`, `kind(object)` | Its count, as in the table above, and its kind's number. Only these may be asked of a freed object. |
-| `trace_if_low()` | Traces now if any kind is below its reserve. Call it when you can afford a pause. |
+| `trace_if_low()` | Traces now if any kind is below its reserve, unless no place has been set and no object made since the latest trace. Returns whether it did. Call it whenever you can afford a pause. |
 | `last_trace()` | How many objects the latest trace freed and left stuck, who got the table's places, and which kind started it. |
 | `free`, `free_of(kind)` | The free objects of all kinds, and of one. |
 | `traces`, `footprint()` | The traces so far, and the bytes that each part takes. |
@@ -171,9 +171,11 @@ Traces, whichever call starts them:
 - It gives the table's places to the most referenced of the objects with seven references or more. A tie goes to
   the lower index. It only leaves a count stuck if no place is left for it.
 - `last_trace` lists who got the places, in that order, with true figures for each kind and for the whole heap.
-- A trace starts only when the kind that its report names is below its reserve. `trace_if_low` always starts one
-  if any kind is, and names the lowest-numbered. `allocate` and `copy` start one exactly when NOTES.md says, before
-  they take a free object, and name that object's kind.
+- A trace starts only when the kind that its report names is below its reserve. `allocate` and `copy` start one
+  exactly when NOTES.md says, before they take a free object, and name that object's kind.
+- `trace_if_low` starts one just when a kind is below its reserve, and there has been no trace yet, or a `set`, an
+  `allocate` or a `copy` has succeeded since the latest. It names the lowest-numbered such kind. If it doesn't trace,
+  it changes nothing, and if a kind is low then, nothing is stranded and the table holds the most referenced objects.
 
 Room:
 - `free` is the true number of free objects, and `free_of` the true number of one kind's.

@@ -119,6 +119,8 @@ pub type Heap {
   triggers: List<Trigger>,
   // How many traces have run.
   pub readonly traces: Size = 0,
+  // Whether there has been a trace, and no place has been set or object made since.
+  is_unchanged: Bool = false,
   outcome: Outcome? = none,
   kind_reports: List<KindReport>,
   ranking: Ranking,
@@ -128,6 +130,8 @@ pub type Heap {
   // `free` is the true number of free objects.
   claim @free == free_in(@counts.all)
   claim @triggers.size == @memory.shapes.size and @kind_reports.size == @memory.shapes.size
+  // Until the heap changes, nothing is stranded, and the table holds the most referenced objects.
+  claim if @is_unchanged { @traces > 0 and @is_freshly_traced() }
   // `most_free` is the most of a kind that has been free since the latest trace.
   claim every pub method except [data] {
     every kind in 0..@kinds() {
@@ -441,6 +445,7 @@ pub fn Heap.allocate(edit self, place: Place, kind: Size = 0) -> ignorable Objec
   claim terminates
   claim @traces == old @traces + Int((old self).is_trace_due(kind))
   claim if (old self).is_trace_due(kind) { Heap.run_trace called and @outcome?.started_by == kind }
+  claim @is_unchanged == (fails and (old @is_unchanged or (old self).is_trace_due(kind)))
 
   // It refuses a kind or a place that doesn't exist, and never a place that the variables can
   // reach.
@@ -497,6 +502,7 @@ pub fn Heap.allocate(edit self, place: Place, kind: Size = 0) -> ignorable Objec
     traced.memory, traced.counts.all, traced.vacancies, @memory, @counts.all, @vacancies, kind,
   )
   @free += freed - 1
+  @is_unchanged = false
   object_at(index)
 }
 
@@ -514,6 +520,7 @@ pub fn Heap.copy(edit self, original: Object, place: Place) -> ignorable Object 
   claim terminates
   claim @traces == old @traces + Int(is_due)
   claim if is_due { Heap.run_trace called and @outcome?.started_by == own_kind }
+  claim @is_unchanged == (fails and (old @is_unchanged or is_due))
 
   // It refuses an original or a place that isn't there. Otherwise it only refuses one that the
   // variables can't reach, and only if a trace is due.
@@ -579,6 +586,7 @@ pub fn Heap.copy(edit self, original: Object, place: Place) -> ignorable Object 
   )
   proof nothing_dangles(@counts.all, @targets())
   @free += freed - 1
+  @is_unchanged = false
   object_at(index)
 }
 
@@ -606,6 +614,7 @@ pub inline fn Heap.set(edit self, place: Place, target: Object?) {
   claim before refuse(_) { not (old self).can_set(place, target) }
   claim @holds(place, target) and @keeps_words_of(old self, place, none) and @traces == old @traces
   claim every index in 0..@memory.objects { not @is_in_use(index) or (old self).is_in_use(index) }
+  claim not @is_unchanged
 
   slot = @slot_of(place)
   index = if target is some(object) { @index_of(object) } else { nil }
@@ -623,6 +632,7 @@ pub inline fn Heap.set(edit self, place: Place, target: Object?) {
     -1,
   )
   @free += freed
+  @is_unchanged = false
 }
 
 // An object's data, to read or to change in place. The heap never takes it for a reference.
@@ -666,14 +676,19 @@ pub fn Heap.free_of(self, kind: Size) -> Size {
   @vacancies.free(kind)
 }
 
-// Traces now if any kind is below its reserve, and returns whether it did. A program can call this
-// when it's idle, to take the pause then.
+// Traces now if any kind is below its reserve, unless the heap hasn't changed since the latest
+// trace. Returns whether it did. A program can call this when it's idle, to take the pause then.
 pub fn Heap.trace_if_low(edit self) -> ignorable Bool {
+  spec was_low = any kind in 0..(old self).kinds() { (old self).is_low(kind) }
+
   claim never allocates
   claim never panics except [one_more_trace]
-  claim result == any kind in 0..@kinds() { (old self).is_low(kind) }
+  claim result == (was_low and not (old self).is_unchanged)
   claim @traces == old @traces + Int(result)
   claim if result { @is_trace_of(old self) } else { identical(self, old self) }
+
+  // Whether it traced or not, another trace would be of no use, and asking again won't run one.
+  claim if was_low { @is_freshly_traced() and @is_unchanged }
 
   // The lowest-numbered kind that's low counts as having started it.
   claim if result {
@@ -681,6 +696,7 @@ pub fn Heap.trace_if_low(edit self) -> ignorable Bool {
       and every kind in 0..outcome.started_by { not (old self).is_low(kind) }
   }
 
+  if @is_unchanged { return false }
   kind = @first_low_kind() else return false
   @run_trace(kind)
   true
@@ -742,7 +758,7 @@ fn Heap.run_trace(edit self, started_by: Size) {
   proved require @is_low(started_by)
 
   claim @is_trace_of(old self) and @free >= old @free and @traces == old @traces + 1
-  claim @outcome?.started_by == started_by
+  claim @outcome?.started_by == started_by and @is_unchanged
   claim every kind in 0..@kinds() {
     @reserve(kind) == (old self).reserve(kind) and @peak(kind) == @room(kind)
   }
@@ -769,6 +785,7 @@ fn Heap.run_trace(edit self, started_by: Size) {
 
   for kind, edit trigger in @triggers { trigger.peak = @vacancies.free(kind) }
   @traces = one_more_trace(@traces)
+  @is_unchanged = true
 }
 
 // This is apart so that its overflow can be the only panic that a trace is allowed.

@@ -119,6 +119,42 @@ proof fn is_reachable_by(memory: Memory, object: Int, steps: Steps) {
   claim is_reachable(memory, object)
 }
 
+// What a program writes to an object's data can't strand anything, or make it reachable.
+pub proof fn data_leads_nowhere(before: Memory, after: Memory, object: Int) {
+  about is_reachable(before, object), is_reachable(after, object)
+
+  require have_same_places(before, after)
+
+  claim is_reachable(after, object) == is_reachable(before, object)
+
+  prove every steps: Steps {
+    is_within(after, object, steps.count) == is_within(before, object, steps.count)
+  } by {
+    data_leads_nowhere_near(before, after, object, steps.count)
+  }
+}
+
+proof fn data_leads_nowhere_near(before: Memory, after: Memory, object: Int, steps: Int) {
+  require have_same_places(before, after)
+  decreases steps
+  claim is_within(after, object, steps) == is_within(before, object, steps)
+
+  layout = before.layout()
+  if steps <= 0 or object == nil { return }
+  prove every slot in 0..layout.size {
+    is_within(after, layout.owner(slot), steps - 1)
+      == is_within(before, layout.owner(slot), steps - 1)
+  } by {
+    data_leads_nowhere_near(before, after, layout.owner(slot), steps - 1)
+  }
+}
+
+pub spec fn have_same_places(before: Memory, after: Memory) -> Bool {
+  after.layout() == before.layout() and every slot, word in after.words {
+    word == before.words[slot] or not before.layout().is_place(slot)
+  }
+}
+
 // The harm that counting must never do: if the counts are true, nothing reachable is free.
 pub proof fn reachable_is_in_use(memory: Memory, counts: [Count]) {
   require counts.size == memory.objects, are_true(counts, targets_of(memory, counts))
