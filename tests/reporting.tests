@@ -122,3 +122,20 @@ test "one low kind is enough for a trace, however much of the others is free" {
   expect heap.trace_if_low()
   expect heap.last_trace()?.started_by == 2 and heap.free == 12
 }
+
+// Runs until the first trace. Each round strands one object, by a cycle or by a stuck count.
+fn after_stranding(by_cycles: Bool) -> Heap {
+  var heap = Heap.with_kinds([kind(10, 1, 1, 5)], variables: 7, table_places: 0)
+  while not heap.trace_if_low() {
+    object = shared_by(edit heap, 0, if by_cycles { 1 } else { 7 })
+    if by_cycles { heap.set(:field(object, 0), object) }
+    for number in 0..7 { heap.set(:variable(number), none) }
+  }
+
+  heap
+}
+
+test "a report tells a table that's too small from cycles" {
+  (sticking, cycling) = (after_stranding(by_cycles: false), after_stranding(by_cycles: true))
+  expect sticking.last_trace() != cycling.last_trace()
+}
