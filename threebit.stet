@@ -59,6 +59,8 @@ pub data Report {
   placed: [Tally],
   started_by: Size = 0,      // The kind that was below its reserve.
   kinds: [KindReport] = [],  // One for each kind, in order.
+  // How many counts were stuck when it started, whether or not it then freed their objects.
+  stuck_before: Size = 0,
 }
 
 // One kind's share of a report's totals.
@@ -75,7 +77,13 @@ pub data Footprint {
 // A kind's Shape, its pool of vacancies, its Trigger and its KindReport.
 const bytes_per_kind = 20 + 12 + 16 + 16
 
-data Outcome { free_before: Size, freed: Size, stuck: Size, started_by: Size }
+data Outcome {
+  free_before: Size,
+  freed: Size,
+  stuck_before: Size = 0,
+  stuck: Size,
+  started_by: Size,
+}
 
 // The objects and variables would take more than 2^31 words, which is 8 GiB.
 pub data TooLarge {}
@@ -316,6 +324,7 @@ spec fn Heap.reports_trace_of(self, before: Heap) -> Bool {
   @outcome is some(outcome)
     and outcome.free_before == before.free
     and outcome.freed == @free - before.free
+    and outcome.stuck_before == stuck_in(before.counts.all)
     and outcome.stuck == stuck_in(@counts.all)
     and every kind, report in @kind_reports {
       report.free_before == before.room(kind) and report.freed == @room(kind) - before.room(kind)
@@ -710,14 +719,23 @@ pub fn Heap.last_trace(self) -> Report? {
   claim if result is some(report) and @outcome is some(outcome) {
     report.free_before == outcome.free_before
       and report.freed == outcome.freed
+      and report.stuck_before == outcome.stuck_before
       and report.stuck == outcome.stuck
       and report.placed == @ranking.kept()
       and report.started_by == outcome.started_by
       and report.kinds == @kind_reports
   }
 
-  Outcome { free_before, freed, stuck, started_by } = try @outcome
-  Report { free_before, freed, stuck, placed: @ranking.winners(), started_by, kinds: @kind_reports }
+  Outcome { free_before, freed, stuck_before, stuck, started_by } = try @outcome
+  Report {
+    free_before,
+    freed,
+    stuck,
+    placed: @ranking.winners(),
+    started_by,
+    kinds: @kind_reports,
+    stuck_before,
+  }
 }
 
 pub fn Heap.footprint(self) -> Footprint {

@@ -227,6 +227,7 @@ fn Both.compare(self) {
   report = @heap.last_trace().map(last => PlainReport {
     free_before: last.free_before,
     freed: last.freed,
+    stuck_before: last.stuck_before,
     stuck: last.stuck,
     placed: last.placed.map(tally => (Int(tally.object.index), Int(tally.references))),
     started_by: last.started_by,
@@ -272,6 +273,7 @@ test "they agree through a long run in which the table is fought over" {
   both.run(10_000)
   expect both.plain.reports.count(report => report.stuck > 0) >= 10
   expect both.plain.reports.count(report => report.freed > 0) >= 10
+  expect both.plain.reports.count(report => report.stuck_before > report.stuck) >= 10
 }
 
 test "they agree on when to trace, through a long run that's always below the reserve" {

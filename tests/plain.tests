@@ -8,6 +8,7 @@ pub data PlainKind { capacity: Int, reserve: Int }
 pub data PlainReport {
   free_before: Int,
   freed: Int,
+  stuck_before: Int,
   stuck: Int,
   placed: List<(Int, Int)>,
   started_by: Int,
@@ -110,6 +111,7 @@ fn PlainHeap.unreferenced(self) -> Int? {
 
 pub fn PlainHeap.run_trace(edit self, started_by: Int) {
   before = @free_by_kind()
+  stuck_before = @stuck.size
   live = @reachable()
   @objects.retain((id, _) => live.has(id))
   after = @free_by_kind()
@@ -122,6 +124,7 @@ pub fn PlainHeap.run_trace(edit self, started_by: Int) {
   @reports.push(PlainReport {
     free_before: before.sum(),
     freed: after.sum() - before.sum(),
+    stuck_before,
     stuck: @stuck.size,
     placed,
     started_by,
