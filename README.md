@@ -54,13 +54,18 @@ variable. Using a freed object panics, but once its index is reused, the old han
 | `data(object)` | The object's 32-bit words, to read or change. |
 | `count(object)`, `kind(object)` | Its count, as in the table above, and its kind's number. Only these may be asked of a freed object. |
 | `trace_if_low()` | Traces now if any kind is below its reserve, unless no place has been set and no object made since the latest trace. Returns whether it did. Call it whenever you can afford a pause. |
-| `last_trace()` | How many objects the latest trace freed and left stuck, who got the table's places, and which kind started it. |
+| `last_trace()` | How many objects the latest trace freed, how many counts it found stuck and left stuck, who got the table's places, and which kind started it. |
 | `free`, `free_of(kind)` | The free objects of all kinds, and of one. |
 | `traces`, `footprint()` | The traces so far, and the bytes that each part takes. |
 
 A `Config` needs `objects`, `variables` and `reserve`, which is in objects. It may also set each object's
-`fields` (2) and `data_words` (1, and no fewer), and `table_places` (16). If reports keep showing stuck
-counts, `stuck` is how many more places they'd need. An object in a report may have been freed since.
+`fields` (2) and `data_words` (1, and no fewer), and `table_places` (16). An object in a report may have been freed since.
+
+**If reports keep showing a `stuck_before` above 0, the table is too small.** That's how many counts were stuck when
+the trace began, whether or not it then freed their objects. If it's 0, cycles stranded whatever the trace freed, and
+more places wouldn't help. `stuck` is how many the trace left stuck, so the live objects need that many more places.
+But short-lived objects can stick while `stuck` stays 0, and they may need far fewer than `stuck_before`: one missing
+place can stick hundreds in turn. So add at least `stuck` places, and keep adding until `stuck_before` stays 0.
 
 demo/main.stet shows a trace moving the table's place to the object that deserves it:
 

@@ -77,13 +77,7 @@ pub data Footprint {
 // A kind's Shape, its pool of vacancies, its Trigger and its KindReport.
 const bytes_per_kind = 20 + 12 + 16 + 16
 
-data Outcome {
-  free_before: Size,
-  freed: Size,
-  stuck_before: Size = 0,
-  stuck: Size,
-  started_by: Size,
-}
+data Outcome { free_before: Size, freed: Size, stuck_before: Size, stuck: Size, started_by: Size }
 
 // The objects and variables would take more than 2^31 words, which is 8 GiB.
 pub data TooLarge {}
@@ -782,9 +776,17 @@ fn Heap.run_trace(edit self, started_by: Size) {
   }
 
   proof reachable_is_in_use(@memory, @counts.all)
-  totals = recount(edit @memory, edit @counts, edit @ranking)
-  free = @memory.objects - totals.live
-  @outcome = Outcome { free_before: @free, freed: free - @free, stuck: totals.stuck, started_by }
+  stuck_before = @counts.stuck
+  live = recount(edit @memory, edit @counts, edit @ranking)
+  free = @memory.objects - live
+  @outcome = Outcome {
+    free_before: @free,
+    freed: free - @free,
+    stuck_before,
+    stuck: @counts.stuck,
+    started_by,
+  }
+
   @free = free
   for kind, edit report in @kind_reports { report.free_before = @vacancies.free(kind) }
   @vacancies.restart(@memory, @counts, free)

@@ -40,12 +40,15 @@ pub spec fn Count.is_exactly(self, references: Int) -> Bool {
 pub type Counts {
   codes: Codes,
   table: Table,
+  // How many counts are stuck.
+  pub readonly stuck: Size = 0,
   // Every object's count, as `get` returns it.
   pub readonly all: ProofOnly<List<Count>>,
 }
   claim @all.size == @codes.size and stands_for(@codes.all, @table, @all)
   claim every count in @all { count is :stuck or count.is_exactly(count.number()) }
   claim @table.used == @all.count(count => count is :spilled(_)) and @table.places >= 1
+  claim @stuck == @all.count(count => count is :stuck)
 
 // The table's places, without the spare one.
 pub spec fn Counts.places(self) -> Int { @table.places - 1 }
@@ -162,6 +165,7 @@ pub fn Counts.settle(edit self, object: u32) {
 
   if @table.used < @table.places { return }
   @table.remove(object)
+  @stuck += 1
   @all = proof_only(@all.with_item_at(object, :stuck))
 }
 
@@ -212,6 +216,7 @@ pub fn Counts.clear(edit self) {
 
   @codes.clear()
   @table.clear()
+  @stuck = 0
   @all = proof_only(all_free(@codes.size))
 }
 
@@ -226,6 +231,7 @@ pub fn Counts.recount(edit self, object: u32) -> Code {
 
   code = @codes.get(object)
   if code < max_code { @codes.set(object, code + 1) }
+  if code == max_small { @stuck += 1 }
   @all = proof_only(@all.with_item_at(object, without_table(code + 1)))
   code
 }
@@ -254,6 +260,7 @@ pub fn Counts.unstick(edit self, object: u32, references: u32) {
   claim @places() == (old self).places()
 
   if not @table.insert(object, references) { panic("there are no more winners than places") }
+  @stuck -= 1
   @all = proof_only(@all.with_item_at(object, :spilled(references)))
 }
 

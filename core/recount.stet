@@ -16,15 +16,13 @@ part proofs/recount, proofs/placing
 import ./counts { Count, Counts, max_small, without_table }
 import ./graph {
   are_true, free_in, is_held, is_reachable, reachable_is_in_use, reaches_target, references,
-  references_change, stuck_in, targets_of,
+  references_change, targets_of,
 }
 import ./handles { object_at }
 import ./layout { Layout }
 import ./memory { Memory, nil }
 import ./ranking { Ranking, Tally, are_best_of }
 import ./threads { Threads, all_is_put_back, no_threads, reads_plainly, thread, unthread }
-
-pub data Totals { live: Size, stuck: Size }
 
 // There's a count for each object, and whatever the variables lead to is an object.
 pub spec fn is_traceable(memory: Memory, counts: [Count]) -> Bool {
@@ -64,8 +62,8 @@ pub spec fn are_most_referenced(
 }
 
 // Counts every reference that the variables can reach, and gives the table's places to the most
-// referenced objects. Those are left in `ranking`.
-pub fn recount(edit memory: Memory, edit counts: Counts, edit ranking: Ranking) -> Totals {
+// referenced objects. Those are left in `ranking`. Returns how many objects are reachable.
+pub fn recount(edit memory: Memory, edit counts: Counts, edit ranking: Ranking) -> Size {
   proved require is_traceable(memory, counts.all) and ranking.places() == counts.places()
 
   claim never panics
@@ -84,12 +82,12 @@ pub fn recount(edit memory: Memory, edit counts: Counts, edit ranking: Ranking) 
     targets_of(memory, counts.all),
     counts.places(),
   )
-  claim result.live == memory.objects - free_in(counts.all) and result.stuck == stuck_in(counts.all)
+  claim result == memory.objects - free_in(counts.all)
 
   var chains: ProofOnly<Threads> = proof_only(no_threads(memory))
   live = count_reachable(edit memory, edit counts, edit chains)
   spec (unplaced, targets) = (counts.all, targets_of(old memory, counts.all))
-  large = rank(edit memory, counts, edit ranking, edit chains, proof_only(targets))
+  rank(edit memory, counts, edit ranking, edit chains, proof_only(targets))
 
   proof winners_are_stuck(ranking.kept(), ranking.offered, ranking.places(), unplaced, targets)
   place(edit counts, ranking.winners())
@@ -102,17 +100,17 @@ pub fn recount(edit memory: Memory, edit counts: Counts, edit ranking: Ranking) 
     targets,
   )
   proof reachable_is_in_use(memory, counts.all)
-  Totals { live, stuck: large - ranking.winners().size }
+  live
 }
 
-// Undoes each chain, and ranks its object. Returns how many there were.
+// Undoes each chain, and ranks its object.
 fn rank(
   edit memory: Memory,
   counts: Counts,
   edit ranking: Ranking,
   edit chains: ProofOnly<Threads>,
   targets: ProofOnly<List<u32>>,
-) -> Int {
+) {
   proved require is_counted(memory, counts.all, chains, targets)
 
   claim memory.layout() == (old memory).layout() and memory.words == old chains.plain
@@ -123,31 +121,26 @@ fn rank(
     every i in 0..j { ranking.kept()[i].comes_before(later) }
   }
 
-  claim result == stuck_in(counts.all)
-
   proof unfold is_counted(memory, counts.all, chains, targets)
   ranking.clear()
-  var large = 0, from: u32 = 0
+  var from: u32 = 0
   while counts.next_large(from) is some(object) {
     invariant from <= memory.objects and every other in 0..memory.objects {
       chains.length(other) == if other < from { 0 } else { (old chains).length(other) }
     }
 
     invariant are_tallies_of(ranking.offered, counts.all, targets, from)
-    invariant large == stuck_in(counts.all[..from])
     decreases memory.objects - from
 
     total = max_small + unthread(edit memory, object, edit chains)
     tally = Tally { object: object_at(object), references: total }
     proof next_is_tallied(ranking.offered, counts.all, targets, from, tally)
     ranking.offer(tally)
-    large += 1
     from = object + 1
   }
 
   proof all_is_put_back(memory, chains)
   ranking.finish()
-  large
 }
 
 // Gives each winner a place in the empty table.

@@ -53,12 +53,12 @@ test "a recount of any graph finds its true counts, and puts every word back" (
   places = each(0, 1, 3, 50)
   original = random_memory(objects, fields, variables, seed)
   var memory = copy original, counts = Counts.new(objects, places), ranking = Ranking.new(places)
-  totals = recount(edit memory, edit counts, edit ranking)
+  live = recount(edit memory, edit counts, edit ranking)
   expect memory.words == original.words
 
   references = true_counts(original)
-  expect totals.live == references.count(n => n > 0)
-  expect totals.stuck == max(references.count(n => n > 6) - places, 0)
+  expect live == references.count(n => n > 0)
+  expect counts.stuck == max(references.count(n => n > 6) - places, 0)
   for object, n in references {
     rank = references.count(other => other > n) + references[..object].count(other => other == n)
     expect counts.get(u32(object)) == match n {

@@ -101,7 +101,9 @@ fn check(size: Size, kinds: Size) {
     if heap.get(:field(object, 1)) is some(target) { references[target.index] += 1 }
   }
 
+  stuck = objects.count(object => heap.count(object) == :stuck)
   timed("Trace that", size, () => verify(heap.trace_if_low(), "a full heap is low"))
+  verify(heap.last_trace()?.stuck_before == stuck, "the counts that were stuck before")
   verify_trace(heap, objects, references)
 
   heap.set(list, none)

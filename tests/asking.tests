@@ -13,17 +13,17 @@ test "asking again only traces once a place has been set, even to what it held" 
   a = heap.allocate(:variable(0))
   heap.allocate(:field(a, 0))
   expect heap.traces == 0
-  expect ask(edit heap, 3) == [true, false, false]
+  expect ask(edit heap, 3) == [true, false, false] and heap.last_trace()?.stuck_before == 0
 
   heap.data(a)[0] = 9
   expect not heap.trace_if_low()
 
   heap.set(:variable(1), a)
-  expect ask(edit heap, 2) == [true, false]
+  expect ask(edit heap, 2) == [true, false] and heap.last_trace()?.stuck_before == 0
 
   heap.set(:variable(1), a)
   expect heap.trace_if_low()
-  expect heap.traces == 3
+  expect heap.traces == 3 and heap.last_trace()?.stuck_before == 0
 }
 
 test "a new heap that's low is traced once, and asking in vain leaves the report alone" {

@@ -139,3 +139,38 @@ test "a report tells a table that's too small from cycles" {
   (sticking, cycling) = (after_stranding(by_cycles: false), after_stranding(by_cycles: true))
   expect sticking.last_trace() != cycling.last_trace()
 }
+
+test "a report counts what was stuck when its trace began, whether or not the trace freed it" {
+  var heap = Heap.with_kinds([kind(4, 1, 1, 2)], variables: 21, table_places: 1)
+  objects = List.filled_by(3, at => shared_by(edit heap, 7 * at, 7 * at + 7))
+  for number in 14..21 { heap.set(:variable(number), none) }
+
+  expect heap.trace_if_low()
+  report = try heap.last_trace()
+  expect (report.stuck_before, report.freed, report.stuck) == (2, 1, 1)
+  expect report.placed == [Tally { object: objects[0], references: 7 }]
+}
+
+// Gives 17 new objects seven variables each, and then empties them all.
+fn crowd_the_table(edit heap: Heap) {
+  for at in 0..17 { _ = shared_by(edit heap, 7 * at, 7 * at + 7) }
+  for number in 0..119 { heap.set(:variable(number), none) }
+}
+
+test "a table that's one place short shows in the report, though no count is left stuck" {
+  var heap = Heap.with_kinds([kind(1000, 2, 1, 100)], variables: 119)
+  for _ in 0..885 { crowd_the_table(edit heap) }
+  for at in 0..16 { _ = shared_by(edit heap, 7 * at, 7 * at + 7) }
+  expect heap.traces == 0
+
+  heap.allocate(:variable(112))
+  report = try heap.last_trace()
+  expect (report.free_before, report.stuck_before, report.freed, report.stuck) == (99, 885, 885, 0)
+  expect report.placed.size == 16
+}
+
+test "with that one place more, there's no trace" {
+  var heap = Heap.with_kinds([kind(1000, 2, 1, 100)], variables: 119, table_places: 17)
+  for _ in 0..1000 { crowd_the_table(edit heap) }
+  expect heap.traces == 0 and heap.free == 1000
+}

@@ -36,7 +36,6 @@ proof fn next_is_tallied(
 
   claim every earlier in tallies { earlier.object.index != object }
   claim are_tallies_of(tallies + [tally], counts, targets, object + 1)
-  claim stuck_in(counts[..object + 1]) == stuck_in(counts[..from]) + 1
 }
 
 spec fn can_be_placed(winners: [Tally], counts: [Count]) -> Bool {
@@ -49,7 +48,6 @@ spec fn can_be_placed(winners: [Tally], counts: [Count]) -> Bool {
 spec fn are_placed(winners: [Tally], before: [Count], counts: [Count]) -> Bool {
   counts.size == before.size
     and free_in(counts) == free_in(before)
-    and stuck_in(counts) == stuck_in(before) - winners.size
     and (every winner in winners {
       counts.get(winner.object.index) == :spilled(winner.references)
     })
