@@ -465,7 +465,7 @@ pub fn Heap.allocate(edit self, place: Place, kind: Size = 0) -> ignorable Objec
   }
 
   claim if succeeds { @keeps_words_of(old self, place, result) } else { @memory == old @memory }
-  claim if succeeds and @is_in_use(result.index) { @is_blank(result) }
+  claim if succeeds { @is_in_use(result.index) and @is_blank(result) }
 
   // It only fails if no object of its kind is free. Unless the kind never starts a trace, every
   // object that's in use is then reachable.
@@ -533,14 +533,11 @@ pub fn Heap.copy(edit self, original: Object, place: Place) -> ignorable Object 
       or (is_due and not ((old self).reaches(place) and is_reachable(old @memory, original.index)))
   }
 
-  // The copy has the kind, the data and the references that the original had. It's in use unless
-  // its place has been freed.
+  // The copy is in use, and has the kind, the data and the references that the original had.
   claim if succeeds { @memory.layout().kind_of(result.index) == own_kind }
-  claim if succeeds and @is_in_use(result.index) {
-    is_copy(@memory, result.index, old @memory, original.index)
+  claim if succeeds {
+    @is_in_use(result.index) and is_copy(@memory, result.index, old @memory, original.index)
   }
-
-  claim if succeeds and @has_place(place) { @is_in_use(result.index) }
 
   // It isn't the original, or any object that the variables could reach, and it disturbs no other.
   claim if succeeds {

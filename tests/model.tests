@@ -2,6 +2,8 @@
 // step.
 
 import random { Rng }
+import sim
+import tasks
 import threebit { Config, Count, Heap, Kind, Object, Place }
 import ./kinds { free_by_kind, kind }
 import ./plain { PlainHeap, PlainKind, PlainObject, PlainReport }
@@ -23,10 +25,13 @@ type Both {
   // How many calls of `trace_if_low` did the same.
   traces_spared: Int = 0,
   copies: List<Copying> = [],
+  // How many calls panicked, since their new objects would have been freed.
+  lost_allocations: Int = 0,
+  lost_copies: Int = 0,
 }
 
 // What one copy did, so that a test can tell that it has reached the hard cases.
-data Copying { traced: Bool, freed_original: Bool, freed_itself: Bool, sevenths: Int }
+data Copying { traced: Bool, freed_original: Bool, sevenths: Int }
 
 fn Both.new(config: Config, seed: u32) -> Both {
   Config { objects, variables, reserve, fields, data_words, table_places } = config
@@ -87,10 +92,34 @@ fn Both.set_at(edit self, place: Place, target: Object?) {
   @store_plainly(place, target)
 }
 
+// Whether there's room for a new object with these fields, but it wouldn't outlast the call.
+fn Both.would_lose(self, place: Place, number: Int, fields: [Int?]) -> Bool {
+  :field(owner, field) = place else return false
+  @plain.free(number) > 0 and @plain.would_lose(owner.index, field, fields)
+}
+
+// A panic leaves no heap behind, so the call is made on a copy of it.
+fn expect_panic(heap: Heap, place: Place, number: Size, original: Object?) {
+  sim.allow_panics(1000)
+  expect tasks.isolated(() => {
+    var doomed = copy heap
+    if original is some(object) {
+      doomed.copy(object, place)
+    } else {
+      doomed.allocate(place, number)
+    }
+  }) fails tasks.StopReport { .. }
+}
+
 fn Both.allocate(edit self) {
   number = @rng.below(@kinds.size)
   is_due = @plain.is_trace_due(number)
   place = @any_place(will_trace: is_due)
+  if @would_lose(place, number, []) {
+    @lost_allocations += 1
+    return expect_panic(@heap, place, number, none)
+  }
+
   made = some(@heap.allocate(place, number)) catch _ { none }
   if is_due { @plain.run_trace(number) } else if @plain.is_low(number) { @traces_put_off += 1 }
   expect @heap.traces == @plain.reports.size
@@ -109,9 +138,6 @@ fn Both.allocate(edit self) {
   }
 
   @store_plainly(place, object)
-
-  // It's gone already if its place held the last reference to that place's own object.
-  if not @plain.objects.has(object.index) { return }
   expect @heap.data(object).all(word => word == 0)
   @heap.data(object).copy_from(data)
 }
@@ -124,6 +150,11 @@ fn Both.copy(edit self) {
   if is_due and not @plain.reachable().has(original.index) { return }
 
   place = @place_for_copy(original, will_trace: is_due)
+  if @would_lose(place, number, @plain.object(original.index).fields) {
+    @lost_copies += 1
+    return expect_panic(@heap, place, number, original)
+  }
+
   made = some(@heap.copy(original, place)) catch _ { none }
   if is_due { @plain.run_trace(number) }
   expect (made is none) == (@plain.free(number) == 0)
@@ -140,7 +171,6 @@ fn Both.copy(edit self) {
   @copies.push(Copying {
     traced: is_due,
     freed_original: not @plain.objects.has(original.index),
-    freed_itself: not @plain.objects.has(object.index),
     sevenths: (@plain.table + @plain.stuck).count(id => not large.has(id)),
   })
 }
@@ -352,6 +382,6 @@ test "they agree through a long run in which copies trace, free and fight over t
   both.run(20_000, asks_for_traces: false, copies: true)
   expect both.copies.count(made => made.traced) >= 10
   expect both.copies.count(made => made.freed_original) >= 10
-  expect both.copies.count(made => made.freed_itself) >= 10
+  expect both.lost_copies >= 10 and both.lost_allocations >= 10
   expect both.copies.count(made => made.sevenths >= 2) >= 10
 }

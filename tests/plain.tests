@@ -103,6 +103,14 @@ pub fn PlainHeap.store_copy(edit self, owner: Int?, number: Size, original: Int,
   @store(owner, number, id, added.filter_map(target => target))
 }
 
+// Whether a new object with these fields would be freed by the store that puts it in a field.
+pub fn PlainHeap.would_lose(self, owner: Int, number: Size, fields: [Int?]) -> Bool {
+  var after = PlainHeap { ..self, reports: [], free_history: [] }
+  after.objects[-1] = PlainObject { kind: 0, data: [], fields }
+  after.store(owner, number, -1)
+  not after.objects.has(-1)
+}
+
 fn PlainHeap.unreferenced(self) -> Int? {
   var kept = Set.of(@stuck + @variables.filter_map(target => target))
   for _, object in @objects { kept.extend(object.fields.filter_map(target => target)) }
