@@ -1,10 +1,7 @@
 # Notes
 
 ## Open questions about the spec
-- **What should a copy do if its own trace frees the original?** That happens when the original is stranded: it
-  hasn't been freed, but no variable can reach it. I took it that the copy panics, as an allocation into a stranded
-  object's field does. Keeping the original through the trace would break rule 4, and copying it once it's freed
-  would break rule 10. If no trace is due, a stranded object is copied like any other.
+None.
 
 ## Rules that must always hold
 1. An object that my variables can reach is never freed, and keeps what I stored in it.
@@ -23,6 +20,8 @@
 11. A copy is a different object from its original, so changing either one afterward never changes the other.
 12. If a kind is below its reserve and `trace_if_low` doesn't trace, nothing is stranded, and the table holds the
     most referenced objects.
+13. The object that an allocation or a copy returns is in use.
+14. A report's figures are true.
 
 Rules 1 to 5 and 7 are about the whole heap, and take no notice of kinds. A copy is an allocation of its
 original's kind, in these rules and in those below.
@@ -42,9 +41,9 @@ original's kind, in these rules and in those below.
   Such a kind never starts a trace, but any trace frees its stranded objects.
 - An allocation of a kind that doesn't exist panics before it can trace.
 - An allocation releases what its place held only afterward, so it needs a free object even then.
-- An allocation into a field of a stranded object panics if its trace frees that object. If the field
-  was all that kept that object, the new one is freed with it before the call returns, unless it's a copy
-  that leads back to that object.
+- An allocation into a field of a stranded object panics if its trace frees that object. It also panics if
+  releasing what the field held would free that object, and the new one with it. A copy that leads back to that object
+  keeps it, and so succeeds. If nothing is free there's no new object, so the call just fails as full.
 - Between traces, a count includes references from stranded objects that haven't been freed yet.
 - Whether a count sticks depends on what a `set` or a copy leaves, once the old reference is released and the
   dead are freed. So an object that ends with six references doesn't stick, one that ends with seven can
@@ -53,7 +52,8 @@ original's kind, in these rules and in those below.
   the copy's fields from the first to the last.
 - A copy into one of the original's own fields refers to what that field held before. That reference has only
   moved, so it isn't counted again.
-- A copy of a freed object panics before it can trace.
+- A copy of a freed object panics before it can trace. A stranded object is copied like any other, unless the copy's
+  own trace frees it, and then the copy panics.
 - The table's places are only for counts of seven or more, so a trace may leave some of them empty.
 - A count that falls to six gives up its place in the table. The place goes to the next count that
   reaches seven, and never to one that's already stuck.

@@ -43,6 +43,8 @@ fn main() {
 A reference lives in a *place*, which is one of the heap's variables or a field of an object.
 **An `Object` in your own code isn't a reference,** so keep whatever you still need reachable from a
 variable. Using a freed object panics, but once its index is reused, the old handle names the new object.
+`allocate` and `copy` panic if their new object would be freed before they return, which only happens in a field
+of an object that no variable can reach.
 
 | Call | What it does |
 |-|-|
@@ -163,7 +165,7 @@ Objects:
 - `allocate`'s new object is of the kind that you name, with zeroed data and empty fields.
 - A new copy has exactly the kind, the data and the references that its original had when you called `copy`. It's
   a different object, so they share no word.
-- A new object is in use when the call returns, unless you put it in a field of an object that the same call freed.
+- The object that `allocate` or `copy` returns is in use. That's checked on every call, which panics otherwise.
 
 Counts:
 - A count that isn't stuck is the true number of references, from variables and from objects in use. So an object
@@ -195,7 +197,7 @@ Room:
 Panics:
 - A call panics if you name a variable, a field or a kind that doesn't exist, or an object that isn't in use.
   `count` and `kind` take a freed object, but not one past the end of the heap.
-- `allocate` may also panic if its place is a field of a stranded object. So may `copy`, for that or for a stranded
+- `allocate` and `copy` may also panic if their place is a field of a stranded object. So may `copy` for a stranded
   original, but only if it has to trace.
 - Nothing else makes `allocate`, `copy`, `get`, `set`, `count`, `kind`, `free_of` or a trace panic, short of an
   overflow of `traces`. `allocate`, `copy`, `set` and the trace always end.
@@ -210,8 +212,8 @@ The claims are in threebit.stet. core/graph.stet defines references and reachabi
 says which word is which, and core/copying.stet what a copy is.
 
 Only tested: that `data` takes every object that's in use, that `footprint` is all the memory that making a heap
-asks for, and which counts get the table's last places when one copy takes several to seven. The times above
-are measured.
+asks for, which counts get the table's last places when one copy takes several to seven, and that putting a new
+object in a stranded one's field only panics if the call frees that one. The times above are measured.
 
 The tests also compare the heap with a plain one on random programs and random kinds, and with whole counters on
 4 million objects. The plain heap shares nothing with the code or the claims. test/readme.sh runs the examples above.

@@ -13,7 +13,7 @@ import ./core/counting {
 import ./core/counts { Counts }
 import ./core/graph {
   free_in, is_held, is_reachable, nothing_dangles, nothing_is_counted, reachable_is_in_use,
-  references, stuck_in, targets_of,
+  reachable_place_keeps_new, references, stuck_in, targets_of,
 }
 import ./core/handles { object_at }
 import ./core/memory { Memory, max_words, nil }
@@ -110,7 +110,13 @@ data Trigger {
   peak: Size = 0,
 }
 
-type Mistake = no_such_kind | no_such_variable | no_such_field | from_another_heap | freed
+type Mistake =
+  | no_such_kind
+  | no_such_variable
+  | no_such_field
+  | from_another_heap
+  | freed
+  | new_object_freed
 
 pub type Heap {
   memory: Memory,
@@ -441,7 +447,8 @@ fn empty_heap(kinds: [Kind], variables: Size, table_places: Size) -> Heap fails 
 // Makes an object of a kind, with empty fields and zeroed data, and puts its first reference in a
 // place. What the place held is released afterward, so it's still there if this fails.
 //
-// It may trace first, which frees any object that no variable can reach.
+// It may trace first, which frees any object that no variable can reach. It panics if the place is
+// a field of such an object, and the trace or the release frees that object.
 pub fn Heap.allocate(edit self, place: Place, kind: Size = 0) -> ignorable Object fails Full {
   claim never allocates
   claim never panics except [refuse, one_more_trace]
@@ -501,6 +508,8 @@ pub fn Heap.allocate(edit self, place: Place, kind: Size = 0) -> ignorable Objec
   trigger.peak = max(trigger.peak, room)
   index = take_blank(edit @memory, @counts, edit @vacancies, kind)
   freed = store(edit @memory, edit @counts, edit @vacancies, slot, index)
+  proof reachable_place_keeps_new(traced.memory, @memory, @counts.all, slot, index)
+  if @counts.is_free(index) { refuse(:new_object_freed) }
   proof rooms_only_grow(
     traced.memory, traced.counts.all, traced.vacancies, @memory, @counts.all, @vacancies, kind,
   )
@@ -513,7 +522,8 @@ pub fn Heap.allocate(edit self, place: Place, kind: Size = 0) -> ignorable Objec
 // in a place. The objects that it refers to aren't copied. The place may be one of the original's
 // own fields, or hold its last reference.
 //
-// It traces, fails and releases what the place held just as `allocate` does.
+// It traces, fails, panics and releases what the place held just as `allocate` does. It also panics
+// if its trace frees the original.
 pub fn Heap.copy(edit self, original: Object, place: Place) -> ignorable Object fails Full {
   spec own_kind = (old @memory).layout().kind_of(original.index)
   spec is_due = (old self).is_trace_due(own_kind)
@@ -526,11 +536,12 @@ pub fn Heap.copy(edit self, original: Object, place: Place) -> ignorable Object 
   claim @is_unchanged == (fails and (old @is_unchanged or is_due))
 
   // It refuses an original or a place that isn't there. Otherwise it only refuses one that the
-  // variables can't reach, and only if a trace is due.
+  // variables can't reach, and then only if a trace is due or the copy would be freed.
   claim (old self).can_set(place, original)
-  claim before refuse(_) {
+  claim before refuse(mistake) {
     not (old self).can_set(place, original)
       or (is_due and not ((old self).reaches(place) and is_reachable(old @memory, original.index)))
+      or (mistake is :new_object_freed and not (old self).reaches(place))
   }
 
   // The copy is in use, and has the kind, the data and the references that the original had.
@@ -581,10 +592,11 @@ pub fn Heap.copy(edit self, original: Object, place: Place) -> ignorable Object 
   trigger.peak = max(trigger.peak, room)
   index = take_blank(edit @memory, @counts, edit @vacancies, kind)
   freed = store_copy(edit @memory, edit @counts, edit @vacancies, slot, source, index)
+  proof reachable_place_keeps_new(traced.memory, @memory, @counts.all, slot, index)
+  if @counts.is_free(index) { refuse(:new_object_freed) }
   proof rooms_only_grow(
     traced.memory, traced.counts.all, traced.vacancies, @memory, @counts.all, @vacancies, kind,
   )
-  proof nothing_dangles(@counts.all, @targets())
   @free += freed - 1
   @is_unchanged = false
   object_at(index)
@@ -845,5 +857,6 @@ fn refuse(mistake: Mistake) -> never {
     :no_such_field => panic("an object has no such field")
     :from_another_heap => panic("the object is from another heap")
     :freed => panic("the object has been freed")
+    :new_object_freed => panic("the new object would be freed with the stranded one that holds it")
   }
 }

@@ -189,3 +189,86 @@ proof fn near_is_in_use(memory: Memory, counts: [Count], object: Int, steps: Int
     near_is_in_use(memory, counts, layout.owner(slot), steps - 1)
   }
 }
+
+// An object that the variables could reach outlasts a store in its own field, since the shortest
+// path to it doesn't go through that field. So the new object that was stored there is in use too.
+pub proof fn reachable_place_keeps_new(
+  before: Memory,
+  memory: Memory,
+  counts: [Count],
+  slot: Int,
+  made: u32,
+) {
+  layout = before.layout()
+
+  require is_stored_in(before, memory, counts, slot, made)
+
+  claim if layout.is_variable(slot) or is_reachable(before, layout.owner(slot)) {
+    counts[made] is not :free
+  }
+
+  nothing_dangles(counts, targets_of(memory, counts))
+  prove if is_held(layout, counts, slot) { targets_of(memory, counts)[slot] == made }
+  if is_held(layout, counts, slot) { return }
+  prove every steps: Steps { not is_within(before, layout.owner(slot), steps.count) } by {
+    near_is_kept(before, memory, counts, slot, made, layout.owner(slot), steps.count)
+  }
+}
+
+// A slot now holds an object that wasn't reachable, and the counts are true. No other word has
+// changed, apart from that object's and those of free ones.
+pub spec fn is_stored_in(
+  before: Memory,
+  memory: Memory,
+  counts: [Count],
+  slot: Int,
+  made: u32,
+) -> Bool {
+  layout = before.layout()
+  memory.layout() == layout
+    and counts.size == memory.objects
+    and are_true(counts, targets_of(memory, counts))
+    and layout.is_place(slot)
+    and memory.words.get(slot) == made
+    and made < counts.size
+    and not is_reachable(before, made)
+    and every other, word in memory.words {
+      other == slot
+        or word == before.words[other]
+        or layout.owner(other) == made
+        or counts.get(layout.owner(other)) == :free
+    }
+}
+
+proof fn near_is_kept(
+  before: Memory,
+  memory: Memory,
+  counts: [Count],
+  slot: Int,
+  made: u32,
+  object: Int,
+  steps: Int,
+) {
+  layout = before.layout()
+
+  require is_stored_in(before, memory, counts, slot, made), not is_held(layout, counts, slot)
+  decreases steps
+
+  claim if is_within(before, object, steps) {
+    0 <= object < counts.size and counts[object] is not :free
+  }
+
+  if steps <= 0 or object == nil { return }
+  nothing_dangles(counts, targets_of(memory, counts))
+  prove every other, word in before.words {
+    if layout.is_variable(other)
+        or (layout.is_field(other) and is_within(before, layout.owner(other), steps - 1)) {
+      targets_of(memory, counts)[other] == word
+    }
+  } by {
+    near_is_kept(before, memory, counts, slot, made, layout.owner(other), steps - 1)
+    if is_within(before, layout.owner(other), steps - 1) {
+      is_reachable_by(before, layout.owner(other), Steps { count: steps - 1 })
+    }
+  }
+}

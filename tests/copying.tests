@@ -219,21 +219,6 @@ test "a seventh reference from a copy gets the place that the same call vacates"
   expect heap.count(fields_of(heap, original)[0]) == :spilled(7)
 }
 
-test "a copy in place of a stranded cycle's link is freed with it, and the original is unharmed" {
-  count = each(1, 6)
-  var heap = sharing(count, count, table_places: 0)
-  original = try heap.get(:variable(0))
-  children = fields_of(heap, original)
-  knot = heap.allocate(:variable(1))
-  heap.set(:field(knot, 0), knot)
-  heap.set(:variable(1), none)
-
-  made = heap.copy(original, :field(knot, 0))
-  expect heap.count(made) == :free and heap.count(knot) == :free and heap.free == 2
-  expect fields_of(heap, original) == children
-  expect children.all(child => heap.count(child) == :small(count))
-}
-
 test "a copy in place of a stranded cycle's link stays if it leads back to the cycle" {
   var heap = Heap.with_kinds([kind(2, 1, 1, 0)], variables: 1)
   knot = heap.allocate(:variable(0))

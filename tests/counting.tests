@@ -28,17 +28,6 @@ test "a variable can be set to what it holds, or to something that only that kee
   expect heap.count(head) == :free and heap.count(tail) == :small(1)
 }
 
-test "an object that's allocated in place of a stranded cycle's link is freed with the cycle" {
-  var heap = small_heap(2)
-  knot = heap.allocate(:variable(0))
-  heap.set(:field(knot, 0), knot)
-  heap.set(:variable(0), none)
-
-  made = heap.allocate(:field(knot, 0))
-  expect heap.count(made) == :free and heap.free == 2
-  expect heap.allocate(:variable(0)) != heap.allocate(:variable(1))
-}
-
 test "a reused object starts out empty" {
   var heap = small_heap(2)
   first = heap.allocate(:variable(0))

@@ -100,7 +100,7 @@ fn Both.would_lose(self, place: Place, number: Int, fields: [Int?]) -> Bool {
 
 // A panic leaves no heap behind, so the call is made on a copy of it.
 fn expect_panic(heap: Heap, place: Place, number: Size, original: Object?) {
-  sim.allow_panics(1000)
+  sim.allow_panics(1)
   expect tasks.isolated(() => {
     var doomed = copy heap
     if original is some(object) {
@@ -114,7 +114,8 @@ fn expect_panic(heap: Heap, place: Place, number: Size, original: Object?) {
 fn Both.allocate(edit self) {
   number = @rng.below(@kinds.size)
   is_due = @plain.is_trace_due(number)
-  place = @any_place(will_trace: is_due)
+  link = if not is_due and @rng.chance(0.1) { @last_link() } else { none }
+  place = link else @any_place(will_trace: is_due)
   if @would_lose(place, number, []) {
     @lost_allocations += 1
     return expect_panic(@heap, place, number, none)
