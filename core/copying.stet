@@ -200,6 +200,7 @@ fn give_back(
     layout.end(original),
   )
 
+  // A dying copy ends in a panic, but the proof of when that can happen needs the original whole.
   is_dying = counts.get(made) == :small(1)
   from = memory.extent(original)
   offset = memory.head(made) - from.head
