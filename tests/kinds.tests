@@ -1,6 +1,6 @@
 import sim
 import tasks
-import threebit { Footprint, Full, Heap, Kind, Object, TooLarge, WrongNumberOfKinds }
+import threebit { Config, Footprint, Full, Heap, Kind, Object, TooLarge, WrongNumberOfKinds }
 
 const pair = 0
 const string = 2
@@ -104,4 +104,24 @@ test "a kind with no reserve never starts a trace, but another kind's frees its 
 
   heap.allocate(:variable(0), kind: 1)
   expect heap.traces == 1 and free_by_kind(heap, 2) == [1, 0]
+}
+
+fn failure_of(call: fn() fails Full) -> Full? {
+  call() catch full { return full }
+  none
+}
+
+test "a failure says which kind is full" {
+  var heap = Heap.with_kinds([kind(1000, 2, 1, 0), kind(1, 2, 1, 0)], variables: 2)
+  a = heap.allocate(:variable(0), kind: 1)
+  allocating = failure_of(() => _ = heap.allocate(:variable(1), kind: 1))
+  copying = failure_of(() => _ = heap.copy(a, :variable(1)))
+  full = try each(allocating, copying)
+  expect "{full}" == "the heap has no free object of kind 1"
+}
+
+test "a heap of one kind says that kind 0 is full" {
+  var heap = Heap.new(Config { objects: 0, variables: 2, reserve: 0 })
+  full = try failure_of(() => _ = heap.allocate(:variable(0)))
+  expect "{full}" == "the heap has no free object of kind 0"
 }
