@@ -95,8 +95,8 @@ WrongNumberOfKinds is Shown {
   fn text(self) -> Text { "a heap has 1 to {max_kinds} kinds of object" }
 }
 
-// No object of that kind is free.
-pub data Full {}
+// No object of this kind is free, though others may be.
+pub data Full { kind: Size = 0 }
 
 Full is Shown {
   fn text(self) -> Text { "the heap is full" }
@@ -474,8 +474,9 @@ pub fn Heap.allocate(edit self, place: Place, kind: Size = 0) -> ignorable Objec
   claim if succeeds { @keeps_words_of(old self, place, result) } else { @memory == old @memory }
   claim if succeeds { @is_in_use(result.index) and @is_blank(result) }
 
-  // It only fails if no object of its kind is free. Unless the kind never starts a trace, every
-  // object that's in use is then reachable.
+  // It only fails if no object of its kind is free, and it names that kind. Unless the kind never
+  // starts a trace, every object that's in use is then reachable.
+  claim if fails Full { kind: named } { named == kind }
   claim if fails {
     @room(kind) == 0
       and (old self).room(kind) == 0
@@ -559,6 +560,7 @@ pub fn Heap.copy(edit self, original: Object, place: Place) -> ignorable Object 
 
   // It takes room and fails as an allocation of that kind does.
   claim every other in 0..@kinds() { other == own_kind or @room(other) >= (old self).room(other) }
+  claim if fails Full { kind: named } { named == own_kind }
   claim if fails {
     @room(own_kind) == 0
       and (old self).room(own_kind) == 0

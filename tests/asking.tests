@@ -44,9 +44,9 @@ test "failing as full isn't a change, but succeeding is, even after the call's o
   b = heap.allocate(:variable(1))
   for traces in 1..=2 {
     if copies {
-      expect heap.copy(a, :field(a, 0)) fails Full {}
+      expect heap.copy(a, :field(a, 0)) fails Full { kind: 0 }
     } else {
-      expect heap.allocate(:field(a, 0)) fails Full {}
+      expect heap.allocate(:field(a, 0)) fails Full { kind: 0 }
     }
 
     expect not heap.trace_if_low()

@@ -58,7 +58,7 @@ test "a copy takes room from the original's kind, and leaves its place alone if 
   expect heap.kind(made) == 1 and heap.data(made) == [1, 2, 3, 4, 5, 6, 7, 8]
   expect free_by_kind(heap, 2) == [3, 0]
 
-  expect heap.copy(string, :variable(1)) fails Full {}
+  expect heap.copy(string, :variable(1)) fails Full { kind: 1 }
   expect heap.traces == 0 and heap.get(:variable(1)) == pair
 }
 

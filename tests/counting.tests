@@ -43,7 +43,7 @@ test "a reused object starts out empty" {
 test "a full heap refuses an allocation, and the place keeps what it held" {
   var heap = small_heap(1)
   only = heap.allocate(:variable(0))
-  expect heap.allocate(:variable(0)) fails Full {}
+  expect heap.allocate(:variable(0)) fails Full { kind: 0 }
   expect heap.get(:variable(0)) == only and heap.count(only) == :small(1)
 }
 

@@ -61,7 +61,7 @@ test "room is never lent between kinds, and goes back to the kind that it came f
   var heap = Heap.with_kinds([kind(2, 2, 1, 0), kind(1, 0, 8, 0)], variables: 2)
   parent = heap.allocate(:variable(0), kind: 0)
   child = heap.allocate(:field(parent, 0), kind: 1)
-  expect heap.allocate(:variable(1), kind: 1) fails Full {}
+  expect heap.allocate(:variable(1), kind: 1) fails Full { kind: 1 }
   expect heap.traces == 0 and free_by_kind(heap, 2) == [1, 0]
 
   heap.set(:variable(0), none)
@@ -99,7 +99,7 @@ test "a kind with no reserve never starts a trace, but another kind's frees its 
   knot = heap.allocate(:variable(0))
   heap.set(:field(knot, 0), knot)
   heap.set(:variable(0), none)
-  expect heap.allocate(:variable(0)) fails Full {}
+  expect heap.allocate(:variable(0)) fails Full { kind: 0 }
   expect heap.traces == 0
 
   heap.allocate(:variable(0), kind: 1)
@@ -117,11 +117,11 @@ test "a failure says which kind is full" {
   allocating = failure_of(() => _ = heap.allocate(:variable(1), kind: 1))
   copying = failure_of(() => _ = heap.copy(a, :variable(1)))
   full = try each(allocating, copying)
-  expect "{full}" == "the heap has no free object of kind 1"
+  expect full.kind == 1 and "{full}" == "the heap has no free object of kind 1"
 }
 
 test "a heap of one kind says that kind 0 is full" {
   var heap = Heap.new(Config { objects: 0, variables: 2, reserve: 0 })
   full = try failure_of(() => _ = heap.allocate(:variable(0)))
-  expect "{full}" == "the heap has no free object of kind 0"
+  expect full.kind == 0 and "{full}" == "the heap has no free object of kind 0"
 }

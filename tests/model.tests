@@ -121,7 +121,11 @@ fn Both.allocate(edit self) {
     return expect_panic(@heap, place, number, none)
   }
 
-  made = some(@heap.allocate(place, number)) catch _ { none }
+  made = some(@heap.allocate(place, number)) catch full {
+    expect full.kind == number
+    none
+  }
+
   if is_due { @plain.run_trace(number) } else if @plain.is_low(number) { @traces_put_off += 1 }
   expect @heap.traces == @plain.reports.size
 
@@ -156,7 +160,11 @@ fn Both.copy(edit self) {
     return expect_panic(@heap, place, number, original)
   }
 
-  made = some(@heap.copy(original, place)) catch _ { none }
+  made = some(@heap.copy(original, place)) catch full {
+    expect full.kind == number
+    none
+  }
+
   if is_due { @plain.run_trace(number) }
   expect (made is none) == (@plain.free(number) == 0)
   object = made else return

@@ -57,7 +57,7 @@ test "a new object can go in a stranded object's field, so long as that object s
 
 test "with nothing free there's no new object to lose, so the call fails as full" {
   var it = knot(objects: 2)
-  expect it.make_in(it.a, 0, copies: each(false, true)) fails Full {}
+  expect it.make_in(it.a, 0, copies: each(false, true)) fails Full { kind: 0 }
   expect it.heap.get(:field(it.a, 0)) == it.a
 }
 

@@ -33,14 +33,14 @@ test "the first allocation to find free space below the reserve starts a trace" 
 test "with no reserve there's never a trace" {
   var heap = Heap.new(Config { objects: 1, variables: 1, reserve: 0 })
   strand(edit heap)
-  expect heap.allocate(:variable(0)) fails Full {}
+  expect heap.allocate(:variable(0)) fails Full { kind: 0 }
   expect not heap.trace_if_low()
 }
 
 test "a heap isn't called full until a trace has found nothing" {
   var heap = Heap.new(Config { objects: 4, variables: 2, reserve: 1 })
   keep(edit heap, 4)
-  expect heap.allocate(:variable(0)) fails Full {}
+  expect heap.allocate(:variable(0)) fails Full { kind: 0 }
   expect heap.traces == 1
 
   head = try heap.get(:variable(1))
@@ -96,5 +96,5 @@ test "a list that's deeper than any stack survives a trace" {
 
 test "a heap may have no objects" {
   var heap = Heap.new(Config { objects: 0, variables: 1, reserve: 1 })
-  expect heap.allocate(:variable(0)) fails Full {}
+  expect heap.allocate(:variable(0)) fails Full { kind: 0 }
 }
