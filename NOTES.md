@@ -39,6 +39,7 @@ original's kind, in these rules and in those below.
   the latest trace. Reading, writing data and failing as full aren't changes.
 - An allocation of a kind with nothing free always traces before it fails, unless that kind's reserve is 0.
   Such a kind never starts a trace, but any trace frees its stranded objects.
+- A failure as full gives the kind's number, and reads "the heap has no free object of kind 1", say.
 - An allocation of a kind that doesn't exist panics before it can trace.
 - An allocation releases what its place held only afterward, so it needs a free object even then.
 - An allocation into a field of a stranded object panics if its trace frees that object. It also panics if

@@ -50,7 +50,7 @@ of an object that no variable can reach.
 |-|-|
 | `Heap.new(config)` | Takes all the memory that the heap will use. Fails with `TooLarge` above 8 GiB of objects and variables. |
 | `Heap.with_kinds(kinds, variables, table_places)` | The same, with several kinds of object. Fails with `WrongNumberOfKinds` unless there are 1 to 64. |
-| `allocate(place, kind)` | Puts a new object in a place. It's of kind 0 unless you name one. It may trace first. Fails with `Full` if that kind has nothing free. |
+| `allocate(place, kind)` | Puts a new object in a place. It's of kind 0 unless you name one. It may trace first. Fails with `Full` if that kind has nothing free, and `Full`'s `kind` is its number. |
 | `copy(object, place)` | Puts a new object in a place, with the same kind, data and references as this one. It traces and fails as `allocate` does. |
 | `get(place)`, `set(place, object)` | Read and change a reference. `none` empties a place. |
 | `data(object)` | The object's 32-bit words, to read or change. |
@@ -186,8 +186,8 @@ Traces, whichever call starts them:
 
 Room:
 - `free` is the true number of free objects, and `free_of` the true number of one kind's.
-- `allocate` and `copy` take no room from another kind, and fail only if their own has nothing free. No place has
-  changed then, and nothing is left stranded unless that kind's reserve is 0.
+- `allocate` and `copy` take no room from another kind, and fail only if their own has nothing free. The failure
+  names that kind. No place has changed then, and nothing is left stranded unless that kind's reserve is 0.
 - Making a heap fails just when it has no kinds or more than 64, or when its objects and variables, or one object
   alone, would be over 8 GiB.
 - `footprint` reports 8 bytes of counts for every 21 objects, and the other sizes above.

@@ -96,10 +96,10 @@ WrongNumberOfKinds is Shown {
 }
 
 // No object of this kind is free, though others may be.
-pub data Full { kind: Size = 0 }
+pub data Full { kind: Size }
 
 Full is Shown {
-  fn text(self) -> Text { "the heap is full" }
+  fn text(self) -> Text { "the heap has no free object of kind {@kind}" }
 }
 
 // When an allocation of one kind has to trace.
@@ -502,7 +502,7 @@ pub fn Heap.allocate(edit self, place: Place, kind: Size = 0) -> ignorable Objec
   // This follows the trace, to catch a field of an object that the trace has freed.
   slot = @slot_of(place)
   room = @vacancies.free(kind)
-  if room == 0 { fail Full {} }
+  if room == 0 { fail Full { kind } }
   proof reachable_objects_are_in_use(self)
 
   edit trigger = @triggers[kind]
@@ -587,7 +587,7 @@ pub fn Heap.copy(edit self, original: Object, place: Place) -> ignorable Object 
   source = @index_of(original)
   slot = @slot_of(place)
   room = @vacancies.free(kind)
-  if room == 0 { fail Full {} }
+  if room == 0 { fail Full { kind } }
   proof reachable_objects_are_in_use(self)
 
   edit trigger = @triggers[kind]
