@@ -135,7 +135,8 @@ fn main() {
 A `Kind` has a `Config`'s `objects`, `reserve`, `fields` and `data_words`. Kinds are numbered from 0, and objects'
 indexes run through them in order. They share the variables and the table, any place can refer to any kind, and
 every trace covers them all. But room is never lent between them, and an allocation only looks at its own kind's
-reserve. So if one kind keeps starting traces, enlarge it. A report's `kinds` has each one's `free_before` and `freed`.
+reserve. So if one kind keeps starting traces, enlarge it, or see the costly habits below. A report's `kinds` has each
+one's `free_before` and `freed`.
 
 ## What it costs
 
@@ -150,6 +151,21 @@ each. Those are for one kind. An object of any kind but 0 is found by a binary s
 first. With 64 kinds used in turn, allocating and freeing took about three times as long, and a trace two to
 ten times. A copy takes time in proportion to the object's size: 5 to 25 ns a field, for one with 4 million.
 test/large.stet measures these.
+
+### Two costly habits
+
+Every trace covers the whole heap, so it takes about 10 ms with a million live objects, even if it frees nothing.
+
+**Filling and emptying a small kind can trace every time.** Beside a million live pairs, filling and emptying a kind
+of 20 strings 1,000 times runs 1,000 traces if its reserve is 2, and takes about 12 seconds. **Give such a kind a
+reserve of 1.** It then starts no trace until an allocation finds nothing free, or you call `trace_if_low` while it's
+full. A reserve of 0 runs no traces either, but can fail with `Full` while garbage holds the room.
+
+**Each `Full` costs a trace,** unless that kind's reserve is 0. In a full heap of a million, dropping one object each
+time that an allocation fails runs 1,000 traces for 1,000 failures, and takes about 11 seconds. **Look at
+`free_of(kind)` first,** and if it's 0, drop an object before you allocate. That runs none, so long as counting frees
+the object. If you free several at a time, give the kind a reserve of 1 too, or each batch will trace as it's used up.
+Garbage may hold some of the room meanwhile, so call `trace_if_low` when you can afford a pause.
 
 ## What's proved, and what's only tested
 
