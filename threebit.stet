@@ -510,7 +510,9 @@ pub fn Heap.allocate(edit self, place: Place, kind: Size = 0) -> ignorable Objec
   index = take_blank(edit @memory, @counts, edit @vacancies, kind)
   freed = store(edit @memory, edit @counts, edit @vacancies, slot, index)
   proof reachable_place_keeps_new(traced.memory, @memory, @counts.all, slot, index)
-  if @counts.is_free(index) { refuse(:new_object_freed) }
+
+  // It can only be freed along with its place's object, so most calls needn't look.
+  if freed > 1 and @counts.is_free(index) { refuse(:new_object_freed) }
   proof rooms_only_grow(
     traced.memory, traced.counts.all, traced.vacancies, @memory, @counts.all, @vacancies, kind,
   )

@@ -3,7 +3,7 @@
 part proofs/counting
 
 import ./counts { Count, Counts }
-import ./graph { are_true, free_in, is_held, references, targets_of }
+import ./graph { are_true, free_in, is_held, nothing_dangles, references, targets_of }
 import ./memory { Memory, nil }
 import ./vacancies { Stack, Vacancies, differ_in_head, rooms_are_true, still_cover }
 
@@ -131,6 +131,7 @@ pub inline fn store(
 
   claim free_in(counts.all) == free_in(before) - Int(is_blank) + result
   claim memory.words[slot] == target
+  claim if is_blank and counts.all[target] is :free { result > 1 }
   claim every other, word in memory.words {
     other == slot
       or word == (old memory.words)[other]
@@ -163,7 +164,12 @@ pub inline fn store(
     counts.all,
     [],
   )
-  release(edit memory, edit counts, edit vacancies, previous, held)
+  freed = release(edit memory, edit counts, edit vacancies, previous, held)
+  prove if is_blank and counts.all[target] is :free { freed > 1 } by {
+    lost_with_its_place(before, memory, counts.all, vacancies, slot)
+  }
+
+  freed
 }
 
 // Gives up a reference that's still counted but is in no slot, and returns how many objects that

@@ -257,3 +257,24 @@ proof fn frees_only_grow(before: [Count], counts: [Count], from: Int, to: Int) {
 
   if from < to { frees_only_grow(before, counts, from, to - 1) }
 }
+
+// If a slot refers to a free object, then the slot's own object has been freed too.
+proof fn lost_with_its_place(
+  before: [Count],
+  memory: Memory,
+  counts: [Count],
+  vacancies: Vacancies,
+  slot: Int,
+) {
+  owner = memory.layout().owner(slot)
+
+  require is_sound(memory, counts, vacancies), is_held(memory.layout(), before, slot)
+  require before.size == counts.size, counts.get(memory.words[slot]) == :free
+  require every object, count in counts { count is :free or before[object] is not :free }
+
+  claim free_in(counts) > free_in(before)
+
+  nothing_dangles(counts, targets_of(memory, counts))
+  prove targets_of(memory, counts)[slot] != memory.words[slot]
+  frees_only_grow(before.with_item_at(owner, :free), counts, 0, counts.size)
+}
