@@ -61,7 +61,8 @@ of an object that no variable can reach.
 | `traces`, `footprint()` | The traces so far, and the bytes that each part takes. |
 
 A `Config` needs `objects`, `variables` and `reserve`, which is in objects. It may also set each object's
-`fields` (2) and `data_words` (1, and no fewer), and `table_places` (16). An object in a report may have been freed since.
+`fields` (2) and `data_words` (1, and no fewer), and `table_places` (16). An object in a report may have been
+freed since.
 
 **If reports keep showing a `stuck_before` above 0, the table is too small.** That's how many counts were stuck when
 the trace began, whether or not it then freed their objects. If it's 0, cycles stranded whatever the trace freed, and

@@ -497,6 +497,8 @@ pub fn Heap.allocate(edit self, place: Place, kind: Size = 0) -> ignorable Objec
 
   // This heap is the claim's `traced`.
   spec traced = self
+
+  // It's just what the trace left, if there was one.
   prove not (old self).is_trace_due(kind) or @is_trace_of(old self)
 
   // This follows the trace, to catch a field of an object that the trace has freed.

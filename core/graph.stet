@@ -126,27 +126,6 @@ pub proof fn data_leads_nowhere(before: Memory, after: Memory, object: Int) {
   require have_same_places(before, after)
 
   claim is_reachable(after, object) == is_reachable(before, object)
-
-  prove every steps: Steps {
-    is_within(after, object, steps.count) == is_within(before, object, steps.count)
-  } by {
-    data_leads_nowhere_near(before, after, object, steps.count)
-  }
-}
-
-proof fn data_leads_nowhere_near(before: Memory, after: Memory, object: Int, steps: Int) {
-  require have_same_places(before, after)
-  decreases steps
-  claim is_within(after, object, steps) == is_within(before, object, steps)
-
-  layout = before.layout()
-  if steps <= 0 or object == nil { return }
-  prove every slot in 0..layout.size {
-    is_within(after, layout.owner(slot), steps - 1)
-      == is_within(before, layout.owner(slot), steps - 1)
-  } by {
-    data_leads_nowhere_near(before, after, layout.owner(slot), steps - 1)
-  }
 }
 
 pub spec fn have_same_places(before: Memory, after: Memory) -> Bool {
@@ -207,8 +186,6 @@ pub proof fn reachable_place_keeps_new(
     counts[made] is not :free
   }
 
-  nothing_dangles(counts, targets_of(memory, counts))
-  prove if is_held(layout, counts, slot) { targets_of(memory, counts)[slot] == made }
   if is_held(layout, counts, slot) { return }
   prove every steps: Steps { not is_within(before, layout.owner(slot), steps.count) } by {
     near_is_kept(before, memory, counts, slot, made, layout.owner(slot), steps.count)
@@ -267,8 +244,5 @@ proof fn near_is_kept(
     }
   } by {
     near_is_kept(before, memory, counts, slot, made, layout.owner(other), steps - 1)
-    if is_within(before, layout.owner(other), steps - 1) {
-      is_reachable_by(before, layout.owner(other), Steps { count: steps - 1 })
-    }
   }
 }

@@ -121,7 +121,6 @@ fn rank(
     every i in 0..j { ranking.kept()[i].comes_before(later) }
   }
 
-  proof unfold is_counted(memory, counts.all, chains, targets)
   ranking.clear()
   var from: u32 = 0
   while counts.next_large(from) is some(object) {
@@ -134,7 +133,6 @@ fn rank(
 
     total = max_small + unthread(edit memory, object, edit chains)
     tally = Tally { object: object_at(object), references: total }
-    proof next_is_tallied(ranking.offered, counts.all, targets, from, tally)
     ranking.offer(tally)
     from = object + 1
   }

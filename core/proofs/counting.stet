@@ -266,8 +266,6 @@ proof fn lost_with_its_place(
   vacancies: Vacancies,
   slot: Int,
 ) {
-  owner = memory.layout().owner(slot)
-
   require is_sound(memory, counts, vacancies), is_held(memory.layout(), before, slot)
   require before.size == counts.size, counts.get(memory.words[slot]) == :free
   require every object, count in counts { count is :free or before[object] is not :free }
@@ -275,6 +273,4 @@ proof fn lost_with_its_place(
   claim free_in(counts) > free_in(before)
 
   nothing_dangles(counts, targets_of(memory, counts))
-  prove targets_of(memory, counts)[slot] != memory.words[slot]
-  frees_only_grow(before.with_item_at(owner, :free), counts, 0, counts.size)
 }

@@ -21,23 +21,6 @@ spec fn are_tallies_of(tallies: [Tally], counts: [Count], targets: [u32], end: I
     }
 }
 
-proof fn next_is_tallied(
-  tallies: [Tally],
-  counts: [Count],
-  targets: [u32],
-  from: Int,
-  tally: Tally,
-) {
-  object = tally.object.index
-
-  require are_tallies_of(tallies, counts, targets, from), 0 <= from <= object < counts.size
-  require counts[object] is :stuck, tally.references == references(targets, object)
-  require every other in from..object { counts[other] is not :stuck }
-
-  claim every earlier in tallies { earlier.object.index != object }
-  claim are_tallies_of(tallies + [tally], counts, targets, object + 1)
-}
-
 spec fn can_be_placed(winners: [Tally], counts: [Count]) -> Bool {
   winners.all_distinct(winner => winner.object.index) and every winner in winners {
     counts.get(winner.object.index) == :stuck and winner.references >= 7
