@@ -590,6 +590,12 @@ pub fn Heap.copy(edit self, original: Object, place: Place) -> ignorable Object 
   // These follow the trace, to catch an object that it has freed.
   source = @index_of(original)
   slot = @slot_of(place)
+
+  // A trace changes no word and brings nothing into use, so both were there when the call began.
+  prove @memory == old @memory and (old self).can_set(place, original) by {
+    reachable_objects_are_in_use(old self)
+  }
+
   room = @vacancies.free(kind)
   if room == 0 { fail Full { kind } }
   proof reachable_objects_are_in_use(self)
