@@ -1,7 +1,7 @@
 // Asking for a trace if space is low, as an idle loop does.
 
 import threebit { Full, Heap }
-import ./kinds { kind }
+import ./helpers { kind, strand, strand_new }
 
 // Whether each call traced.
 fn ask(edit heap: Heap, times: Size) -> List<Bool> {
@@ -30,9 +30,7 @@ test "a new heap that's low is traced once, and asking in vain leaves the report
   var heap = Heap.with_kinds([kind(4, 1, 1, 5)], variables: 2)
   expect ask(edit heap, 2) == [true, false]
 
-  a = heap.allocate(:variable(0))
-  heap.set(:field(a, 0), a)
-  heap.set(:variable(0), none)
+  strand_new(edit heap)
   expect ask(edit heap, 2) == [true, false]
   expect heap.traces == 2 and heap.last_trace()?.freed == 1
 }
@@ -41,7 +39,7 @@ test "failing as full isn't a change, but succeeding is, even after the call's o
   copies = each(false, true)
   var heap = Heap.with_kinds([kind(2, 1, 1, 1)], variables: 2)
   a = heap.allocate(:variable(0))
-  b = heap.allocate(:variable(1))
+  heap.allocate(:variable(1))
   for traces in 1..=2 {
     if copies {
       expect heap.copy(a, :field(a, 0)) fails Full { kind: 0 }
@@ -53,8 +51,7 @@ test "failing as full isn't a change, but succeeding is, even after the call's o
     expect heap.traces == traces
   }
 
-  heap.set(:field(b, 0), b)
-  heap.set(:variable(1), none)
+  strand(edit heap, variable: 1)
   if copies { heap.copy(a, :variable(1)) } else { heap.allocate(:variable(1)) }
   expect heap.traces == 3
   expect heap.trace_if_low()

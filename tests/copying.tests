@@ -1,7 +1,7 @@
 import sim
 import tasks
 import threebit { Full, Heap, Object }
-import ./kinds { free_by_kind, kind }
+import ./helpers { free_by_kind, kind, strand_new }
 
 // A heap in which `a` has some data, refers to `b`, and has been copied to variable 1.
 data Copied { heap: Heap, a: Object, b: Object, made: Object }
@@ -75,12 +75,7 @@ test "a copy traces when the original's kind is low" {
   var heap = Heap.with_kinds([kind(2, 1, 1, 0), kind(4, 1, 1, 2)], variables: 2)
   a = heap.allocate(:variable(0), kind: 1)
   heap.data(a)[0] = 5
-  for _ in 0..2 {
-    knot = heap.allocate(:variable(1), kind: 1)
-    heap.set(:field(knot, 0), knot)
-    heap.set(:variable(1), none)
-  }
-
+  for _ in 0..2 { strand_new(edit heap, variable: 1, of_kind: 1) }
   expect heap.traces == 0
 
   made = heap.copy(a, :variable(1))
@@ -127,10 +122,8 @@ test "copying panics if the original or the place isn't there" {
 
 fn copy_a_stranded_object(reserve: Size) -> List<u32> {
   var heap = Heap.with_kinds([kind(2, 1, 1, reserve)], variables: 1)
-  knot = heap.allocate(:variable(0))
+  knot = strand_new(edit heap)
   heap.data(knot)[0] = 5
-  heap.set(:field(knot, 0), knot)
-  heap.set(:variable(0), none)
   made = heap.copy(knot, :variable(0))
   heap.data(made).list()
 }
@@ -221,10 +214,7 @@ test "a seventh reference from a copy gets the place that the same call vacates"
 
 test "a copy in place of a stranded cycle's link stays if it leads back to the cycle" {
   var heap = Heap.with_kinds([kind(2, 1, 1, 0)], variables: 1)
-  knot = heap.allocate(:variable(0))
-  heap.set(:field(knot, 0), knot)
-  heap.set(:variable(0), none)
-
+  knot = strand_new(edit heap)
   made = heap.copy(knot, :field(knot, 0))
   expect heap.get(:field(knot, 0)) == made and heap.get(:field(made, 0)) == knot
   expect heap.count(knot) == :small(1) and heap.count(made) == :small(1)

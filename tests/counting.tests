@@ -1,4 +1,5 @@
 import threebit { Config, Full, Heap, TooLarge }
+import ./helpers { empty_variables, shared_by }
 
 fn small_heap(objects: Size) -> Heap {
   Heap.new(Config { objects, variables: 8, reserve: 0, table_places: 0 })
@@ -49,9 +50,8 @@ test "a full heap refuses an allocation, and the place keeps what it held" {
 
 test "an object with a stuck count outlives all of its references" {
   var heap = small_heap(1)
-  object = heap.allocate(:variable(0))
-  for number in 1..8 { heap.set(:variable(number), object) }
-  for number in 0..8 { heap.set(:variable(number), none) }
+  object = shared_by(edit heap, 0, 8)
+  empty_variables(edit heap, 0, 8)
   expect heap.count(object) == :stuck and heap.free == 0
 }
 

@@ -1,14 +1,14 @@
 // The costly habits that README.md warns of, and its ways out of them.
 
 import threebit { Full, Heap }
-import ./kinds { kind }
+import ./helpers { empty_variables, kind }
 
 test "filling and emptying a small kind traces every time, unless its reserve is 0 or 1" {
   (reserve, traces) = each((2, 10), (1, 0), (0, 0))
   var heap = Heap.with_kinds([kind(100, 2, 1, 10), kind(20, 0, 8, reserve)], variables: 20)
   for _ in 0..10 {
     for number in 0..20 { heap.allocate(:variable(number), kind: 1) }
-    for number in 0..20 { heap.set(:variable(number), none) }
+    empty_variables(edit heap, 0, 20)
   }
 
   expect heap.traces == traces
@@ -60,9 +60,7 @@ test "dropping first costs none, unless it drops several and the reserve is abov
   var heap = full_heap(reserve)
   before = heap.traces
   for number in 0..20 {
-    if heap.free_of(0) == 0 {
-      for victim in number..number + dropped { heap.set(:variable(victim), none) }
-    }
+    if heap.free_of(0) == 0 { empty_variables(edit heap, number, number + dropped) }
 
     heap.allocate(:variable(number))
   }

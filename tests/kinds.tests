@@ -1,18 +1,11 @@
 import sim
 import tasks
 import threebit { Config, Footprint, Full, Heap, Kind, Object, TooLarge, WrongNumberOfKinds }
+import ./helpers { free_by_kind, kind, strand_new }
 
 const pair = 0
 const string = 2
 const vector = 3
-
-pub fn kind(objects: Size, fields: Size, data_words: Size, reserve: Size) -> Kind {
-  Kind { objects, fields, data_words, reserve }
-}
-
-pub fn free_by_kind(heap: Heap, kinds: Size) -> List<Int> {
-  List.filled_by(kinds, number => heap.free_of(number))
-}
 
 // Pairs, numbers, strings and vectors.
 fn runtime_heap() -> Heap {
@@ -96,9 +89,7 @@ test "the limit on size is for all the kinds and variables together" {
 
 test "a kind with no reserve never starts a trace, but another kind's frees its stranded objects" {
   var heap = Heap.with_kinds([kind(1, 1, 1, 0), kind(1, 0, 1, 2)], variables: 1)
-  knot = heap.allocate(:variable(0))
-  heap.set(:field(knot, 0), knot)
-  heap.set(:variable(0), none)
+  strand_new(edit heap)
   expect heap.allocate(:variable(0)) fails Full { kind: 0 }
   expect heap.traces == 0
 

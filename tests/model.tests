@@ -5,7 +5,7 @@ import random { Rng }
 import sim
 import tasks
 import threebit { Config, Count, Heap, Kind, Object, Place }
-import ./kinds { free_by_kind, kind }
+import ./helpers { free_by_kind, kind }
 import ./plain { PlainHeap, PlainKind, PlainObject, PlainReport }
 
 type Objects = Int where 1 <= it <= 25

@@ -1,12 +1,5 @@
 import threebit { Config, Full, Heap, KindReport, Object, Tally }
-import ./kinds { free_by_kind, kind }
-
-// Makes an object, and puts it in each of a range of variables.
-fn shared_by(edit heap: Heap, from: Size, to: Size, of_kind: Size = 0) -> Object {
-  object = heap.allocate(:variable(from), of_kind)
-  for number in from..to { heap.set(:variable(number), object) }
-  object
-}
+import ./helpers { empty_variables, free_by_kind, kind, shared_by, strand }
 
 test "a trace gives the table to the most referenced, and reports them" {
   var heap = Heap.new(Config { objects: 5, variables: 400, reserve: 1, table_places: 2 })
@@ -15,7 +8,7 @@ test "a trace gives the table to the most referenced, and reports them" {
   second_tied = shared_by(edit heap, 20, 30)
   popular = shared_by(edit heap, 100, 400)
   stranded = shared_by(edit heap, 30, 100)
-  for number in 30..100 { heap.set(:variable(number), none) }
+  empty_variables(edit heap, 30, 100)
   expect heap.count(early) == :spilled(7) and heap.count(popular) == :stuck
   expect heap.last_trace() is none
 
@@ -32,9 +25,8 @@ test "references from garbage don't earn a place" {
   var heap = Heap.new(Config { objects: 2, variables: 2, reserve: 1, fields: 10 })
   live = heap.allocate(:variable(0))
   garbage = heap.allocate(:variable(1))
-  heap.set(:field(garbage, 0), garbage)
   for number in 1..10 { heap.set(:field(garbage, number), live) }
-  heap.set(:variable(1), none)
+  strand(edit heap, variable: 1)
   expect heap.count(live) == :spilled(10)
 
   heap.trace_if_low()
@@ -129,7 +121,7 @@ fn after_stranding(by_cycles: Bool) -> Heap {
   while not heap.trace_if_low() {
     object = shared_by(edit heap, 0, if by_cycles { 1 } else { 7 })
     if by_cycles { heap.set(:field(object, 0), object) }
-    for number in 0..7 { heap.set(:variable(number), none) }
+    empty_variables(edit heap, 0, 7)
   }
 
   heap
@@ -143,7 +135,7 @@ test "a report tells a table that's too small from cycles" {
 test "a report counts what was stuck when its trace began, whether or not the trace freed it" {
   var heap = Heap.with_kinds([kind(4, 1, 1, 2)], variables: 21, table_places: 1)
   objects = List.filled_by(3, at => shared_by(edit heap, 7 * at, 7 * at + 7))
-  for number in 14..21 { heap.set(:variable(number), none) }
+  empty_variables(edit heap, 14, 21)
 
   expect heap.trace_if_low()
   report = try heap.last_trace()
@@ -153,14 +145,14 @@ test "a report counts what was stuck when its trace began, whether or not the tr
 
 // Gives 17 new objects seven variables each, and then empties them all.
 fn crowd_the_table(edit heap: Heap) {
-  for at in 0..17 { _ = shared_by(edit heap, 7 * at, 7 * at + 7) }
-  for number in 0..119 { heap.set(:variable(number), none) }
+  for at in 0..17 { shared_by(edit heap, 7 * at, 7 * at + 7) }
+  empty_variables(edit heap, 0, 119)
 }
 
 test "a table that's one place short shows in the report, though no count is left stuck" {
   var heap = Heap.with_kinds([kind(1000, 2, 1, 100)], variables: 119)
   for _ in 0..885 { crowd_the_table(edit heap) }
-  for at in 0..16 { _ = shared_by(edit heap, 7 * at, 7 * at + 7) }
+  for at in 0..16 { shared_by(edit heap, 7 * at, 7 * at + 7) }
   expect heap.traces == 0
 
   heap.allocate(:variable(112))

@@ -1,15 +1,9 @@
 import threebit { Config, Heap, Object }
+import ./helpers { empty_variables, shared_by }
 
 // With no reserve, nothing would ever restore a count that stuck.
 fn heap_with(table_places: Size) -> Heap {
   Heap.new(Config { objects: 2, variables: 14, reserve: 0, table_places })
-}
-
-// Makes an object, and puts it in each of a range of variables.
-fn shared_by(edit heap: Heap, from: Size, to: Size) -> Object {
-  object = heap.allocate(:variable(from))
-  for number in from + 1..to { heap.set(:variable(number), object) }
-  object
 }
 
 test "storing what a place already holds isn't a seventh reference" {
@@ -18,7 +12,7 @@ test "storing what a place already holds isn't a seventh reference" {
   heap.set(:variable(0), object)
   expect heap.count(object) == :small(6)
 
-  for number in 0..6 { heap.set(:variable(number), none) }
+  empty_variables(edit heap, 0, 6)
   expect heap.free == 2
 }
 

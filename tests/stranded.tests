@@ -3,17 +3,15 @@
 import sim
 import tasks
 import threebit { Full, Heap, Object }
-import ./kinds { kind }
+import ./helpers { kind, strand_new }
 
 // Only its own field 0 keeps `a`, and `b` is in variable 1.
 data Knot { heap: Heap, a: Object, b: Object }
 
 fn knot(objects: Size = 10) -> Knot {
   var heap = Heap.with_kinds([kind(objects, 2, 1, 0)], variables: 2)
-  a = heap.allocate(:variable(0))
+  a = strand_new(edit heap)
   b = heap.allocate(:variable(1))
-  heap.set(:field(a, 0), a)
-  heap.set(:variable(0), none)
   Knot { heap, a, b }
 }
 

@@ -1,11 +1,5 @@
 import threebit { Config, Full, Heap }
-
-// Leaves an object that only refers to itself. It uses variable 0.
-fn strand(edit heap: Heap) {
-  object = heap.allocate(:variable(0))
-  heap.set(:field(object, 0), object)
-  heap.set(:variable(0), none)
-}
+import ./helpers { empty_variables, shared_by, strand_new }
 
 // Adds objects to the front of the list in variable 1. It uses variable 0.
 fn keep(edit heap: Heap, objects: Int) {
@@ -22,7 +16,7 @@ test "the first allocation to find free space below the reserve starts a trace" 
   var heap = Heap.new(Config { objects: 10, variables: 1, reserve })
   while heap.free >= reserve {
     expect not heap.trace_if_low()
-    strand(edit heap)
+    strand_new(edit heap)
     expect heap.traces == 0
   }
 
@@ -32,7 +26,7 @@ test "the first allocation to find free space below the reserve starts a trace" 
 
 test "with no reserve there's never a trace" {
   var heap = Heap.new(Config { objects: 1, variables: 1, reserve: 0 })
-  strand(edit heap)
+  strand_new(edit heap)
   expect heap.allocate(:variable(0)) fails Full { kind: 0 }
   expect not heap.trace_if_low()
 }
@@ -44,7 +38,7 @@ test "a heap isn't called full until a trace has found nothing" {
   expect heap.traces == 1
 
   head = try heap.get(:variable(1))
-  heap.set(:field(head, 1), head)
+  heap.set(:field(head, 1), head)  // Its field 0 holds the rest of the list.
   heap.set(:variable(1), none)
   heap.allocate(:variable(0))
   expect heap.traces == 2 and heap.free == 3
@@ -57,7 +51,7 @@ test "traces stay occasional when live objects reach into the reserve" {
   before = heap.traces
 
   // Each trace leaves 100 objects free, so allocations 51, 101 and so on start another.
-  for _ in 0..501 { strand(edit heap) }
+  for _ in 0..501 { strand_new(edit heap) }
   expect heap.traces == before + 10
 }
 
@@ -66,17 +60,16 @@ test "the whole reserve applies again once counting has freed enough" {
   keep(edit heap, 100)
   heap.set(:variable(1), none)
   before = heap.traces
-  for _ in 0..81 { strand(edit heap) }
+  for _ in 0..81 { strand_new(edit heap) }
   expect heap.traces == before
-  strand(edit heap)
+  strand_new(edit heap)
   expect heap.traces == before + 1
 }
 
 test "a trace restores a stuck count, and counting then frees its object" {
   var heap = Heap.new(Config { objects: 1, variables: 8, reserve: 1, table_places: 0 })
-  object = heap.allocate(:variable(0))
-  for number in 1..8 { heap.set(:variable(number), object) }
-  for number in 1..8 { heap.set(:variable(number), none) }
+  object = shared_by(edit heap, 0, 8)
+  empty_variables(edit heap, 1, 8)
   expect heap.count(object) == :stuck
 
   heap.trace_if_low()

@@ -1,0 +1,36 @@
+// What the tests share.
+
+import threebit { Heap, Kind, Object }
+
+pub fn kind(objects: Size, fields: Size, data_words: Size, reserve: Size) -> Kind {
+  Kind { objects, fields, data_words, reserve }
+}
+
+pub fn free_by_kind(heap: Heap, kinds: Size) -> List<Int> {
+  List.filled_by(kinds, number => heap.free_of(number))
+}
+
+// Makes an object, and puts it in each of a range of variables.
+pub fn shared_by(edit heap: Heap, from: Size, to: Size, of_kind: Size = 0) -> ignorable Object {
+  object = heap.allocate(:variable(from), of_kind)
+  for number in from + 1..to { heap.set(:variable(number), object) }
+  object
+}
+
+pub fn empty_variables(edit heap: Heap, from: Size, to: Size) {
+  for number in from..to { heap.set(:variable(number), none) }
+}
+
+// Points field 0 of a variable's object at that object, and empties the variable.
+pub fn strand(edit heap: Heap, variable: Size) {
+  object = heap.get(:variable(variable)) else panic("the variable is empty")
+  heap.set(:field(object, 0), object)
+  heap.set(:variable(variable), none)
+}
+
+// Makes an object in a variable, and strands it.
+pub fn strand_new(edit heap: Heap, variable: Size = 0, of_kind: Size = 0) -> ignorable Object {
+  object = heap.allocate(:variable(variable), of_kind)
+  strand(edit heap, variable)
+  object
+}
