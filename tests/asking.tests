@@ -1,7 +1,7 @@
 // Asking for a trace if space is low, as an idle loop does.
 
 import threebit { Full, Heap }
-import ./helpers { kind, strand, strand_new }
+import ./helpers { copy_or_allocate, kind, strand, strand_new }
 
 // Whether each call traced.
 fn ask(edit heap: Heap, times: Size) -> List<Bool> {
@@ -36,23 +36,18 @@ test "a new heap that's low is traced once, and asking in vain leaves the report
 }
 
 test "failing as full isn't a change, but succeeding is, even after the call's own trace" {
-  copies = each(false, true)
   var heap = Heap.with_kinds([kind(2, 1, 1, 1)], variables: 2)
   a = heap.allocate(:variable(0))
   heap.allocate(:variable(1))
+  original = each(none, some(a))
   for traces in 1..=2 {
-    if copies {
-      expect heap.copy(a, :field(a, 0)) fails Full { kind: 0 }
-    } else {
-      expect heap.allocate(:field(a, 0)) fails Full { kind: 0 }
-    }
-
+    expect copy_or_allocate(edit heap, original, :field(a, 0)) fails Full { kind: 0 }
     expect not heap.trace_if_low()
     expect heap.traces == traces
   }
 
   strand(edit heap, variable: 1)
-  if copies { heap.copy(a, :variable(1)) } else { heap.allocate(:variable(1)) }
+  copy_or_allocate(edit heap, original, :variable(1))
   expect heap.traces == 3
   expect heap.trace_if_low()
   expect heap.traces == 4

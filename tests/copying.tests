@@ -1,5 +1,3 @@
-import sim
-import tasks
 import threebit { Full, Heap, Object }
 import ./helpers { free_by_kind, kind, strand_new }
 
@@ -93,47 +91,6 @@ test "the copy of an object that refers to itself refers to the original" {
   expect heap.count(a) == :small(3) and heap.count(made) == :small(1)
 }
 
-type Mistake = nothing | freed | past_the_heap | past_the_variables | past_the_fields
-
-fn make(mistake: Mistake) {
-  var heap = Heap.with_kinds([kind(4, 1, 1, 0)], variables: 2)
-  a = heap.allocate(:variable(0))
-  b = heap.allocate(:variable(1))
-  heap.set(:variable(1), none)
-  var larger = Heap.with_kinds([kind(4, 1, 1, 0), kind(1, 1, 1, 0)], variables: 1)
-  match mistake {
-    :nothing => heap.copy(a, :variable(1))
-    :freed => heap.copy(b, :variable(1))
-    :past_the_heap => heap.copy(larger.allocate(:variable(0), kind: 1), :variable(1))
-    :past_the_variables => heap.copy(a, :variable(2))
-    :past_the_fields => heap.copy(a, :field(a, 1))
-  }
-}
-
-test "copying panics if the original or the place isn't there" {
-  sim.allow_panics(1)
-  mistake = each(Mistake.all)
-  if mistake is :nothing {
-    expect tasks.isolated(() => make(mistake)) succeeds
-  } else {
-    expect tasks.isolated(() => make(mistake)) fails tasks.StopReport { .. }
-  }
-}
-
-fn copy_a_stranded_object(reserve: Size) -> List<u32> {
-  var heap = Heap.with_kinds([kind(2, 1, 1, reserve)], variables: 1)
-  knot = strand_new(edit heap)
-  heap.data(knot)[0] = 5
-  made = heap.copy(knot, :variable(0))
-  heap.data(made).list()
-}
-
-test "a stranded object can be copied, unless the copy's own trace frees it" {
-  sim.allow_panics(1)
-  expect copy_a_stranded_object(reserve: 1) == [5]
-  expect tasks.isolated(() => copy_a_stranded_object(reserve: 2)) fails tasks.StopReport { .. }
-}
-
 // Variable 0 has an object whose two fields refer to objects with these counts.
 fn sharing(first: Size, second: Size, table_places: Size) -> Heap {
   var heap = Heap.with_kinds([kind(5, 2, 1, 0)], variables: 20, table_places)
@@ -210,12 +167,4 @@ test "a seventh reference from a copy gets the place that the same call vacates"
   heap.copy(original, :variable(1))
   expect heap.count(falling) == :small(6)
   expect heap.count(fields_of(heap, original)[0]) == :spilled(7)
-}
-
-test "a copy in place of a stranded cycle's link stays if it leads back to the cycle" {
-  var heap = Heap.with_kinds([kind(2, 1, 1, 0)], variables: 1)
-  knot = strand_new(edit heap)
-  made = heap.copy(knot, :field(knot, 0))
-  expect heap.get(:field(knot, 0)) == made and heap.get(:field(made, 0)) == knot
-  expect heap.count(knot) == :small(1) and heap.count(made) == :small(1)
 }

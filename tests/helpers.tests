@@ -1,6 +1,9 @@
 // What the tests share.
 
-import threebit { Heap, Kind, Object }
+import runtime
+import sim
+import tasks
+import threebit { Heap, Kind, Object, Place }
 
 pub fn kind(objects: Size, fields: Size, data_words: Size, reserve: Size) -> Kind {
   Kind { objects, fields, data_words, reserve }
@@ -33,4 +36,28 @@ pub fn strand_new(edit heap: Heap, variable: Size = 0, of_kind: Size = 0) -> ign
   object = heap.allocate(:variable(variable), of_kind)
   strand(edit heap, variable)
   object
+}
+
+// Copies the original if there is one, and otherwise allocates.
+pub fn copy_or_allocate(
+  edit heap: Heap,
+  original: Object?,
+  place: Place,
+  of_kind: Size = 0,
+) -> ignorable Object {
+  if original is some(object) { heap.copy(object, place) } else { heap.allocate(place, of_kind) }
+}
+
+// The message that a call panics with, or none if it returns. A guard's message is empty. A panic
+// leaves no heap behind, so the call is made on a copy of it.
+pub fn panic_of<E: Copy>(heap: Heap, call: concurrent fn(edit Heap) fails E) -> Text? {
+  sim.allow_panics(1)
+  tasks.isolated(() => {
+    var doomed = copy heap
+    call(edit doomed)
+  }) catch tasks.StopReport { .. } {
+    return runtime.last_stop()?.message else ""
+  }
+
+  none
 }

@@ -1,7 +1,6 @@
 import sim
-import tasks
 import threebit { Config, Footprint, Full, Heap, Kind, Object, TooLarge, WrongNumberOfKinds }
-import ./helpers { free_by_kind, kind, strand_new }
+import ./helpers { free_by_kind, kind, panic_of, strand_new }
 
 const pair = 0
 const string = 2
@@ -39,15 +38,14 @@ test "an object has its own kind's index, data and fields" {
   expect heap.kind(heap.allocate(:variable(2))) == pair
 }
 
-fn read_new_field(kind: Size, number: Size) -> Object? {
-  var heap = runtime_heap()
-  heap.get(:field(heap.allocate(:variable(0), kind), number))
-}
-
 test "a field that only another kind has panics, and so does a kind that doesn't exist" {
-  sim.allow_panics(1)
   (number, field) = each((string, 0), (vector, 16), (pair, 2), (4, 0))
-  expect tasks.isolated(() => read_new_field(number, field)) fails tasks.StopReport { .. }
+  message = panic_of(runtime_heap(), (edit heap) => {
+    _ = heap.get(:field(heap.allocate(:variable(0), number), field))
+  })
+
+  expect message
+    == if number == 4 { "the heap has no such kind" } else { "an object has no such field" }
 }
 
 test "room is never lent between kinds, and goes back to the kind that it came from" {

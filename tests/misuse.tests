@@ -1,62 +1,61 @@
-import sim
-import tasks
+// A caller's mistakes. Those with stranded objects are in stranded.tests.
+
 import threebit { Config, Heap, Object }
+import ./helpers { kind, panic_of }
 
-type Mistake =
-  | nothing
-  | store_freed
-  | read_freed_field
-  | write_freed_data
-  | allocate_in_stranded
-  | store_from_a_larger_heap
-  | count_from_a_larger_heap
-  | kind_from_a_larger_heap
-  | allocate_past_the_kinds
-  | free_past_the_kinds
-  | past_the_variables
-  | past_the_fields
-  | past_the_data
+table Mistake              | message: Str? {
+  nothing                  | none
+  store_freed              | "the object has been freed"
+  copy_freed               | "the object has been freed"
+  read_freed_field         | "the object has been freed"
+  write_freed_data         | "the object has been freed"
+  store_from_a_larger_heap | "the object is from another heap"
+  copy_from_a_larger_heap  | "the object is from another heap"
+  count_from_a_larger_heap | "the object is from another heap"
+  kind_from_a_larger_heap  | "the object is from another heap"
+  allocate_past_the_kinds  | "the heap has no such kind"
+  free_past_the_kinds      | "the heap has no such kind"
+  store_past_the_variables | "the heap has no such variable"
+  copy_past_the_variables  | "the heap has no such variable"
+  store_past_the_fields    | "an object has no such field"
+  copy_past_the_fields     | "an object has no such field"
+  write_past_the_data      | ""
+}
 
-// Index 3 has spare bits in the small heap's word of counts, and 21 is past that word.
+// Index 3 has spare bits in the small heap's word of counts, and 21 is past that word. The larger
+// heap's last kind is one that the small heap doesn't have.
 fn from_a_larger_heap() -> Object {
-  var larger = Heap.new(Config { objects: 22, variables: 22, reserve: 0 })
-  objects = List.filled_by(22, number => larger.allocate(:variable(number)))
+  var larger = Heap.with_kinds([kind(21, 2, 1, 0), kind(1, 2, 1, 0)], variables: 22)
+  objects = List.filled_by(22, number => larger.allocate(:variable(number), kind: number / 21))
   objects[each(3, 21)]
 }
 
-fn make(mistake: Mistake) {
-  var heap = Heap.new(Config { objects: 3, variables: 2, reserve: 1 })
+fn make(edit heap: Heap, mistake: Mistake) {
   live = heap.allocate(:variable(0))
   freed = heap.allocate(:variable(1))
   heap.set(:variable(1), none)
   match mistake {
-    :nothing => {}
+    :nothing => heap.copy(live, :variable(1))
     :store_freed => heap.set(:variable(0), freed)
+    :copy_freed => heap.copy(freed, :variable(1))
     :read_freed_field => _ = heap.get(:field(freed, 0))
     :write_freed_data => heap.data(freed)[0] = 1
-    :allocate_in_stranded => {
-      heap.set(:field(live, 0), live)
-      heap.allocate(:field(live, 1))
-      heap.allocate(:variable(0))
-      heap.allocate(:field(live, 1))
-    }
     :store_from_a_larger_heap => heap.set(:variable(0), from_a_larger_heap())
+    :copy_from_a_larger_heap => heap.copy(from_a_larger_heap(), :variable(1))
     :count_from_a_larger_heap => _ = heap.count(from_a_larger_heap())
     :kind_from_a_larger_heap => _ = heap.kind(from_a_larger_heap())
     :allocate_past_the_kinds => heap.allocate(:variable(1), kind: 1)
     :free_past_the_kinds => _ = heap.free_of(1)
-    :past_the_variables => heap.set(:variable(2), live)
-    :past_the_fields => heap.set(:field(live, 2), live)
-    :past_the_data => heap.data(live)[1] = 1
+    :store_past_the_variables => heap.set(:variable(2), live)
+    :copy_past_the_variables => heap.copy(live, :variable(2))
+    :store_past_the_fields => heap.set(:field(live, 2), live)
+    :copy_past_the_fields => heap.copy(live, :field(live, 2))
+    :write_past_the_data => heap.data(live)[1] = 1
   }
 }
 
 test "a caller's mistake panics instead of damaging the heap" {
-  sim.allow_panics(1)
   mistake = each(Mistake.all)
-  if mistake is :nothing {
-    expect tasks.isolated(() => make(mistake)) succeeds
-  } else {
-    expect tasks.isolated(() => make(mistake)) fails tasks.StopReport { .. }
-  }
+  heap = Heap.new(Config { objects: 3, variables: 2, reserve: each(0, 1) })
+  expect panic_of(heap, (edit doomed) => make(edit doomed, mistake)) == mistake.message
 }
