@@ -2,14 +2,13 @@
 // step.
 
 import random { Rng }
-import sim
-import tasks
 import threebit { Config, Count, Heap, Kind, Object, Place }
-import ./helpers { free_by_kind, kind }
+import ./helpers { copy_or_allocate, free_by_kind, kind, panic_of }
 import ./plain { PlainHeap, PlainKind, PlainObject, PlainReport }
 
 type Objects = Int where 1 <= it <= 25
 type Variables = Int where 1 <= it <= 24
+type KindCount = Int where 1 <= it <= 6
 type Few = Int where 0 <= it <= 4
 type Reserve = Int where 0 <= it <= 26
 
@@ -20,7 +19,7 @@ type Both {
   rng: Rng,
   // Every object that was ever handed out, including the ones that are now free or stranded.
   seen: List<Object> = [],
-  // How many allocations found the heap low, and didn't trace.
+  // How many allocations and copies found the heap low, and didn't trace.
   traces_put_off: Int = 0,
   // How many calls of `trace_if_low` did the same.
   traces_spared: Int = 0,
@@ -92,23 +91,40 @@ fn Both.set_at(edit self, place: Place, target: Object?) {
   @store_plainly(place, target)
 }
 
-// Whether there's room for a new object with these fields, but it wouldn't outlast the call.
-fn Both.would_lose(self, place: Place, number: Int, fields: [Int?]) -> Bool {
+// Whether there's room for a new object, but it wouldn't outlast the call.
+fn Both.would_lose(self, original: Object?, place: Place, number: Int) -> Bool {
   :field(owner, field) = place else return false
+  fields = if original is some(object) { copy @plain.object(object.index).fields } else { [] }
   @plain.free(number) > 0 and @plain.would_lose(owner.index, field, fields)
 }
 
-// A panic leaves no heap behind, so the call is made on a copy of it.
-fn expect_panic(heap: Heap, place: Place, number: Size, original: Object?) {
-  sim.allow_panics(1)
-  expect tasks.isolated(() => {
-    var doomed = copy heap
-    if original is some(object) {
-      doomed.copy(object, place)
-    } else {
-      doomed.allocate(place, number)
-    }
-  }) fails tasks.StopReport { .. }
+// Copies the original, or allocates if there's none, and checks all that the two calls share. The
+// caller then gives the plain heap the new object, if there is one.
+fn Both.make(edit self, original: Object?, place: Place, number: Size) -> Object? {
+  if @would_lose(original, place, number) {
+    if original is none { @lost_allocations += 1 } else { @lost_copies += 1 }
+    expect panic_of(@heap, (edit heap) => _ = copy_or_allocate(edit heap, original, place, number))
+      is not none
+    return none
+  }
+
+  made = some(copy_or_allocate(edit @heap, original, place, number)) catch full {
+    expect full.kind == number
+    none
+  }
+
+  if @plain.is_trace_due(number) {
+    @plain.run_trace(number)
+  } else if @plain.is_low(number) {
+    @traces_put_off += 1
+  }
+
+  expect @heap.traces == @plain.reports.size
+  expect (made is none) == (@plain.free(number) == 0)
+  object = try made
+  expect not @plain.objects.has(object.index) and @plain.kinds_by_id()[object.index] == number
+  @seen.push_unique(object)
+  object
 }
 
 fn Both.allocate(edit self) {
@@ -116,23 +132,7 @@ fn Both.allocate(edit self) {
   is_due = @plain.is_trace_due(number)
   link = if not is_due and @rng.chance(0.1) { @last_link() } else { none }
   place = link else @any_place(will_trace: is_due)
-  if @would_lose(place, number, []) {
-    @lost_allocations += 1
-    return expect_panic(@heap, place, number, none)
-  }
-
-  made = some(@heap.allocate(place, number)) catch full {
-    expect full.kind == number
-    none
-  }
-
-  if is_due { @plain.run_trace(number) } else if @plain.is_low(number) { @traces_put_off += 1 }
-  expect @heap.traces == @plain.reports.size
-
-  expect (made is none) == (@plain.free(number) == 0)
-  object = made else return
-  expect not @plain.objects.has(object.index) and @plain.kinds_by_id()[object.index] == number
-  @seen.push_unique(object)
+  object = @make(none, place, number) else return
 
   Kind { fields, data_words, .. } = @kinds[number]
   data = List.filled_by(data_words, _ => u32.wrap(@rng.next()) >> @rng.below(32))
@@ -155,21 +155,7 @@ fn Both.copy(edit self) {
   if is_due and not @plain.reachable().has(original.index) { return }
 
   place = @place_for_copy(original, will_trace: is_due)
-  if @would_lose(place, number, @plain.object(original.index).fields) {
-    @lost_copies += 1
-    return expect_panic(@heap, place, number, original)
-  }
-
-  made = some(@heap.copy(original, place)) catch full {
-    expect full.kind == number
-    none
-  }
-
-  if is_due { @plain.run_trace(number) }
-  expect (made is none) == (@plain.free(number) == 0)
-  object = made else return
-  expect not @plain.objects.has(object.index) and @plain.kinds_by_id()[object.index] == number
-  @seen.push_unique(object)
+  object = @make(original, place, number) else return
 
   large = Set.of(@plain.table + @plain.stuck)
   match place {
@@ -206,8 +192,8 @@ fn Both.last_link(self) -> Place? {
   none
 }
 
-// Points a field of an object at that object, and empties a variable that holds it.
-fn Both.tie_knot(edit self) {
+// Does what the helper `strand` does, to any variable of both heaps.
+fn Both.strand(edit self) {
   number = @rng.below(@plain.variables.size)
   object = @heap.get(:variable(number)) else return
   if @plain.object(object.index).fields.is_empty() { return }
@@ -283,7 +269,7 @@ fn Both.run(edit self, steps: Int, asks_for_traces: Bool = true, copies: Bool = 
     match @rng.below(20) {
       0 if asks_for_traces => @idle()
       3..=6 if copies => @copy()
-      7 if copies => @tie_knot()
+      7 if copies => @strand()
       0..=4 => @allocate()
       else => @set(if step % 150 < 100 { @any_target() } else { none })
     }
@@ -333,20 +319,22 @@ test "they agree on when asking for a trace is needless, in a heap that's often 
   expect both.plain.reports.count(report => report.stuck > 0) >= 10
 }
 
-test "a heap of any kinds agrees with the plain one" (
-  more_kinds: Few,
+test "a heap of any kinds agrees with the plain one, with copies and without" (
+  kind_count: KindCount,
   variables: Variables,
   table_places: Few,
   seed: u32,
 ) {
   var rng = random.new(seed)
-  kinds = List.filled_by(2 + more_kinds, _ => {
-    objects = rng.below(9)
-    kind(objects, rng.below(5), 1 + rng.below(3), rng.below(objects + 2))
+  kinds = List.filled_by(kind_count, _ => {
+    objects = rng.below(12)
+    kind(objects, rng.below(7), 1 + rng.below(3), rng.below(objects + 2))
   })
 
-  var both = Both.with_kinds(kinds, variables, table_places, seed)
-  both.run(300, asks_for_traces: seed % 2 == 0)
+  for copies in [false, true] {
+    var both = Both.with_kinds(kinds, variables, table_places, seed)
+    both.run(300, asks_for_traces: seed % 2 == 0, copies)
+  }
 }
 
 test "they agree through a long run in which several kinds start traces and fight over the table" {
@@ -367,22 +355,6 @@ test "they agree through a long run in which several kinds start traces and figh
   expect reports.count(report => report.stuck > 0) >= 10
   expect reports.count(report => report.kinds[3].1 > 0) >= 10
   expect both.traces_put_off >= 100
-}
-
-test "a heap of any kinds agrees with the plain one when objects are copied" (
-  more_kinds: Few,
-  variables: Variables,
-  table_places: Few,
-  seed: u32,
-) {
-  var rng = random.new(seed)
-  kinds = List.filled_by(1 + more_kinds, _ => {
-    objects = rng.below(12)
-    kind(objects, rng.below(7), 1 + rng.below(3), rng.below(objects + 2))
-  })
-
-  var both = Both.with_kinds(kinds, variables, table_places, seed)
-  both.run(300, asks_for_traces: seed % 2 == 0, copies: true)
 }
 
 test "they agree through a long run in which copies trace, free and fight over the table" {
