@@ -52,3 +52,15 @@ test "failing as full isn't a change, but succeeding is, even after the call's o
   expect heap.trace_if_low()
   expect heap.traces == 4
 }
+
+test "one low kind is enough for a trace, however much of the others is free" {
+  kinds = [kind(10, 1, 1, 2), kind(0, 1, 1, 0), kind(3, 1, 1, 3)]
+  var heap = Heap.with_kinds(kinds, variables: 2)
+  expect not heap.trace_if_low()
+  expect heap.allocate(:variable(0), kind: 1) fails Full { kind: 1 }
+  expect 10 <= heap.allocate(:variable(0), kind: 2).index <= 12
+  expect heap.traces == 0
+
+  expect heap.trace_if_low()
+  expect heap.last_trace()?.started_by == 2 and heap.free == 12
+}

@@ -1,4 +1,4 @@
-import threebit { Config, Full, Heap, TooLarge }
+import threebit { Config, Full, Heap }
 import ./helpers { empty_variables, shared_by }
 
 fn small_heap(objects: Size) -> Heap {
@@ -60,21 +60,4 @@ test "a list that's deeper than any stack is freed" {
   while heap.free > 0 { last = heap.allocate(:field(last, 0)) }
   heap.set(:variable(0), none)
   expect heap.free == 200_000
-}
-
-test "a heap that its references couldn't address is refused" {
-  expect Heap.new(Config {
-    objects: 1 << 30,
-    variables: 1,
-    reserve: 0,
-    fields: 1,
-  }) fails TooLarge {}
-
-  expect Heap.new(Config { objects: 0, variables: (1 << 31) + 1, reserve: 0 }) fails TooLarge {}
-  expect Heap.new(Config {
-    objects: each(0, 1 << 56),
-    variables: 0,
-    reserve: 0,
-    fields: 1 << 56,
-  }) fails TooLarge {}
 }

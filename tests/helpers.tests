@@ -9,6 +9,12 @@ pub fn kind(objects: Size, fields: Size, data_words: Size, reserve: Size) -> Kin
   Kind { objects, fields, data_words, reserve }
 }
 
+// Pairs, numbers, strings and vectors.
+pub fn runtime_heap() -> Heap {
+  kinds = [kind(6000, 2, 1, 0), kind(3000, 0, 1, 0), kind(800, 0, 8, 0), kind(200, 16, 1, 0)]
+  Heap.with_kinds(kinds, variables: 10)
+}
+
 pub fn free_by_kind(heap: Heap, kinds: Size) -> List<Int> {
   List.filled_by(kinds, number => heap.free_of(number))
 }

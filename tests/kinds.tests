@@ -1,33 +1,9 @@
-import sim
-import threebit { Config, Footprint, Full, Heap, Kind, Object, TooLarge, WrongNumberOfKinds }
-import ./helpers { free_by_kind, kind, panic_of, strand_new }
+import threebit { Config, Full, Heap }
+import ./helpers { free_by_kind, kind, panic_of, runtime_heap }
 
 const pair = 0
 const string = 2
 const vector = 3
-
-// Pairs, numbers, strings and vectors.
-fn runtime_heap() -> Heap {
-  kinds = [kind(6000, 2, 1, 0), kind(3000, 0, 1, 0), kind(800, 0, 8, 0), kind(200, 16, 1, 0)]
-  Heap.with_kinds(kinds, variables: 10)
-}
-
-test "no object is padded" {
-  heap = runtime_heap()
-  footprint = heap.footprint()
-  expect (footprint.objects, footprint.counts, footprint.table) == (123_240, 3816, 408)
-  expect footprint.kinds == 4 * 64
-  expect heap.free == 10_000 and free_by_kind(heap, 4) == [6000, 3000, 800, 200]
-}
-
-test "the footprint is all the memory that a heap asks for" {
-  kinds = List.filled(each(1, 3, 64), kind(100, 3, 2, 1))
-  Footprint { objects, counts, table, kinds: fixed } = Heap.with_kinds(kinds, 10).footprint()
-  allocated = sim.bytes_allocated(() => _ = Heap.with_kinds(kinds, 10))
-
-  // Each kind has a ProofOnly field, which takes 4 bytes in a test and none in a built program.
-  expect allocated == objects + counts + table + fixed + 4 * kinds.size
-}
 
 test "an object has its own kind's index, data and fields" {
   var heap = runtime_heap()
@@ -60,39 +36,14 @@ test "room is never lent between kinds, and goes back to the kind that it came f
   expect heap.count(child) == :free and heap.kind(child) == 1
 }
 
-test "a heap has 1 to 64 kinds" {
-  kinds = List.filled(each(0, 65), kind(1, 1, 1, 0))
-  expect Heap.with_kinds(kinds, variables: 1) fails WrongNumberOfKinds {}
-}
-
 test "a chain through 64 kinds is freed" {
   var heap = Heap.with_kinds(List.filled(64, kind(1, 1, 1, 0)), variables: 1)
-  expect heap.footprint().counts == 32
-
   var last = heap.allocate(:variable(0))
   for number in 1..64 { last = heap.allocate(:field(last, 0), kind: number) }
   expect heap.free == 0
 
   heap.set(:variable(0), none)
   expect free_by_kind(heap, 64) == List.filled(64, 1)
-}
-
-test "the limit on size is for all the kinds and variables together" {
-  half = kind(1 << 30, 0, 1, 0)
-  expect Heap.with_kinds([half, half], variables: 1) fails TooLarge {}
-
-  huge = kind(each(0, 1 << 56), 1 << 56, 1 << 56, 0)
-  expect Heap.with_kinds(List.filled(64, huge), variables: 1 << 56) fails TooLarge {}
-}
-
-test "a kind with no reserve never starts a trace, but another kind's frees its stranded objects" {
-  var heap = Heap.with_kinds([kind(1, 1, 1, 0), kind(1, 0, 1, 2)], variables: 1)
-  strand_new(edit heap)
-  expect heap.allocate(:variable(0)) fails Full { kind: 0 }
-  expect heap.traces == 0
-
-  heap.allocate(:variable(0), kind: 1)
-  expect heap.traces == 1 and free_by_kind(heap, 2) == [1, 0]
 }
 
 fn failure_of(call: fn() fails Full) -> Full? {

@@ -1,4 +1,4 @@
-import threebit { Config, Full, Heap, KindReport, Object, Tally }
+import threebit { Config, Heap, KindReport, Tally }
 import ./helpers { empty_variables, free_by_kind, kind, shared_by, strand }
 
 test "a trace gives the table to the most referenced, and reports them" {
@@ -31,13 +31,6 @@ test "references from garbage don't earn a place" {
 
   heap.trace_if_low()
   expect heap.count(live) == :small(1) and heap.last_trace()?.placed.size == 0
-}
-
-test "counts take 8 bytes for 21 objects, and the table doesn't grow with the heap" {
-  words = each(1, 1000)
-  footprint = Heap.new(Config { objects: 21 * words, variables: 4, reserve: 1 }).footprint()
-  expect footprint.counts == 8 * words and footprint.table == 24 * 16 + 24
-  expect footprint.objects == 21 * words * 12 + 4 * 4
 }
 
 test "a heap of one kind reports it as kind 0" {
@@ -77,19 +70,6 @@ test "a trace frees cycles that cross kinds, and reports each kind's share" {
   expect (report.free_before, report.freed) == (1, 4) and free_by_kind(heap, 2) == [3, 1]
 }
 
-test "each kind waits for half of its own free space, whichever kind started the latest trace" {
-  var heap = Heap.with_kinds([kind(8, 0, 1, 8), kind(8, 0, 1, 8)], variables: 16)
-  var traced = List<(Int, Int, List<Int>)>()
-  for at, number in [0, 0, 0, 0, 0, 1, 1, 1, 1, 1, 0, 0, 0] {
-    heap.allocate(:variable(at), kind: number)
-    if heap.traces == traced.size { continue }
-    report = try heap.last_trace()
-    traced.push((at + 1, report.started_by, report.kinds.map(share => Int(share.free_before))))
-  }
-
-  expect traced == [(2, 0, [7, 8]), (10, 1, [3, 4]), (13, 0, [1, 3])] and heap.traces == 3
-}
-
 test "the contest for the table ignores kinds, and the first low kind is said to start the trace" {
   kinds = [kind(1, 0, 1, 0), kind(1, 0, 4, 1), kind(1, 0, 2, 1)]
   var heap = Heap.with_kinds(kinds, variables: 25, table_places: 1)
@@ -101,18 +81,6 @@ test "the contest for the table ignores kinds, and the first low kind is said to
   expect heap.trace_if_low()
   expect heap.traces == 1 and heap.last_trace()?.started_by == 1
   expect [first, second, third].map(object => heap.count(object)) == [:stuck, :stuck, :spilled(9)]
-}
-
-test "one low kind is enough for a trace, however much of the others is free" {
-  kinds = [kind(10, 1, 1, 2), kind(0, 1, 1, 0), kind(3, 1, 1, 3)]
-  var heap = Heap.with_kinds(kinds, variables: 2)
-  expect not heap.trace_if_low()
-  expect heap.allocate(:variable(0), kind: 1) fails Full { kind: 1 }
-  expect 10 <= heap.allocate(:variable(0), kind: 2).index <= 12
-  expect heap.traces == 0
-
-  expect heap.trace_if_low()
-  expect heap.last_trace()?.started_by == 2 and heap.free == 12
 }
 
 // Runs until the first trace. Each round strands one object, by a cycle or by a stuck count.

@@ -1,4 +1,4 @@
-import threebit { Config, Heap, Object }
+import threebit { Config, Heap }
 import ./helpers { empty_variables, shared_by }
 
 // With no reserve, nothing would ever restore a count that stuck.

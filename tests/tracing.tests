@@ -1,5 +1,5 @@
 import threebit { Config, Full, Heap }
-import ./helpers { empty_variables, shared_by, strand_new }
+import ./helpers { empty_variables, free_by_kind, kind, shared_by, strand_new }
 
 // Adds objects to the front of the list in variable 1. It uses variable 0.
 fn keep(edit heap: Heap, objects: Int) {
@@ -90,4 +90,27 @@ test "a list that's deeper than any stack survives a trace" {
 test "a heap may have no objects" {
   var heap = Heap.new(Config { objects: 0, variables: 1, reserve: 1 })
   expect heap.allocate(:variable(0)) fails Full { kind: 0 }
+}
+
+test "a kind with no reserve never starts a trace, but another kind's frees its stranded objects" {
+  var heap = Heap.with_kinds([kind(1, 1, 1, 0), kind(1, 0, 1, 2)], variables: 1)
+  strand_new(edit heap)
+  expect heap.allocate(:variable(0)) fails Full { kind: 0 }
+  expect heap.traces == 0
+
+  heap.allocate(:variable(0), kind: 1)
+  expect heap.traces == 1 and free_by_kind(heap, 2) == [1, 0]
+}
+
+test "each kind waits for half of its own free space, whichever kind started the latest trace" {
+  var heap = Heap.with_kinds([kind(8, 0, 1, 8), kind(8, 0, 1, 8)], variables: 16)
+  var traced = List<(Int, Int, List<Int>)>()
+  for at, number in [0, 0, 0, 0, 0, 1, 1, 1, 1, 1, 0, 0, 0] {
+    heap.allocate(:variable(at), kind: number)
+    if heap.traces == traced.size { continue }
+    report = try heap.last_trace()
+    traced.push((at + 1, report.started_by, report.kinds.map(share => Int(share.free_before))))
+  }
+
+  expect traced == [(2, 0, [7, 8]), (10, 1, [3, 4]), (13, 0, [1, 3])] and heap.traces == 3
 }
