@@ -96,8 +96,11 @@ fn after_stranding(by_cycles: Bool) -> Heap {
 }
 
 test "a report tells a table that's too small from cycles" {
-  (sticking, cycling) = (after_stranding(by_cycles: false), after_stranding(by_cycles: true))
-  expect sticking.last_trace() != cycling.last_trace()
+  (by_cycles, stuck_before) = each((false, 6), (true, 0))
+  heap = after_stranding(by_cycles)
+  report = try heap.last_trace()
+  expect report.stuck_before == stuck_before
+  expect (report.free_before, report.freed, report.stuck, report.placed.size) == (4, 6, 0, 0)
 }
 
 test "a report counts what was stuck when its trace began, whether or not the trace freed it" {
