@@ -15,11 +15,11 @@ fn verify(holds: Bool, what: Str) {
   if not holds { fail Wrong { what } }
 }
 
-fn timed<E>(title: Str, objects: Int, work: fn() fails E) {
+fn timed<E>(title: Str, count: Int, unit: Str, work: fn() fails E) {
   start = Clock.monotonic()
   work()
   nanoseconds = (Clock.monotonic() - start).float_seconds() * 1e9
-  Console.print("{title}: {(nanoseconds / F64(objects)).to_fixed(1)} ns an object")
+  Console.print("{title}: {(nanoseconds / F64(count)).to_fixed(1)} ns {unit}")
 }
 
 fn next_kind(kind: Size, kinds: Size) -> Size {
@@ -83,7 +83,7 @@ fn check(size: Size, kinds: Size) {
   var objects = List<Object>()
   objects.reserve(size)
 
-  timed("Allocate and free", size, () => {
+  timed("Allocate and free", size, "an object", () => {
     var kind = 0
     for _ in 0..size {
       heap.allocate(scratch, kind)
@@ -92,9 +92,14 @@ fn check(size: Size, kinds: Size) {
   })
 
   heap.set(scratch, none)
-  timed("Build a list", size, () => fill_with_a_list(edit heap, kinds, edit objects))
-  timed("Trace the list", size, () => verify(heap.trace_if_low(), "a full heap is low"))
-  timed("Share at random", size, () => add_shared_references(edit heap, objects))
+  timed("Build a list", size, "an object", () => fill_with_a_list(edit heap, kinds, edit objects))
+  timed(
+    "Trace the list",
+    size,
+    "an object",
+    () => verify(heap.trace_if_low(), "a full heap is low"),
+  )
+  timed("Share at random", size, "an object", () => add_shared_references(edit heap, objects))
 
   var references = List.filled(size, u32(1))
   for object in objects {
@@ -102,12 +107,12 @@ fn check(size: Size, kinds: Size) {
   }
 
   stuck = objects.count(object => heap.count(object) == :stuck)
-  timed("Trace that", size, () => verify(heap.trace_if_low(), "a full heap is low"))
+  timed("Trace that", size, "an object", () => verify(heap.trace_if_low(), "a full heap is low"))
   verify(heap.last_trace()?.stuck_before == stuck, "the counts that were stuck before")
   verify_trace(heap, objects, references)
 
   heap.set(list, none)
-  timed("Strand cycles, with their traces", 2 * size, () => {
+  timed("Strand cycles, with their traces", 2 * size, "an object", () => {
     var kind = 0
     for _ in 0..2 * size {
       object = heap.allocate(scratch, kind)
@@ -138,12 +143,12 @@ fn check_wide_copy(size: Size) {
     for field in 0..5 { heap.set(:field(child, field), child) }
   }
 
-  timed("Copy it over itself", size, () => _ = heap.copy(first, list))
+  timed("Copy it over itself", size, "a field", () => _ = heap.copy(first, list))
   verify(heap.count(first) == :free, "the original is freed")
   verify(children.all(child => heap.count(child) == :small(6)), "no count has changed")
 
   second = heap.get(list) else fail Wrong { what: "the copy isn't in its place" }
-  timed("Copy it and keep both", size, () => _ = heap.copy(second, scratch))
+  timed("Copy it and keep both", size, "a field", () => _ = heap.copy(second, scratch))
   third = heap.get(scratch) else fail Wrong { what: "the copy isn't in its place" }
   for position, child in children {
     expected: Count = if position < table_places { :spilled(7) } else { :stuck }
