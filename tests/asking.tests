@@ -64,3 +64,17 @@ test "one low kind is enough for a trace, however much of the others is free" {
   expect heap.trace_if_low()
   expect heap.last_trace()?.started_by == 2 and heap.free == 12
 }
+
+test "a change to one kind lets another that's low start a trace" {
+  var heap = Heap.with_kinds([kind(2, 1, 1, 0), kind(1, 0, 1, 1)], variables: 2)
+  heap.allocate(:variable(0), kind: 1)
+  expect ask(edit heap, 2) == [true, false]
+  heap.allocate(:variable(1))
+  expect ask(edit heap, 2) == [true, false]
+
+  strand(edit heap, variable: 1)
+  expect heap.trace_if_low()
+  report = try heap.last_trace()
+  expect heap.traces == 3 and report.started_by == 1
+  expect report.kinds.map(share => share.freed) == [1, 0]
+}

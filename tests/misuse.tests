@@ -59,3 +59,33 @@ test "a caller's mistake panics instead of damaging the heap" {
   heap = Heap.new(Config { objects: 3, variables: 2, reserve: each(0, 1) })
   expect panic_of(heap, (edit doomed) => make(edit doomed, mistake)) == mistake.message
 }
+
+test "swapping two variables takes a spare one" {
+  var heap = Heap.with_kinds([kind(4, 0, 1, 0)], variables: 3)
+  a = heap.allocate(:variable(0))
+  b = heap.allocate(:variable(1))
+  var careless = copy heap
+  careless.set(:variable(0), b)
+  expect panic_of(careless, (edit doomed) => doomed.set(:variable(1), a))
+    == "the object has been freed"
+
+  heap.set(:variable(2), a)
+  heap.set(:variable(0), b)
+  heap.set(:variable(1), a)
+  heap.set(:variable(2), none)
+  expect heap.get(:variable(0)) == b and heap.get(:variable(1)) == a
+  expect heap.count(a) == :small(1) and heap.count(b) == :small(1) and heap.free == 2
+}
+
+test "once its index is reused, a stale handle names the new object" {
+  var heap = Heap.with_kinds([kind(1, 0, 1, 0)], variables: 2)
+  a = heap.allocate(:variable(0))
+  heap.data(a)[0] = 7
+  heap.set(:variable(0), none)
+  expect heap.count(a) == :free
+
+  b = heap.allocate(:variable(0))
+  expect b.index == a.index and heap.data(b) == [0]
+  heap.data(a)[0] = 99
+  expect heap.data(b) == [99]
+}

@@ -1,5 +1,5 @@
 import threebit { Config, Heap, KindReport, Tally }
-import ./helpers { empty_variables, free_by_kind, kind, shared_by, strand }
+import ./helpers { empty_variables, free_by_kind, kind, shared_by, strand, strand_new }
 
 test "a trace gives the table to the most referenced, and reports them" {
   var heap = Heap.new(Config { objects: 5, variables: 400, reserve: 1, table_places: 2 })
@@ -136,4 +136,41 @@ test "with that one place more, there's no trace" {
   var heap = Heap.with_kinds([kind(1000, 2, 1, 100)], variables: 119, table_places: 17)
   for _ in 0..1000 { crowd_the_table(edit heap) }
   expect heap.traces == 0 and heap.free == 1000
+}
+
+// Asks for a trace, and returns how many counts it found stuck and how many it left stuck.
+fn stuck_around_a_trace(edit heap: Heap) -> (Size, Size)? {
+  expect heap.trace_if_low()
+  heap.last_trace().map(report => (report.stuck_before, report.stuck))
+}
+
+test "a place changes hands at each trace as two counts pass each other" {
+  var heap = Heap.with_kinds([kind(2, 0, 1, 1)], variables: 16, table_places: 1)
+  a = shared_by(edit heap, 0, 7)
+  b = shared_by(edit heap, 7, 15)
+  expect stuck_around_a_trace(edit heap) == (1, 1)
+  expect (heap.count(a), heap.count(b)) == (:stuck, :spilled(8))
+
+  heap.set(:variable(14), none)
+  expect stuck_around_a_trace(edit heap) == (1, 1)
+  expect (heap.count(a), heap.count(b)) == (:spilled(7), :stuck)
+
+  heap.set(:variable(13), none)
+  expect stuck_around_a_trace(edit heap) == (1, 0)
+  expect (heap.count(a), heap.count(b)) == (:spilled(7), :small(6))
+}
+
+test "a report leaves out a count that the copy which started it goes on to stick" {
+  var heap = Heap.with_kinds([kind(4, 1, 1, 2)], variables: 9, table_places: 0)
+  a = heap.allocate(:variable(0))
+  b = heap.allocate(:field(a, 0))
+  for number in 1..=6 { heap.set(:variable(number), b) }
+  heap.set(:variable(6), none)
+  strand_new(edit heap, variable: 7)
+  expect heap.traces == 0
+
+  heap.copy(a, :variable(8))
+  report = try heap.last_trace()
+  expect heap.traces == 1 and (report.stuck_before, report.freed, report.stuck) == (1, 1, 0)
+  expect heap.count(b) == :stuck
 }

@@ -11,6 +11,12 @@ test "counts take 8 bytes for 21 objects, and the table doesn't grow with the he
   expect footprint.objects == 21 * words * 12 + 4 * 4
 }
 
+test "the table gets no more places than the heap has objects" {
+  (table_places, table) = each((16, 96), (3, 96), (0, 24))
+  heap = Heap.with_kinds([kind(3, 0, 1, 0)], variables: 2, table_places)
+  expect heap.footprint() == Footprint { objects: 20, counts: 8, table, kinds: 64 }
+}
+
 test "the kinds share the words of counts" {
   heap = Heap.with_kinds(List.filled(64, kind(1, 1, 1, 0)), variables: 1)
   expect heap.footprint().counts == 32

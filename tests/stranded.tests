@@ -1,7 +1,9 @@
 // Calls on an object that no variable can reach, and on its fields.
 
 import threebit { Config, Full, Heap, Object, Place }
-import ./helpers { copy_or_allocate, kind, panic_of, strand_new }
+import ./helpers {
+  copy_or_allocate, empty_variables, kind, panic_of, shared_by, strand, strand_new,
+}
 
 const new_object_freed = "the new object would be freed with the stranded one that holds it"
 
@@ -62,6 +64,17 @@ test "a copy in place of a stranded cycle's link stays if it leads back to the c
   made = heap.copy(knot, :field(knot, 0))
   expect heap.get(:field(knot, 0)) == made and heap.get(:field(made, 0)) == knot
   expect heap.count(knot) == :small(1) and heap.count(made) == :small(1)
+}
+
+test "a stuck count keeps a stranded object whose last reference is replaced" {
+  var heap = Heap.with_kinds([kind(4, 1, 1, 0)], variables: 8, table_places: 0)
+  a = shared_by(edit heap, 0, 6)
+  strand(edit heap, variable: 0)
+  empty_variables(edit heap, 1, 6)
+  b = heap.allocate(:variable(7))
+
+  made = copy_or_allocate(edit heap, each(none, some(b)), :field(a, 0))
+  expect heap.count(a) == :stuck and heap.count(made) == :small(1) and heap.free == 1
 }
 
 test "with nothing free there's no new object to lose, so the call fails as full" {

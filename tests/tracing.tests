@@ -1,5 +1,5 @@
 import threebit { Config, Full, Heap }
-import ./helpers { empty_variables, free_by_kind, kind, shared_by, strand_new }
+import ./helpers { copy_or_allocate, empty_variables, free_by_kind, kind, shared_by, strand_new }
 
 // Adds objects to the front of the list in variable 1. It uses variable 0.
 fn keep(edit heap: Heap, objects: Int) {
@@ -113,4 +113,21 @@ test "each kind waits for half of its own free space, whichever kind started the
   }
 
   expect traced == [(2, 0, [7, 8]), (10, 1, [3, 4]), (13, 0, [1, 3])] and heap.traces == 3
+}
+
+test "copies wait for half of the free space just as allocations do, and along with them" {
+  mixes = each(false, true)
+  var heap = Heap.with_kinds([kind(8, 0, 1, 8)], variables: 9)
+  a = heap.allocate(:variable(0))
+  var traced = List<Int>(), failed = List<Int>()
+  for number in 1..=8 {
+    original = if mixes and number % 2 == 0 { none } else { some(a) }
+    _ = copy_or_allocate(edit heap, original, :variable(number)) catch Full { kind: 0 } {
+      failed.push(number)
+    }
+
+    if heap.traces > traced.size { traced.push(number) }
+  }
+
+  expect traced == [1, 5, 7, 8] and heap.traces == 4 and failed == [8]
 }
