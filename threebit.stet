@@ -12,7 +12,7 @@ import ./core/counting {
 }
 import ./core/counts { Counts }
 import ./core/graph {
-  free_in, is_held, is_reachable, nothing_dangles, nothing_is_counted, reachable_is_in_use,
+  free_in, is_place_in_use, is_reachable, nothing_dangles, nothing_is_counted, reachable_is_in_use,
   reachable_place_keeps_new, references, stuck_in, targets_of,
 }
 import ./core/handles { object_at }
@@ -427,17 +427,17 @@ fn empty_heap(kinds: [Kind], variables: Size, table_places: Size) -> Heap fails 
   claim fails == are_too_large(kinds, variables)
   claim if succeeds { result.is_new(kinds, variables, table_places) }
 
-  words = Memory.new(kinds, variables) else fail TooLarge {}
-  objects = words.objects
+  memory = Memory.new(kinds, variables) else fail TooLarge {}
+  objects = memory.objects
   places = min(table_places, objects)  // Any more could never be used.
-  all_free = Counts.new(objects, places)
-  all_vacant = Vacancies.new(words, all_free.all)
-  proof nothing_is_counted(words, all_free.all)
+  counts = Counts.new(objects, places)
+  vacancies = Vacancies.new(memory, counts.all)
+  proof nothing_is_counted(memory, counts.all)
   Heap {
-    memory: words,
-    counts: all_free,
+    memory,
+    counts,
     free: objects,
-    vacancies: all_vacant,
+    vacancies,
     triggers: kinds.map(kind => Trigger { reserve: kind.reserve }),
     kind_reports: List.filled(kinds.size, KindReport { free_before: 0, freed: 0 }),
     ranking: Ranking.new(places),
@@ -846,7 +846,7 @@ inline fn Heap.index_of(self, object: Object) -> u32 {
 }
 
 inline fn Heap.slot_of(self, place: Place) -> Size {
-  claim result == @slot(place) and is_held(@memory.layout(), @counts.all, result)
+  claim result == @slot(place) and is_place_in_use(@memory.layout(), @counts.all, result)
 
   match place {
     :variable(number) => {

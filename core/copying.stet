@@ -16,7 +16,7 @@ import ./counting {
 }
 import ./counts { Count, Counts, max_small }
 import ./graph {
-  are_true, free_in, is_held, nothing_dangles, references, references_change, targets_of,
+  are_true, free_in, is_place_in_use, nothing_dangles, references, references_change, targets_of,
 }
 import ./layout { same_kind_same_shape }
 import ./memory { Memory, nil }
@@ -61,7 +61,7 @@ pub fn store_copy(
   proved require is_sound_with_blank(memory, before, vacancies, made)
   proved require original < before.size and before[original] is not :free
   proved require layout.kind_of(made) == layout.kind_of(original)
-  proved require is_held(layout, before, slot) and counts.placed() <= counts.places()
+  proved require is_place_in_use(layout, before, slot) and counts.placed() <= counts.places()
 
   claim never panics
   claim terminates
@@ -85,11 +85,11 @@ pub fn store_copy(
   proof unfold is_sound_with_blank(memory, before, vacancies, made)
   proof same_kind_same_shape(layout, original, made)
 
-  // The store could free the slot's own object, and the copy with it. This extra reference keeps
+  // The store could free the slot's own object, and the copy with it. This extra reference pins
   // the copy until it has given back what it borrowed.
   counts.increment(made)
   memory.copy_data(original, made)
-  proof blank_is_held(old memory, before, memory, counts.all, original, made)
+  proof blank_is_pinned(old memory, before, memory, counts.all, original, made)
   share_or_lend(edit memory, edit counts, original, made)
   proof still_cover(vacancies, old memory, before, [made], memory, counts.all, [])
   prove free_in(counts.all) == free_in(before) - 1
@@ -115,7 +115,7 @@ pub fn store_copy(
   }
 
   prove free_in(counts.all) == free_in(stored_counts)
-  proof held_is_owed(counts.all, targets_of(memory, counts.all), made)
+  proof pin_is_owed(counts.all, targets_of(memory, counts.all), made)
   freed + release(edit memory, edit counts, edit vacancies, made)
 }
 
@@ -235,14 +235,14 @@ inline fn add_reference(
   edit counts: Counts,
   slot: Size,
   target: u32,
-  held: ProofOnly<u32>,
+  pinned: ProofOnly<u32>,
 ) {
   spec layout = (old memory).layout()
   spec before = old counts.all
   spec targets = targets_of(old memory, before)
 
-  proved require layout.fits() and are_true_but_for(before, targets, nil, held)
-  proved require is_held(layout, before, slot) and memory.words[slot] == nil
+  proved require layout.fits() and are_true_but_for(before, targets, nil, pinned)
+  proved require is_place_in_use(layout, before, slot) and memory.words[slot] == nil
   proved require target != nil and target < before.size and before[target] is not :free
   proved require counts.placed() <= counts.places()
 
@@ -250,7 +250,7 @@ inline fn add_reference(
   claim memory.layout() == layout and counts.places() == (old counts).places()
   claim memory.words == (old memory.words).with_item_at(slot, target)
   claim is_moved(before, counts.all, target, 1)
-  claim are_true_but_for(counts.all, targets_of(memory, counts.all), nil, held)
+  claim are_true_but_for(counts.all, targets_of(memory, counts.all), nil, pinned)
   claim every object: u32 {
     references(targets_of(memory, counts.all), object) >= references(targets, object)
       or object == nil
@@ -258,7 +258,7 @@ inline fn add_reference(
 
   counts.increment(target)
   memory.words[slot] = target
-  proof slot_is_stored(old memory, before, memory, counts.all, slot, target, held)
+  proof slot_is_stored(old memory, before, memory, counts.all, slot, target, pinned)
   prove targets_of(memory, counts.all) == targets.with_item_at(slot, target)
 }
 
@@ -268,19 +268,21 @@ inline fn move_reference(
   from: Size,
   to: Size,
   counts: ProofOnly<List<Count>>,
-  held: ProofOnly<u32>,
+  pinned: ProofOnly<u32>,
 ) {
   spec layout = (old memory).layout()
   spec targets = targets_of(old memory, counts)
   spec target = (old memory.words)[from]
 
-  proved require is_held(layout, counts, from) and is_held(layout, counts, to) and from != to
-  proved require memory.words[to] == nil and are_true_but_for(counts, targets, nil, held)
+  proved require is_place_in_use(layout, counts, from)
+    and is_place_in_use(layout, counts, to)
+    and from != to
+  proved require memory.words[to] == nil and are_true_but_for(counts, targets, nil, pinned)
 
   claim never panics
   claim memory.layout() == layout
   claim memory.words == (old memory.words).with_item_at(from, nil).with_item_at(to, target)
-  claim are_true_but_for(counts, targets_of(memory, counts), nil, held)
+  claim are_true_but_for(counts, targets_of(memory, counts), nil, pinned)
   claim every object: u32 {
     references(targets_of(memory, counts), object) == references(targets, object)
   }

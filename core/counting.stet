@@ -3,7 +3,7 @@
 part proofs/counting
 
 import ./counts { Count, Counts }
-import ./graph { are_true, free_in, is_held, nothing_dangles, references, targets_of }
+import ./graph { are_true, free_in, is_place_in_use, nothing_dangles, references, targets_of }
 import ./memory { Memory, nil }
 import ./vacancies { Stack, Vacancies, differ_in_head, rooms_are_true, still_cover }
 
@@ -43,21 +43,21 @@ pub spec fn is_sound_with_blank(
 }
 
 // The same, in the middle of a call, when the counts include up to two references that are in no
-// slot: one that's `owed` a release, and one that's `held` for longer. Either may be nil.
+// slot: one that's `owed` a release, and one that's `pinned` for longer. Either may be nil.
 pub spec fn is_sound_but_for(
   memory: Memory,
   counts: [Count],
   vacancies: Vacancies,
   owed: u32,
-  held: u32,
+  pinned: u32,
 ) -> Bool {
   memory.layout().fits()
     and counts.size == memory.objects
-    and are_true_but_for(counts, targets_of(memory, counts), owed, held)
+    and are_true_but_for(counts, targets_of(memory, counts), owed, pinned)
     and vacancies.cover(memory, counts, [])
 }
 
-fn nothing_held() -> ProofOnly<u32> { proof_only(nil) }
+fn nothing_pinned() -> ProofOnly<u32> { proof_only(nil) }
 
 // Picks a free object of a kind and resets it. It has to be given its first reference next.
 pub fn take_blank(
@@ -102,20 +102,21 @@ pub inline fn store(
   edit vacancies: Vacancies,
   slot: Size,
   target: u32,
-  held: ProofOnly<u32> = nothing_held(),
+  pinned: ProofOnly<u32> = nothing_pinned(),
 ) -> Size {
   spec layout = (old memory).layout()
   spec before = old counts.all
   spec is_blank = before.get(target) == :free
 
-  proved require is_held(layout, before, slot) and (target == nil or target < memory.objects)
+  proved require is_place_in_use(layout, before, slot)
+    and (target == nil or target < memory.objects)
   proved require counts.placed() <= counts.places()
   proved require if is_blank {
-    held == nil and is_sound_with_blank(memory, before, vacancies, target)
-  } else if held == nil {
+    pinned == nil and is_sound_with_blank(memory, before, vacancies, target)
+  } else if pinned == nil {
     is_sound(memory, before, vacancies)
   } else {
-    is_sound_but_for(memory, before, vacancies, nil, held)
+    is_sound_but_for(memory, before, vacancies, nil, pinned)
   }
 
   claim never panics
@@ -123,10 +124,10 @@ pub inline fn store(
   claim memory.layout() == layout
     and counts.places() == (old counts).places()
     and counts.all.size == before.size
-  claim if held == nil {
+  claim if pinned == nil {
     is_sound(memory, counts.all, vacancies)
   } else {
-    is_sound_but_for(memory, counts.all, vacancies, nil, held)
+    is_sound_but_for(memory, counts.all, vacancies, nil, pinned)
   }
 
   claim free_in(counts.all) == free_in(before) - Int(is_blank) + result
@@ -151,10 +152,10 @@ pub inline fn store(
   proof unfold is_sound(memory, before, vacancies)
   proof unfold is_sound_with_blank(memory, before, vacancies, target)
   proof nothing_extra(before, targets_of(memory, before))
-  proof counts_are_bounded(before, targets_of(memory, before), held)
+  proof counts_are_bounded(before, targets_of(memory, before), pinned)
   if target != nil { counts.increment(target) }
   previous = replace(edit memory.words[slot], target)
-  proof slot_is_stored(old memory, before, memory, counts.all, slot, target, held)
+  proof slot_is_stored(old memory, before, memory, counts.all, slot, target, pinned)
   proof still_cover(
     vacancies,
     old memory,
@@ -164,7 +165,7 @@ pub inline fn store(
     counts.all,
     [],
   )
-  freed = release(edit memory, edit counts, edit vacancies, previous, held)
+  freed = release(edit memory, edit counts, edit vacancies, previous, pinned)
   prove if is_blank and counts.all[target] is :free { freed > 1 } by {
     lost_with_its_place(before, memory, counts.all, vacancies, slot)
   }
@@ -179,18 +180,18 @@ pub inline fn release(
   edit counts: Counts,
   edit vacancies: Vacancies,
   target: u32,
-  held: ProofOnly<u32> = nothing_held(),
+  pinned: ProofOnly<u32> = nothing_pinned(),
 ) -> Size {
   spec before = old counts.all
 
-  proved require is_sound_but_for(memory, before, vacancies, target, held)
+  proved require is_sound_but_for(memory, before, vacancies, target, pinned)
 
   claim never panics
   claim terminates
   claim counts.places() == (old counts).places()
     and only_frees(old memory, before, memory, counts.all)
-  claim is_sound_but_for(memory, counts.all, vacancies, nil, held)
-  claim held != nil or is_sound(memory, counts.all, vacancies)
+  claim is_sound_but_for(memory, counts.all, vacancies, nil, pinned)
+  claim pinned != nil or is_sound(memory, counts.all, vacancies)
   claim free_in(counts.all) == free_in(before) + result
 
   // Nothing else changes unless it was the last reference.
@@ -204,9 +205,9 @@ pub inline fn release(
 
   if target == nil { return 0 }
 
-  proof extras_are_in_use(before, targets_of(memory, before), target, held)
+  proof extras_are_in_use(before, targets_of(memory, before), target, pinned)
   is_dead = counts.decrement(target)
-  proof debt_is_paid(before, counts.all, targets_of(memory, before), target, held)
+  proof debt_is_paid(before, counts.all, targets_of(memory, before), target, pinned)
   if not is_dead {
     prove targets_of(memory, counts.all) == targets_of(memory, before)
     proof still_cover(vacancies, memory, before, [], memory, counts.all, [])
@@ -220,7 +221,7 @@ pub inline fn release(
     edit vacancies,
     target,
     proof_only(targets_of(memory, before)),
-    held,
+    pinned,
   )
 }
 
@@ -232,7 +233,7 @@ fn reclaim(
   edit vacancies: Vacancies,
   first: u32,
   counted: ProofOnly<List<u32>>,
-  held: ProofOnly<u32>,
+  pinned: ProofOnly<u32>,
 ) -> Size {
   spec layout = (old memory).layout()
 
@@ -240,7 +241,7 @@ fn reclaim(
     memory,
     counts.all,
     counted,
-    held,
+    pinned,
     [],
     first,
     layout.first_field(first),
@@ -251,7 +252,7 @@ fn reclaim(
   claim terminates
   claim counts.places() == (old counts).places()
     and only_frees(old memory, old counts.all, memory, counts.all)
-  claim is_sound_but_for(memory, counts.all, vacancies, nil, held)
+  claim is_sound_but_for(memory, counts.all, vacancies, nil, pinned)
   claim result == free_in(counts.all) - free_in(old counts.all) + 1
 
   var dead = first, waiting = Stack.new(), freed = 0
@@ -263,7 +264,7 @@ fn reclaim(
       memory,
       counts.all,
       targets,
-      held,
+      pinned,
       waiting.items,
       dead,
       layout.first_field(dead),
@@ -277,18 +278,18 @@ fn reclaim(
     for slot in extent.first_field..extent.end {
       invariant counts.places() == (old counts).places()
         and only_frees(old memory, old counts.all, memory, counts.all)
-      invariant is_draining(memory, counts.all, targets, held, waiting.items, dead, slot)
+      invariant is_draining(memory, counts.all, targets, pinned, waiting.items, dead, slot)
       invariant waiting.is_in(memory)
         and vacancies.cover(memory, counts.all, waiting.items + [dead])
       invariant freed + waiting.items.size == free_in(counts.all) - free_in(old counts.all)
 
       spec (memory_before, counts_before, waiting_before) = (memory, counts.all, waiting.items)
-      proof field_is_counted(memory, counts.all, targets, held, waiting.items, dead, slot)
+      proof field_is_counted(memory, counts.all, targets, pinned, waiting.items, dead, slot)
       target = memory.words[slot]
       if target != nil and counts.decrement(target) { waiting.push(edit memory, target) }
       proof field_is_released(
         memory_before, counts_before, waiting_before, memory, counts.all, waiting.items, targets,
-        held, dead, slot, vacancies,
+        pinned, dead, slot, vacancies,
       )
       proof frees_add_up(
         old memory,
@@ -306,13 +307,13 @@ fn reclaim(
       memory,
       counts.all,
       targets,
-      held,
+      pinned,
       waiting.items,
       dead,
       layout.end(dead),
     )
     vacancies.recycle(edit memory, dead, proof_only(counts.all), waiting.items)
-    proof object_is_drained(drained, memory, counts.all, targets, held, waiting, dead)
+    proof object_is_drained(drained, memory, counts.all, targets, pinned, waiting, dead)
     proof frees_add_up(old memory, old counts.all, drained, counts.all, memory, counts.all)
     freed += 1
     spec busy = waiting.items

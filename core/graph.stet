@@ -8,7 +8,7 @@ import ./layout { Layout }
 import ./memory { Memory, nil }
 
 // Whether a slot is a variable, or a field of an object that isn't free.
-pub spec fn is_held(layout: Layout, counts: [Count], slot: Int) -> Bool {
+pub spec fn is_place_in_use(layout: Layout, counts: [Count], slot: Int) -> Bool {
   layout.is_variable(slot)
     or (layout.is_field(slot)
       and layout.owner(slot) < counts.size
@@ -21,11 +21,14 @@ pub spec fn targets_of(memory: Memory, counts: [Count]) -> [u32] {
 
   claim result.size == memory.words.size
   claim every slot, target in result {
-    target == if is_held(memory.layout(), counts, slot) { memory.words[slot] } else { nil }
+    target == if is_place_in_use(memory.layout(), counts, slot) { memory.words[slot] } else { nil }
   }
 
-  range_list(0, memory.words.size)
-    .map(slot => if is_held(memory.layout(), counts, slot) { memory.words[slot] } else { nil })
+  range_list(0, memory.words.size).map(slot => if is_place_in_use(memory.layout(), counts, slot) {
+    memory.words[slot]
+  } else {
+    nil
+  })
 }
 
 pub spec fn references(targets: [u32], object: Int) -> Int {

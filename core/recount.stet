@@ -15,7 +15,7 @@ part proofs/recount, proofs/placing
 
 import ./counts { Count, Counts, max_small, without_table }
 import ./graph {
-  are_true, free_in, is_held, is_reachable, reachable_is_in_use, reaches_target, references,
+  are_true, free_in, is_place_in_use, is_reachable, reachable_is_in_use, reaches_target, references,
   references_change, targets_of,
 }
 import ./handles { object_at }
@@ -84,10 +84,10 @@ pub fn recount(edit memory: Memory, edit counts: Counts, edit ranking: Ranking) 
   )
   claim result == memory.objects - free_in(counts.all)
 
-  var chains: ProofOnly<Threads> = proof_only(no_threads(memory))
-  live = count_reachable(edit memory, edit counts, edit chains)
+  var threads: ProofOnly<Threads> = proof_only(no_threads(memory))
+  live = count_reachable(edit memory, edit counts, edit threads)
   spec (unplaced, targets) = (counts.all, targets_of(old memory, counts.all))
-  rank(edit memory, counts, edit ranking, edit chains, proof_only(targets))
+  rank(edit memory, counts, edit ranking, edit threads, proof_only(targets))
 
   proof winners_are_stuck(ranking.kept(), ranking.offered, ranking.places(), unplaced, targets)
   place(edit counts, ranking.winners())
@@ -108,12 +108,12 @@ fn rank(
   edit memory: Memory,
   counts: Counts,
   edit ranking: Ranking,
-  edit chains: ProofOnly<Threads>,
+  edit threads: ProofOnly<Threads>,
   targets: ProofOnly<List<u32>>,
 ) {
-  proved require is_counted(memory, counts.all, chains, targets)
+  proved require is_counted(memory, counts.all, threads, targets)
 
-  claim memory.layout() == (old memory).layout() and memory.words == old chains.plain
+  claim memory.layout() == (old memory).layout() and memory.words == old threads.plain
   claim ranking.places() == (old ranking).places()
   claim are_tallies_of(ranking.offered, counts.all, targets, counts.all.size)
   claim are_best_of(ranking.kept(), ranking.offered, ranking.places())
@@ -125,19 +125,19 @@ fn rank(
   var from: u32 = 0
   while counts.next_large(from) is some(object) {
     invariant from <= memory.objects and every other in 0..memory.objects {
-      chains.length(other) == if other < from { 0 } else { (old chains).length(other) }
+      threads.length(other) == if other < from { 0 } else { (old threads).length(other) }
     }
 
     invariant are_tallies_of(ranking.offered, counts.all, targets, from)
     decreases memory.objects - from
 
-    total = max_small + unthread(edit memory, object, edit chains)
+    total = max_small + unthread(edit memory, object, edit threads)
     tally = Tally { object: object_at(object), references: total }
     ranking.offer(tally)
     from = object + 1
   }
 
-  proof all_is_put_back(memory, chains)
+  proof all_is_put_back(memory, threads)
   ranking.finish()
 }
 
@@ -164,38 +164,38 @@ fn place(edit counts: Counts, winners: [Tally]) {
 fn count_reachable(
   edit memory: Memory,
   edit counts: Counts,
-  edit chains: ProofOnly<Threads>,
+  edit threads: ProofOnly<Threads>,
 ) -> Int {
   spec start = old memory
 
-  proved require is_traceable(memory, counts.all) and chains == no_threads(memory)
+  proved require is_traceable(memory, counts.all) and threads == no_threads(memory)
 
   claim memory.layout() == start.layout() and counts.places() == (old counts).places()
-  claim chains.plain == start.words
-    and is_counted(memory, counts.all, chains, targets_of(start, counts.all))
+  claim threads.plain == start.words
+    and is_counted(memory, counts.all, threads, targets_of(start, counts.all))
   claim every object, count in counts.all { count is :free or is_reachable(start, object) }
   claim result == counts.all.size - free_in(counts.all)
 
   counts.clear()
   var live = 0
   var seen: ProofOnly<List<u32>> = proof_only(memory.words.map(_ => nil))
-  proof counting_starts(memory, counts.all, chains, seen)
+  proof counting_starts(memory, counts.all, threads, seen)
   for slot in memory.first_variable()..memory.words.size {
     invariant memory.layout() == start.layout() and counts.places() == (old counts).places()
-    invariant chains.plain == start.words and is_counted(memory, counts.all, chains, seen)
+    invariant threads.plain == start.words and is_counted(memory, counts.all, threads, seen)
     invariant is_settled(start, counts.all, seen, slot)
     invariant live == counts.all.size - free_in(counts.all)
 
     spec (counts_before, seen_before) = (counts.all, seen)
     proof variable_is_new(start, counts.all, seen, slot)
-    found = count_reference(edit memory, edit counts, slot, edit chains, edit seen)
+    found = count_reference(edit memory, edit counts, slot, edit threads, edit seen)
     proof variable_is_counted(start, counts_before, counts.all, seen_before, slot)
     if found is some(root) {
       live += walk(
         edit memory,
         edit counts,
         root,
-        edit chains,
+        edit threads,
         edit seen,
         proof_only(start),
         proof_only(slot + 1),
@@ -213,7 +213,7 @@ fn walk(
   edit memory: Memory,
   edit counts: Counts,
   root: u32,
-  edit chains: ProofOnly<Threads>,
+  edit threads: ProofOnly<Threads>,
   edit seen: ProofOnly<List<u32>>,
   start: ProofOnly<Memory>,
   variable: ProofOnly<Int>,
@@ -221,11 +221,11 @@ fn walk(
   spec layout = start.layout()
 
   proved require memory.layout() == layout and has_only_objects(start)
-  proved require chains.plain == start.words and is_counted(memory, counts.all, chains, seen)
+  proved require threads.plain == start.words and is_counted(memory, counts.all, threads, seen)
   proved require is_scanning(start, counts.all, seen, variable, [], root, layout.first_field(root))
 
   claim memory.layout() == layout and counts.places() == (old counts).places()
-  claim chains.plain == start.words and is_counted(memory, counts.all, chains, seen)
+  claim threads.plain == start.words and is_counted(memory, counts.all, threads, seen)
   claim is_settled(start, counts.all, seen, variable)
   claim result == free_in(old counts.all) - free_in(counts.all) + 1
 
@@ -237,20 +237,20 @@ fn walk(
     invariant memory.layout() == layout and counts.places() == (old counts).places()
 
     // Each reference that the walk has seen is in a count or a chain.
-    invariant is_counted(memory, counts.all, chains, seen)
+    invariant is_counted(memory, counts.all, threads, seen)
     invariant is_scanning(start, counts.all, seen, variable, path, object, slot)
-    invariant is_reversed(start, chains, path, object) and back == (path.last() else nil)
+    invariant is_reversed(start, threads, path, object) and back == (path.last() else nil)
     invariant extent.end == layout.end(object)
     invariant found == free_in(old counts.all) - free_in(counts.all) + 1
     decreases (free_in(counts.all), path.size, layout.end(object) - slot)
 
-    spec (counts_before, seen_before, chains_before) = (counts.all, seen, chains)
+    spec (counts_before, seen_before, threads_before) = (counts.all, seen, threads)
     if slot == extent.end {
       proof object_is_finished(start, counts.all, seen, variable, path, object)
-      proof goes_up(start, chains, path, object)
+      proof goes_up(start, threads, path, object)
       if back == nil { return found }
       field = back
-      back = swap_field(edit memory, field, object, edit chains, proof_only(counts.all), seen)
+      back = swap_field(edit memory, field, object, edit threads, proof_only(counts.all), seen)
       object = memory.owner(field)
       extent = memory.extent(object)
       slot = field + 1
@@ -259,15 +259,15 @@ fn walk(
     }
 
     proof field_is_new(start, counts.all, seen, variable, path, object, slot)
-    proof field_is_plain(start, chains, path, object, slot)
-    reached = count_reference(edit memory, edit counts, slot, edit chains, edit seen)
+    proof field_is_plain(start, threads, path, object, slot)
+    reached = count_reference(edit memory, edit counts, slot, edit threads, edit seen)
     proof field_is_counted(
       start, counts_before, counts.all, seen_before, variable, path, object, slot,
     )
-    proof path_is_untouched(start, chains_before, chains, path, object, slot)
+    proof path_is_untouched(start, threads_before, threads, path, object, slot)
     if reached is some(child) {
-      proof goes_down(start, chains, path, object, slot)
-      _ = swap_field(edit memory, slot, back, edit chains, proof_only(counts.all), seen)
+      proof goes_down(start, threads, path, object, slot)
+      _ = swap_field(edit memory, slot, back, edit threads, proof_only(counts.all), seen)
       spec path = path + [slot]
       back = u32(slot)
       object = child
@@ -285,19 +285,19 @@ fn swap_field(
   edit memory: Memory,
   field: Size,
   word: u32,
-  edit chains: ProofOnly<Threads>,
+  edit threads: ProofOnly<Threads>,
   counts: ProofOnly<List<Count>>,
   seen: ProofOnly<List<u32>>,
 ) -> u32 {
-  proved require is_counted(memory, counts, chains, seen)
-  proved require memory.layout().is_field(field) and not chains.has(field)
+  proved require is_counted(memory, counts, threads, seen)
+  proved require memory.layout().is_field(field) and not threads.has(field)
 
-  claim memory.layout() == (old memory).layout() and is_counted(memory, counts, chains, seen)
-  claim chains == (old chains).with_word(field, word) and result == (old chains).plain[field]
+  claim memory.layout() == (old memory).layout() and is_counted(memory, counts, threads, seen)
+  claim threads == (old threads).with_word(field, word) and result == (old threads).plain[field]
 
-  held = replace(edit memory.words[field], word)
-  chains = proof_only(chains.with_word(field, word))
-  held
+  previous = replace(edit memory.words[field], word)
+  threads = proof_only(threads.with_word(field, word))
+  previous
 }
 
 // Counts the reference in a slot, if it has one. Returns its target if this is the first to reach
@@ -306,33 +306,33 @@ fn count_reference(
   edit memory: Memory,
   edit counts: Counts,
   slot: Size,
-  edit chains: ProofOnly<Threads>,
+  edit threads: ProofOnly<Threads>,
   edit seen: ProofOnly<List<u32>>,
 ) -> u32? {
-  spec word = (old chains).plain[slot]
+  spec word = (old threads).plain[slot]
 
-  proved require is_counted(memory, counts.all, chains, seen)
+  proved require is_counted(memory, counts.all, threads, seen)
   proved require memory.layout().is_place(slot) and seen[slot] == nil
   proved require word == nil or word < memory.objects
 
   claim memory.layout() == (old memory).layout() and counts.places() == (old counts).places()
-  claim is_counted(memory, counts.all, chains, seen)
-  claim seen == (old seen).with_item_at(slot, word) and chains.plain == old chains.plain
+  claim is_counted(memory, counts.all, threads, seen)
+  claim seen == (old seen).with_item_at(slot, word) and threads.plain == old threads.plain
   claim takes_into_use(old counts.all, counts.all, word)
   claim result == if is_new(old counts.all, word) { word } else { none }
   claim free_in(counts.all) == free_in(old counts.all) - Int(result is not none)
-  claim result is none or not chains.has(slot)
+  claim result is none or not threads.has(slot)
   claim every other in 0..seen.size {
-    other == slot or chains.has(other) == (old chains).has(other)
+    other == slot or threads.has(other) == (old threads).has(other)
   }
 
-  proof reads_plainly(memory, chains, slot)
+  proof reads_plainly(memory, threads, slot)
   target = memory.words[slot]
   if target == nil { return none }
 
   earlier = counts.recount(target)
   if earlier >= max_small {
-    thread(edit memory, target, slot, is_earliest: earlier == max_small, edit chains)
+    thread(edit memory, target, slot, is_earliest: earlier == max_small, edit threads)
   }
 
   proof references_change(seen, slot, target)

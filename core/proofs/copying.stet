@@ -80,7 +80,7 @@ spec fn is_back_up_to(
   }
 }
 
-proof fn blank_is_held(
+proof fn blank_is_pinned(
   before: Memory,
   counts_before: [Count],
   memory: Memory,
@@ -137,18 +137,18 @@ proof fn sticking_keeps_counts_true(
   before: [Count],
   counts: [Count],
   object: u32,
-  held: u32,
+  pinned: u32,
 ) {
-  require are_true_but_for(before, targets_of(memory, before), nil, held), object != held
+  require are_true_but_for(before, targets_of(memory, before), nil, pinned), object != pinned
   require counts == before
     or (before.get(object) is some(:spilled(_)) and counts == before.with_item_at(object, :stuck))
 
   claim targets_of(memory, counts) == targets_of(memory, before)
-  claim are_true_but_for(counts, targets_of(memory, counts), nil, held)
+  claim are_true_but_for(counts, targets_of(memory, counts), nil, pinned)
   claim counts == before or references(targets_of(memory, counts), object) >= 7
 }
 
-proof fn held_is_owed(counts: [Count], targets: [u32], held: u32) {
-  require are_true_but_for(counts, targets, nil, held)
-  claim are_true_but_for(counts, targets, held, nil)
+proof fn pin_is_owed(counts: [Count], targets: [u32], pinned: u32) {
+  require are_true_but_for(counts, targets, nil, pinned)
+  claim are_true_but_for(counts, targets, pinned, nil)
 }

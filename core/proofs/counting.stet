@@ -49,16 +49,19 @@ pub spec fn is_moved(before: [Count], after: [Count], object: u32, change: Int) 
     }
 }
 
-// The counts are true, but for one more reference than `targets` has to each of `owed` and `held`.
-pub spec fn are_true_but_for(counts: [Count], targets: [u32], owed: u32, held: u32) -> Bool {
+// The counts are true, but for one more reference than `targets` has to each of `owed` and
+// `pinned`.
+pub spec fn are_true_but_for(counts: [Count], targets: [u32], owed: u32, pinned: u32) -> Bool {
   opaque
   counts.size <= nil
     and (owed == nil or owed < counts.size)
-    and (held == nil or held < counts.size)
+    and (pinned == nil or pinned < counts.size)
     and (every target in targets { target == nil or target < counts.size })
     and every object, count in counts {
       count is :stuck
-        or count.is_exactly(references(targets, object) + Int(object == owed) + Int(object == held))
+        or count.is_exactly(
+          references(targets, object) + Int(object == owed) + Int(object == pinned)
+        )
     }
 }
 
@@ -67,8 +70,8 @@ proof fn nothing_extra(counts: [Count], targets: [u32]) {
   claim are_true_but_for(counts, targets, nil, nil) == are_true(counts, targets)
 }
 
-proof fn counts_are_bounded(counts: [Count], targets: [u32], held: u32) {
-  require are_true_but_for(counts, targets, nil, held)
+proof fn counts_are_bounded(counts: [Count], targets: [u32], pinned: u32) {
+  require are_true_but_for(counts, targets, nil, pinned)
   claim every count in counts { count is :stuck or count.number() <= targets.size + 1 }
 }
 
@@ -79,34 +82,34 @@ pub proof fn slot_is_stored(
   counts: [Count],
   slot: Int,
   target: u32,
-  held: u32,
+  pinned: u32,
 ) {
   layout = before.layout()
   targets = targets_of(before, counts_before)
 
   require layout.fits(),
-    are_true_but_for(counts_before, targets, nil, held),
-    is_held(layout, counts_before, slot)
+    are_true_but_for(counts_before, targets, nil, pinned),
+    is_place_in_use(layout, counts_before, slot)
   require memory.layout() == layout, memory.words == before.words.with_item_at(slot, target)
   require is_moved(counts_before, counts, target, 1)
   require counts_before.get(target) != :free or every other, word in before.words {
     word == nil or not (layout.is_field(other) and layout.owner(other) == target)
   }
 
-  claim are_true_but_for(counts, targets_of(memory, counts), before.words[slot], held)
+  claim are_true_but_for(counts, targets_of(memory, counts), before.words[slot], pinned)
 
   prove targets_of(memory, counts) == targets.with_item_at(slot, target)
 }
 
-pub proof fn extras_are_in_use(counts: [Count], targets: [u32], owed: u32, held: u32) {
-  require are_true_but_for(counts, targets, owed, held)
+pub proof fn extras_are_in_use(counts: [Count], targets: [u32], owed: u32, pinned: u32) {
+  require are_true_but_for(counts, targets, owed, pinned)
   claim owed == nil or (owed < counts.size and counts[owed] is not :free)
-  claim held == nil or (held < counts.size and counts[held] is not :free)
+  claim pinned == nil or (pinned < counts.size and counts[pinned] is not :free)
 }
 
-proof fn debt_is_paid(before: [Count], counts: [Count], targets: [u32], owed: u32, held: u32) {
-  require are_true_but_for(before, targets, owed, held), is_moved(before, counts, owed, -1)
-  claim are_true_but_for(counts, targets, nil, held)
+proof fn debt_is_paid(before: [Count], counts: [Count], targets: [u32], owed: u32, pinned: u32) {
+  require are_true_but_for(before, targets, owed, pinned), is_moved(before, counts, owed, -1)
+  claim are_true_but_for(counts, targets, nil, pinned)
 }
 
 // The counts are true of `targets`, which still has the fields of the dead objects that are
@@ -115,7 +118,7 @@ spec fn is_draining(
   memory: Memory,
   counts: [Count],
   targets: [u32],
-  held: u32,
+  pinned: u32,
   waiting: [u32],
   dead: u32,
   next: Int,
@@ -133,7 +136,7 @@ spec fn is_draining(
   layout.fits()
     and counts.size == memory.objects
     and targets.size == memory.words.size
-    and are_true_but_for(counts, targets, nil, held)
+    and are_true_but_for(counts, targets, nil, pinned)
     and counts.get(dead) == :free
     and not waiting.has(dead)
     and (every object in waiting { counts.get(object) == :free })
@@ -141,7 +144,7 @@ spec fn is_draining(
       owner = layout.owner(slot)
       is_left = (owner == dead and slot >= next) or any object in waiting { object == owner }
       target
-        == if is_held(layout, counts, slot) or (layout.is_field(slot) and is_left) {
+        == if is_place_in_use(layout, counts, slot) or (layout.is_field(slot) and is_left) {
           memory.words[slot]
         } else {
           nil
@@ -153,14 +156,14 @@ proof fn field_is_counted(
   memory: Memory,
   counts: [Count],
   targets: [u32],
-  held: u32,
+  pinned: u32,
   waiting: [u32],
   dead: u32,
   slot: Int,
 ) {
   layout = memory.layout()
 
-  require is_draining(memory, counts, targets, held, waiting, dead, slot),
+  require is_draining(memory, counts, targets, pinned, waiting, dead, slot),
     layout.first_field(dead) <= slot < layout.end(dead)
 
   claim layout.is_field(slot) and layout.owner(slot) == dead
@@ -178,14 +181,14 @@ proof fn field_is_released(
   counts: [Count],
   waiting: [u32],
   targets: [u32],
-  held: u32,
+  pinned: u32,
   dead: u32,
   slot: Int,
   vacancies: Vacancies,
 ) {
   layout = before.layout()
 
-  require is_draining(before, counts_before, targets, held, waiting_before, dead, slot)
+  require is_draining(before, counts_before, targets, pinned, waiting_before, dead, slot)
   require vacancies.cover(before, counts_before, waiting_before + [dead])
   require layout.first_field(dead) <= slot < layout.end(dead), slot < before.words.size
 
@@ -198,13 +201,21 @@ proof fn field_is_released(
     waiting == waiting_before and memory == before
   }
 
-  claim is_draining(memory, counts, targets.with_item_at(slot, nil), held, waiting, dead, slot + 1)
+  claim is_draining(
+    memory,
+    counts,
+    targets.with_item_at(slot, nil),
+    pinned,
+    waiting,
+    dead,
+    slot + 1,
+  )
   claim vacancies.cover(memory, counts, waiting + [dead])
   claim only_frees(before, counts_before, memory, counts)
 
-  field_is_counted(before, counts_before, targets, held, waiting_before, dead, slot)
-  unfold is_draining(before, counts_before, targets, held, waiting_before, dead, slot)
-  prove are_true_but_for(counts, targets.with_item_at(slot, nil), nil, held)
+  field_is_counted(before, counts_before, targets, pinned, waiting_before, dead, slot)
+  unfold is_draining(before, counts_before, targets, pinned, waiting_before, dead, slot)
+  prove are_true_but_for(counts, targets.with_item_at(slot, nil), nil, pinned)
 
   still_cover(
     vacancies,
@@ -222,14 +233,14 @@ proof fn object_is_drained(
   memory: Memory,
   counts: [Count],
   targets: [u32],
-  held: u32,
+  pinned: u32,
   waiting: Stack,
   dead: u32,
 ) {
   layout = before.layout()
   items = waiting.items
 
-  require is_draining(before, counts, targets, held, items, dead, layout.end(dead))
+  require is_draining(before, counts, targets, pinned, items, dead, layout.end(dead))
   require waiting.is_in(before), differ_in_head(before, memory, dead)
 
   claim waiting.is_in(memory) and only_frees(before, counts, memory, counts)
@@ -238,13 +249,13 @@ proof fn object_is_drained(
       memory,
       counts,
       targets,
-      held,
+      pinned,
       items[..items.size - 1],
       next,
       layout.first_field(next),
     )
   } else {
-    are_true_but_for(counts, targets_of(memory, counts), nil, held)
+    are_true_but_for(counts, targets_of(memory, counts), nil, pinned)
   }
 }
 
@@ -266,7 +277,7 @@ proof fn lost_with_its_place(
   vacancies: Vacancies,
   slot: Int,
 ) {
-  require is_sound(memory, counts, vacancies), is_held(memory.layout(), before, slot)
+  require is_sound(memory, counts, vacancies), is_place_in_use(memory.layout(), before, slot)
   require before.size == counts.size, counts.get(memory.words[slot]) == :free
   require every object, count in counts { count is :free or before[object] is not :free }
 

@@ -6,25 +6,25 @@
 part of recount
 
 // The counts and the chains together hold how many times each object is in `seen`.
-spec fn is_counted(memory: Memory, counts: [Count], chains: Threads, seen: [u32]) -> Bool {
+spec fn is_counted(memory: Memory, counts: [Count], threads: Threads, seen: [u32]) -> Bool {
   opaque
 
   claim if result {
     memory.layout().fits()
       and counts.size == memory.objects
       and seen.size == memory.words.size
-      and chains.plain.size == seen.size
+      and threads.plain.size == seen.size
   }
 
-  chains.describe(memory)
+  threads.describe(memory)
     and counts.size == memory.objects
     and seen.size == memory.words.size
     and (every slot, target in seen {
-      if target == nil { not chains.has(slot) } else { target < counts.size }
+      if target == nil { not threads.has(slot) } else { target < counts.size }
     })
     and every object, count in counts {
       count == without_table(references(seen, object))
-        and chains.length(object) == max(references(seen, object) - 6, 0)
+        and threads.length(object) == max(references(seen, object) - 6, 0)
     }
 }
 
@@ -53,7 +53,11 @@ spec fn is_settled(start: Memory, counts: [Count], seen: [u32], variable: Int) -
     and variable >= layout.first_variable()
     and every slot, target in seen {
       target
-        == if slot < variable and is_held(layout, counts, slot) { start.words[slot] } else { nil }
+        == if slot < variable and is_place_in_use(layout, counts, slot) {
+          start.words[slot]
+        } else {
+          nil
+        }
     }
 }
 
@@ -87,7 +91,9 @@ spec fn is_scanning(
     and counts[object] is not :free
     and layout.first_field(object) <= next <= layout.end(object)
     and (every field in path {
-      layout.is_field(field) and is_held(layout, counts, field) and layout.owner(field) != object
+      layout.is_field(field)
+        and is_place_in_use(layout, counts, field)
+        and layout.owner(field) != object
     })
     and (every j, later in path {
       every i in 0..j { layout.owner(path[i]) != layout.owner(later) }
@@ -95,7 +101,7 @@ spec fn is_scanning(
     and every slot, target in seen {
       target
         == if slot < variable
-            and is_held(layout, counts, slot)
+            and is_place_in_use(layout, counts, slot)
             and not is_ahead(layout, path, object, next, slot) {
               start.words[slot]
             } else {
@@ -106,31 +112,31 @@ spec fn is_scanning(
 
 // Apart from the chains, only the path's fields have changed. Each holds the one before it, and
 // its own target can be told from the one after it.
-spec fn is_reversed(start: Memory, chains: Threads, path: [Int], object: Int) -> Bool {
+spec fn is_reversed(start: Memory, threads: Threads, path: [Int], object: Int) -> Bool {
   opaque
   layout = start.layout()
-  chains.plain.size == layout.size
+  threads.plain.size == layout.size
     and layout.fits()
-    and (every slot, word in chains.plain { word == start.words[slot] or path.has(slot) })
+    and (every slot, word in threads.plain { word == start.words[slot] or path.has(slot) })
     and (every j, later in path {
       every i in 0..j { path[i] != later }
     })
     and every at, field in path {
       field >= 0
         and layout.is_field(field)
-        and not chains.has(field)
-        and chains.plain[field] == (if at == 0 { nil } else { path[at - 1] })
+        and not threads.has(field)
+        and threads.plain[field] == (if at == 0 { nil } else { path[at - 1] })
         and start.words[field]
           == if at + 1 == path.size { object } else { layout.owner(path[at + 1]) }
     }
 }
 
-proof fn counting_starts(start: Memory, counts: [Count], chains: Threads, seen: [u32]) {
+proof fn counting_starts(start: Memory, counts: [Count], threads: Threads, seen: [u32]) {
   require start.layout().fits(), counts.size == start.objects, seen.size == start.words.size
-  require chains == no_threads(start)
+  require threads == no_threads(start)
   require every count in counts { count is :free }
   require every target in seen { target == nil }
-  claim is_counted(start, counts, chains, seen)
+  claim is_counted(start, counts, threads, seen)
     and is_settled(start, counts, seen, start.layout().first_variable())
 }
 
@@ -256,53 +262,55 @@ proof fn object_is_finished(
   }
 }
 
-proof fn field_is_plain(start: Memory, chains: Threads, path: [Int], object: Int, slot: Int) {
-  require is_reversed(start, chains, path, object), not path.has(slot)
-  claim chains.plain.get(slot) == start.words.get(slot)
+proof fn field_is_plain(start: Memory, threads: Threads, path: [Int], object: Int, slot: Int) {
+  require is_reversed(start, threads, path, object), not path.has(slot)
+  claim threads.plain.get(slot) == start.words.get(slot)
 }
 
 proof fn path_is_untouched(
   start: Memory,
   before: Threads,
-  chains: Threads,
+  threads: Threads,
   path: [Int],
   object: Int,
   slot: Int,
 ) {
-  require is_reversed(start, before, path, object), not path.has(slot), chains.plain == before.plain
+  require is_reversed(start, before, path, object),
+    not path.has(slot),
+    threads.plain == before.plain
   require every other in 0..start.words.size {
-    other == slot or chains.has(other) == before.has(other)
+    other == slot or threads.has(other) == before.has(other)
   }
 
-  claim is_reversed(start, chains, path, object)
+  claim is_reversed(start, threads, path, object)
 }
 
-proof fn goes_down(start: Memory, chains: Threads, path: [Int], object: Int, slot: Int) {
+proof fn goes_down(start: Memory, threads: Threads, path: [Int], object: Int, slot: Int) {
   layout = start.layout()
 
-  require is_reversed(start, chains, path, object), not path.has(slot), not chains.has(slot)
-  require layout.is_field(slot), layout.owner(slot) == object, slot < chains.plain.size
+  require is_reversed(start, threads, path, object), not path.has(slot), not threads.has(slot)
+  require layout.is_field(slot), layout.owner(slot) == object, slot < threads.plain.size
 
   claim every back: u32 {
     if back == (path.last() else nil) {
-      is_reversed(start, chains.with_word(slot, back), path + [slot], start.words[slot])
+      is_reversed(start, threads.with_word(slot, back), path + [slot], start.words[slot])
     }
   }
 }
 
-proof fn goes_up(start: Memory, chains: Threads, path: [Int], object: u32) {
+proof fn goes_up(start: Memory, threads: Threads, path: [Int], object: u32) {
   layout = start.layout()
   above = path[..max(path.size - 1, 0)]
 
-  require is_reversed(start, chains, path, object)
+  require is_reversed(start, threads, path, object)
 
   claim if path.last() is some(field) {
     layout.is_field(field)
-      and field < chains.plain.size
-      and not chains.has(field)
-      and chains.plain[field] == (above.last() else nil)
-      and is_reversed(start, chains.with_word(field, object), above, layout.owner(field))
+      and field < threads.plain.size
+      and not threads.has(field)
+      and threads.plain[field] == (above.last() else nil)
+      and is_reversed(start, threads.with_word(field, object), above, layout.owner(field))
   } else {
-    chains.plain == start.words
+    threads.plain == start.words
   }
 }
