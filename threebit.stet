@@ -493,6 +493,7 @@ pub fn Heap.allocate(edit self, place: Place, kind: Size = 0) -> ignorable Objec
     @only_adds(old self, if succeeds { result } else { none })
   }
 
+  @check_kind(kind)
   if @needs_trace(kind) { @run_trace(kind) }
 
   // This heap is the claim's `traced`.
@@ -653,7 +654,7 @@ pub inline fn Heap.set(edit self, place: Place, target: Object?) {
     @memory,
     @counts.all,
     @vacancies,
-    -1,
+    taken_from: none,
   )
   @free += freed
   @is_unchanged = false
@@ -695,7 +696,7 @@ pub fn Heap.free_of(self, kind: Size) -> Size {
   claim @memory.shapes.get(kind) is some(shape)
     and result == free_in(@counts.all[shape.first..shape.end])
 
-  if kind >= @triggers.size { refuse(:no_such_kind) }
+  @check_kind(kind)
   proof rooms_are_sound(@memory, @counts.all, @vacancies)
   @vacancies.free(kind)
 }
@@ -774,7 +775,7 @@ pub fn Heap.footprint(self) -> Footprint {
 // program that lives near a reserve would trace at almost every allocation, and gain next to
 // nothing each time.
 fn Heap.needs_trace(self, kind: Size) -> Bool {
-  free = @free_of(kind)
+  free = @vacancies.free(kind)
   trigger = @triggers[kind]
   free < trigger.reserve and (@traces == 0 or free <= trigger.peak / 2)
 }
@@ -818,7 +819,7 @@ fn Heap.run_trace(edit self, started_by: Size) {
     @memory,
     @counts.all,
     @vacancies,
-    -1,
+    taken_from: none,
   )
   for kind, edit report in @kind_reports {
     report.freed = @vacancies.free(kind) - report.free_before
@@ -831,6 +832,10 @@ fn Heap.run_trace(edit self, started_by: Size) {
 
 // This is apart so that its overflow can be the only panic that a trace is allowed.
 fn one_more_trace(traces: Size) -> Size { traces + 1 }
+
+fn Heap.check_kind(self, kind: Size) {
+  if kind >= @triggers.size { refuse(:no_such_kind) }
+}
 
 fn Heap.index_in_heap(self, object: Object) -> u32 {
   if object.index >= @memory.objects { refuse(:from_another_heap) }

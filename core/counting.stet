@@ -354,8 +354,8 @@ pub proof fn rooms_are_sound(memory: Memory, counts: [Count], vacancies: Vacanci
   rooms_are_true(vacancies, memory, counts)
 }
 
-// If only objects of one kind have come into use, every other kind has at least the room that it
-// had.
+// If objects have only been taken from one kind, or from none, every other kind has at least the
+// room that it had.
 pub proof fn rooms_only_grow(
   before: Memory,
   counts_before: [Count],
@@ -363,14 +363,14 @@ pub proof fn rooms_only_grow(
   memory: Memory,
   counts: [Count],
   vacancies: Vacancies,
-  taken_from: Int,
+  taken_from: Size?,
 ) {
   require is_sound(before, counts_before, vacancies_before), is_sound(memory, counts, vacancies)
   require memory.layout() == before.layout()
   require every object, count in counts {
     count is :free
       or counts_before[object] is not :free
-      or memory.layout().kind_of(object) == taken_from
+      or taken_from == memory.layout().kind_of(object)
   }
 
   claim every kind in 0..memory.shapes.size {
