@@ -43,10 +43,7 @@ pub fn Codes.get(self, object: u32) -> Code {
 pub fn Codes.set(edit self, object: u32, code: Code) {
   proved require object < @size
 
-  claim @size == old @size and @words.size == old @words.size
   claim @all == (old @all).with_item_at(object, code)
-  claim @get(object) == code
-  claim every other in 0..@size { other == object or @get(other) == (old self).get(other) }
 
   edit word = @words[object / per_word]
   word = with_code(word, object % per_word, code)

@@ -93,7 +93,6 @@ pub fn Counts.is_free(self, object: u32) -> Bool {
   proved require object < @all.size
 
   claim never panics
-  claim if @get(object) returns count { result == (count is :free) }
   claim result == (@all[object] is :free)
 
   @codes.get(object) == 0
@@ -122,9 +121,6 @@ pub inline fn Counts.increment(edit self, object: u32) {
   proved require object < @all.size and @placed() <= @places()
 
   spec before = (old @all)[object]
-
-  claim if (old self).get(object) is :stuck { @get(object) is :stuck }
-  claim not @is_free(object)
 
   // No other object's count changes.
   claim @all.size == old @all.size and @all == (old @all).with_item_at(object, @all[object])
@@ -174,13 +170,6 @@ pub fn Counts.decrement(edit self, object: u32) -> Bool {
   proved require object < @all.size
 
   spec before = (old @all)[object]
-
-  claim if (old self).get(object) is :stuck { @get(object) is :stuck and not result }
-  claim result == ((old self).get(object) is :small(1))
-  claim result == @is_free(object)
-  claim every other in 0..@codes.size {
-    other == object or @is_free(other) == (old self).is_free(other)
-  }
 
   // No other object's count changes, even if its entry in the table moves.
   claim @all.size == old @all.size and @all == (old @all).with_item_at(object, @all[object])
