@@ -11,7 +11,7 @@
 part proofs/copying
 
 import ./counting {
-  are_true_but_for, extras_are_in_use, is_moved, is_sound, is_sound_with_blank, release,
+  Pending, are_true_but_for, extras_are_in_use, is_moved, is_sound, is_sound_but_for, release,
   slot_is_stored, store,
 }
 import ./counts { Count, Counts, max_small }
@@ -58,7 +58,7 @@ pub fn store_copy(
   spec layout = (old memory).layout()
   spec before = old counts.all
 
-  proved require is_sound_with_blank(memory, before, vacancies, made)
+  proved require is_sound_but_for(memory, before, vacancies, Pending { blank: made })
   proved require original < before.size and before[original] is not :free
   proved require layout.kind_of(made) == layout.kind_of(original)
   proved require is_place_in_use(layout, before, slot) and counts.placed() <= counts.places()
@@ -82,7 +82,7 @@ pub fn store_copy(
     object == made or before[object] is not :free or count is :free
   }
 
-  proof unfold is_sound_with_blank(memory, before, vacancies, made)
+  proof unfold is_sound_but_for(memory, before, vacancies, Pending { blank: made })
   proof same_kind_same_shape(layout, original, made)
 
   // The store could free the slot's own object, and the copy with it. This extra reference pins

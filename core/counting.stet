@@ -9,6 +9,28 @@ import ./vacancies { Stack, Vacancies, differ_in_head, rooms_are_true, still_cov
 
 // What holds between any two calls on a heap: the counts are true, and the vacancies are right.
 pub spec fn is_sound(memory: Memory, counts: [Count], vacancies: Vacancies) -> Bool {
+  claim if result { are_true(counts, targets_of(memory, counts)) }
+
+  is_sound_but_for(memory, counts, vacancies, Pending {})
+}
+
+// The objects that a call hasn't finished with. Each is nil if there's none.
+pub spec data Pending {
+  // It has been picked, and its fields are empty, but its count still says that it's free.
+  blank: u32 = nil,
+  // Its count includes a reference that has left its slot, and has yet to be released.
+  owed: u32 = nil,
+  // Its count includes an extra reference that's in no slot, so that it can't be freed.
+  pinned: u32 = nil,
+}
+
+// What holds in the middle of a call.
+pub spec fn is_sound_but_for(
+  memory: Memory,
+  counts: [Count],
+  vacancies: Vacancies,
+  pending: Pending,
+) -> Bool {
   opaque
 
   claim if result {
@@ -17,44 +39,19 @@ pub spec fn is_sound(memory: Memory, counts: [Count], vacancies: Vacancies) -> B
       and vacancies.kinds() == memory.shapes.size
   }
 
-  memory.layout().fits()
-    and counts.size == memory.objects
-    and are_true(counts, targets_of(memory, counts))
-    and vacancies.cover(memory, counts, [])
-}
-
-// The same, but for one free object that has been picked, and whose fields are empty.
-pub spec fn is_sound_with_blank(
-  memory: Memory,
-  counts: [Count],
-  vacancies: Vacancies,
-  blank: u32,
-) -> Bool {
-  opaque
-  layout = memory.layout()
-  layout.fits()
-    and counts.size == memory.objects
-    and are_true(counts, targets_of(memory, counts))
-    and vacancies.cover(memory, counts, [blank])
-    and counts.get(blank) == :free
-    and every slot, word in memory.words {
-      word == nil or not (layout.is_field(slot) and layout.owner(slot) == blank)
-    }
-}
-
-// The same, in the middle of a call, when the counts include up to two references that are in no
-// slot: one that's `owed` a release, and one that's `pinned` for longer. Either may be nil.
-pub spec fn is_sound_but_for(
-  memory: Memory,
-  counts: [Count],
-  vacancies: Vacancies,
-  owed: u32,
-  pinned: u32,
-) -> Bool {
+  Pending { blank, owed, pinned } = pending
   memory.layout().fits()
     and counts.size == memory.objects
     and are_true_but_for(counts, targets_of(memory, counts), owed, pinned)
-    and vacancies.cover(memory, counts, [])
+    and vacancies.cover(memory, counts, if blank == nil { [] } else { [blank] })
+    and (blank == nil or (counts.get(blank) == :free and has_empty_fields(memory, blank)))
+}
+
+spec fn has_empty_fields(memory: Memory, object: u32) -> Bool {
+  layout = memory.layout()
+  every slot, word in memory.words {
+    word == nil or not (layout.is_field(slot) and layout.owner(slot) == object)
+  }
 }
 
 fn nothing_pinned() -> ProofOnly<u32> { proof_only(nil) }
@@ -74,7 +71,7 @@ pub fn take_blank(
 
   claim never panics
   claim counts.all.get(result) == :free
-    and is_sound_with_blank(memory, counts.all, vacancies, result)
+    and is_sound_but_for(memory, counts.all, vacancies, Pending { blank: result })
   claim memory.layout() == layout and layout.kind_of(result) == kind
   claim every slot, word in memory.words {
     word
@@ -107,29 +104,20 @@ pub inline fn store(
   spec layout = (old memory).layout()
   spec before = old counts.all
   spec is_blank = before.get(target) == :free
+  spec blank = if is_blank { target } else { nil }
 
   proved require is_place_in_use(layout, before, slot)
     and (target == nil or target < memory.objects)
   proved require counts.placed() <= counts.places()
-  proved require if is_blank {
-    pinned == nil and is_sound_with_blank(memory, before, vacancies, target)
-  } else if pinned == nil {
-    is_sound(memory, before, vacancies)
-  } else {
-    is_sound_but_for(memory, before, vacancies, nil, pinned)
-  }
+  proved require is_sound_but_for(memory, before, vacancies, Pending { blank, pinned })
+  proved require not is_blank or pinned == nil
 
   claim never panics
   claim terminates
   claim memory.layout() == layout
     and counts.places() == (old counts).places()
     and counts.all.size == before.size
-  claim if pinned == nil {
-    is_sound(memory, counts.all, vacancies)
-  } else {
-    is_sound_but_for(memory, counts.all, vacancies, nil, pinned)
-  }
-
+  claim is_sound_but_for(memory, counts.all, vacancies, Pending { pinned })
   claim free_in(counts.all) == free_in(before) - Int(is_blank) + result
   claim memory.words[slot] == target
   claim if is_blank and counts.all[target] is :free { result > 1 }
@@ -149,9 +137,7 @@ pub inline fn store(
     or (before.get(target) == :small(6) and counts.all.get(target) is some(:spilled(_)))
   claim if before.get(target) == :small(1) { counts.all[target] is not :spilled(_) }
 
-  proof unfold is_sound(memory, before, vacancies)
-  proof unfold is_sound_with_blank(memory, before, vacancies, target)
-  proof nothing_extra(before, targets_of(memory, before))
+  proof unfold is_sound_but_for(memory, before, vacancies, Pending { blank, pinned })
   proof counts_are_bounded(before, targets_of(memory, before), pinned)
   if target != nil { counts.increment(target) }
   previous = replace(edit memory.words[slot], target)
@@ -184,14 +170,13 @@ pub inline fn release(
 ) -> Size {
   spec before = old counts.all
 
-  proved require is_sound_but_for(memory, before, vacancies, target, pinned)
+  proved require is_sound_but_for(memory, before, vacancies, Pending { owed: target, pinned })
 
   claim never panics
   claim terminates
   claim counts.places() == (old counts).places()
     and only_frees(old memory, before, memory, counts.all)
-  claim is_sound_but_for(memory, counts.all, vacancies, nil, pinned)
-  claim pinned != nil or is_sound(memory, counts.all, vacancies)
+  claim is_sound_but_for(memory, counts.all, vacancies, Pending { pinned })
   claim free_in(counts.all) == free_in(before) + result
 
   // Nothing else changes unless it was the last reference.
@@ -252,7 +237,7 @@ fn reclaim(
   claim terminates
   claim counts.places() == (old counts).places()
     and only_frees(old memory, old counts.all, memory, counts.all)
-  claim is_sound_but_for(memory, counts.all, vacancies, nil, pinned)
+  claim is_sound_but_for(memory, counts.all, vacancies, Pending { pinned })
   claim result == free_in(counts.all) - free_in(old counts.all) + 1
 
   var dead = first, waiting = Stack.new(), freed = 0
