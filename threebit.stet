@@ -7,9 +7,7 @@
 pub module
 
 import ./core/copying { is_copy, sticks_only_when_full, store_copy }
-import ./core/counting {
-  is_sound, rooms_are_sound, rooms_only_grow, sticking_is_sound, store, take_blank,
-}
+import ./core/counting { is_sound, rooms_only_grow, sticking_keeps_counts_true, store, take_blank }
 import ./core/counts { Counts }
 import ./core/graph {
   free_in, is_place_in_use, is_reachable, nothing_dangles, nothing_is_counted, reachable_is_in_use,
@@ -20,7 +18,7 @@ import ./core/memory { Memory, max_words, nil }
 import ./core/ranking { Ranking }
 import ./core/recount { are_most_referenced, recount }
 import ./core/shapes { are_too_large }
-import ./core/vacancies { Vacancies }
+import ./core/vacancies { Vacancies, rooms_are_true, still_cover }
 
 pub type Count = counts.Count
 pub type DataWords = shapes.DataWords
@@ -645,8 +643,11 @@ pub inline fn Heap.set(edit self, place: Place, target: Object?) {
   index = if target is some(object) { @index_of(object) } else { nil }
   freed = store(edit @memory, edit @counts, edit @vacancies, slot, index)
   spec unsettled = @counts.all
+
+  // This may have been the target's seventh reference, which took the table's spare place.
   @counts.settle(index)
-  proof sticking_is_sound(@memory, unsettled, @counts.all, @vacancies, index)
+  proof sticking_keeps_counts_true(@memory, unsettled, @counts.all, index, pinned: nil)
+  proof still_cover(@vacancies, @memory, unsettled, [], @memory, @counts.all, [])
   proof rooms_only_grow(
     old @memory,
     old @counts.all,
@@ -697,7 +698,7 @@ pub fn Heap.free_of(self, kind: Size) -> Size {
     and result == free_in(@counts.all[shape.first..shape.end])
 
   @check_kind(kind)
-  proof rooms_are_sound(@memory, @counts.all, @vacancies)
+  proof rooms_are_true(@vacancies, @memory, @counts.all)
   @vacancies.free(kind)
 }
 

@@ -12,7 +12,7 @@ part proofs/copying
 
 import ./counting {
   Pending, are_true_but_for, extras_are_in_use, is_moved, is_sound, is_sound_but_for, release,
-  slot_is_stored, store,
+  slot_is_stored, sticking_keeps_counts_true, store,
 }
 import ./counts { Count, Counts, max_small }
 import ./graph {

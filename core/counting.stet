@@ -37,6 +37,7 @@ pub spec fn is_sound_but_for(
     memory.layout().fits()
       and counts.size == memory.objects
       and vacancies.kinds() == memory.shapes.size
+      and (pending.blank != nil or vacancies.cover(memory, counts, []))
   }
 
   Pending { blank, owed, pinned } = pending
@@ -91,8 +92,11 @@ pub fn take_blank(
 }
 
 // Puts a target in a slot, and returns how many objects that freed. The new target is counted
-// first, since the old one may be all that's keeping it alive. That may leave it in the table's
-// spare place, for `Counts.settle`.
+// first, since the old one may be all that's keeping it alive. It has three callers:
+// - `set` stores an object that's in use, or nil. A seventh reference may be left in the table's
+//   spare place, so it has to call `Counts.settle` next.
+// - `allocate` stores a blank. That's the object's first reference, so there's nothing to settle.
+// - `store_copy` stores the copy that it has pinned. That's its second, so the same goes.
 pub inline fn store(
   edit memory: Memory,
   edit counts: Counts,
@@ -305,83 +309,4 @@ fn reclaim(
     dead = waiting.pop(memory) else return freed
     prove waiting.items + [dead] == busy
   }
-}
-
-// A count that's in the table can be left stuck instead.
-pub proof fn sticking_is_sound(
-  memory: Memory,
-  before: [Count],
-  after: [Count],
-  vacancies: Vacancies,
-  object: u32,
-) {
-  require is_sound(memory, before, vacancies)
-  require after == before
-    or (before.get(object) is some(:spilled(_)) and after == before.with_item_at(object, :stuck))
-
-  claim is_sound(memory, after, vacancies) and free_in(after) == free_in(before)
-  claim every other, count in after {
-    if count is :stuck and before[other] is not :stuck {
-      references(targets_of(memory, after), other) >= 7
-    }
-  }
-
-  prove targets_of(memory, after) == targets_of(memory, before)
-}
-
-// Each kind's room is the number of its objects that are free.
-pub proof fn rooms_are_sound(memory: Memory, counts: [Count], vacancies: Vacancies) {
-  require is_sound(memory, counts, vacancies)
-  claim every kind, shape in memory.shapes {
-    shape.end <= counts.size and vacancies.room(kind) == free_in(counts[shape.first..shape.end])
-  }
-
-  rooms_are_true(vacancies, memory, counts)
-}
-
-// If objects have only been taken from one kind, or from none, every other kind has at least the
-// room that it had.
-pub proof fn rooms_only_grow(
-  before: Memory,
-  counts_before: [Count],
-  vacancies_before: Vacancies,
-  memory: Memory,
-  counts: [Count],
-  vacancies: Vacancies,
-  taken_from: Size?,
-) {
-  require is_sound(before, counts_before, vacancies_before), is_sound(memory, counts, vacancies)
-  require memory.layout() == before.layout()
-  require every object, count in counts {
-    count is :free
-      or counts_before[object] is not :free
-      or taken_from == memory.layout().kind_of(object)
-  }
-
-  claim every kind in 0..memory.shapes.size {
-    kind == taken_from or vacancies.room(kind) >= vacancies_before.room(kind)
-  } by {
-    rooms_are_sound(before, counts_before, vacancies_before)
-    rooms_are_sound(memory, counts, vacancies)
-    shape = memory.shapes[kind]
-    if kind != taken_from {
-      frees_only_grow(counts_before, counts, shape.first, shape.end)
-    }
-  }
-}
-
-// What a program writes to an object's data can't harm the heap.
-pub proof fn data_is_ignored(before: Memory, after: Memory, counts: [Count], vacancies: Vacancies) {
-  about is_sound(before, counts, vacancies), is_sound(after, counts, vacancies)
-  layout = before.layout()
-
-  require is_sound(before, counts, vacancies), after.layout() == layout
-  require every slot, word in after.words {
-    word == before.words[slot]
-      or (not layout.is_place(slot) and counts.get(layout.owner(slot)) != :free)
-  }
-
-  claim is_sound(after, counts, vacancies)
-
-  still_cover(vacancies, before, counts, [], after, counts, [])
 }

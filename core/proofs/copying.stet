@@ -132,22 +132,6 @@ spec fn is_nil_or_in_use(target: u32, counts: [Count]) -> Bool {
   target == nil or (target < counts.size and counts[target] is not :free)
 }
 
-proof fn sticking_keeps_counts_true(
-  memory: Memory,
-  before: [Count],
-  counts: [Count],
-  object: u32,
-  pinned: u32,
-) {
-  require are_true_but_for(before, targets_of(memory, before), nil, pinned), object != pinned
-  require counts == before
-    or (before.get(object) is some(:spilled(_)) and counts == before.with_item_at(object, :stuck))
-
-  claim targets_of(memory, counts) == targets_of(memory, before)
-  claim are_true_but_for(counts, targets_of(memory, counts), nil, pinned)
-  claim counts == before or references(targets_of(memory, counts), object) >= 7
-}
-
 proof fn pin_is_owed(counts: [Count], targets: [u32], pinned: u32) {
   require are_true_but_for(counts, targets, nil, pinned)
   claim are_true_but_for(counts, targets, pinned, nil)

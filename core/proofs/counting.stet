@@ -107,6 +107,24 @@ pub proof fn extras_are_in_use(counts: [Count], targets: [u32], owed: u32, pinne
   claim pinned == nil or (pinned < counts.size and counts[pinned] is not :free)
 }
 
+// A count that's in the table can be left stuck instead.
+pub proof fn sticking_keeps_counts_true(
+  memory: Memory,
+  before: [Count],
+  counts: [Count],
+  object: u32,
+  pinned: u32,
+) {
+  require are_true_but_for(before, targets_of(memory, before), nil, pinned)
+  require pinned == nil or object != pinned
+  require counts == before
+    or (before.get(object) is some(:spilled(_)) and counts == before.with_item_at(object, :stuck))
+
+  claim targets_of(memory, counts) == targets_of(memory, before)
+  claim are_true_but_for(counts, targets_of(memory, counts), nil, pinned)
+  claim counts == before or references(targets_of(memory, counts), object) >= 7
+}
+
 proof fn debt_is_paid(before: [Count], counts: [Count], targets: [u32], owed: u32, pinned: u32) {
   require are_true_but_for(before, targets, owed, pinned), is_moved(before, counts, owed, -1)
   claim are_true_but_for(counts, targets, nil, pinned)
@@ -284,4 +302,51 @@ proof fn lost_with_its_place(
   claim free_in(counts) > free_in(before)
 
   nothing_dangles(counts, targets_of(memory, counts))
+}
+
+// If objects have only been taken from one kind, or from none, every other kind has at least the
+// room that it had.
+pub proof fn rooms_only_grow(
+  before: Memory,
+  counts_before: [Count],
+  vacancies_before: Vacancies,
+  memory: Memory,
+  counts: [Count],
+  vacancies: Vacancies,
+  taken_from: Size?,
+) {
+  require is_sound(before, counts_before, vacancies_before), is_sound(memory, counts, vacancies)
+  require memory.layout() == before.layout()
+  require every object, count in counts {
+    count is :free
+      or counts_before[object] is not :free
+      or taken_from == memory.layout().kind_of(object)
+  }
+
+  claim every kind in 0..memory.shapes.size {
+    kind == taken_from or vacancies.room(kind) >= vacancies_before.room(kind)
+  } by {
+    rooms_are_true(vacancies_before, before, counts_before)
+    rooms_are_true(vacancies, memory, counts)
+    shape = memory.shapes[kind]
+    if kind != taken_from {
+      frees_only_grow(counts_before, counts, shape.first, shape.end)
+    }
+  }
+}
+
+// What a program writes to an object's data can't harm the heap.
+pub proof fn data_is_ignored(before: Memory, after: Memory, counts: [Count], vacancies: Vacancies) {
+  about is_sound(before, counts, vacancies), is_sound(after, counts, vacancies)
+  layout = before.layout()
+
+  require is_sound(before, counts, vacancies), after.layout() == layout
+  require every slot, word in after.words {
+    word == before.words[slot]
+      or (not layout.is_place(slot) and counts.get(layout.owner(slot)) != :free)
+  }
+
+  claim is_sound(after, counts, vacancies)
+
+  still_cover(vacancies, before, counts, [], after, counts, [])
 }
