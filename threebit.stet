@@ -15,14 +15,17 @@ import ./core/graph {
 }
 import ./core/handles { object_at }
 import ./core/memory { Memory, max_words, nil }
-import ./core/ranking { Ranking }
+import ./core/ranking
 import ./core/recount { are_most_referenced, recount }
+import ./core/reporting { LatestReport }
 import ./core/shapes { are_too_large }
 import ./core/vacancies { Vacancies, rooms_are_true, still_cover }
 
 pub type Count = counts.Count
 pub type DataWords = shapes.DataWords
 pub type Kind = shapes.Kind
+pub type KindReport = reporting.KindReport
+pub type Report = reporting.Report
 pub type Tally = ranking.Tally
 
 pub const max_kinds = 64
@@ -48,22 +51,6 @@ pub type Object = handles.Object
 // Somewhere that can hold a reference. Variables and fields are numbered from 0.
 pub type Place = variable(Size) | field(Object, Size)
 
-// What a trace found. It describes that moment, so an object in it may have been freed since.
-pub data Report {
-  free_before: Size,  // How many objects were free when it started, of all kinds.
-  freed: Size,        // How many stranded objects it freed, of all kinds.
-  stuck: Size,        // How many counts it left stuck, for want of a place in the table.
-  // The objects that got the table's places, most referenced first. A tie goes to the lower index.
-  placed: [Tally],
-  started_by: Size = 0,      // The kind that was below its reserve.
-  kinds: [KindReport] = [],  // One for each kind, in order.
-  // How many counts were stuck when it started, whether or not it then freed their objects.
-  stuck_before: Size = 0,
-}
-
-// One kind's share of a report's totals.
-pub data KindReport { free_before: Size, freed: Size }
-
 // The bytes that a heap took when it was made.
 pub data Footprint {
   objects: Size,                 // The objects' data and fields, and the variables.
@@ -74,8 +61,6 @@ pub data Footprint {
 
 // A kind's Shape, its pool of vacancies, its Trigger and its KindReport.
 const bytes_per_kind = 20 + 12 + 16 + 16
-
-data Outcome { free_before: Size, freed: Size, stuck_before: Size, stuck: Size, started_by: Size }
 
 // The objects and variables would take more than 2^31 words, which is 8 GiB.
 pub data TooLarge {}
@@ -127,15 +112,13 @@ pub type Heap {
   pub readonly traces: Size = 0,
   // Whether there has been a trace, and no place has been set or object made since.
   is_unchanged: Bool = false,
-  outcome: Outcome? = none,
-  kind_reports: List<KindReport>,
-  ranking: Ranking,
+  latest: LatestReport,
 }
-  claim is_sound(@memory, @counts.all, @vacancies) and @ranking.places() == @counts.places()
+  claim is_sound(@memory, @counts.all, @vacancies) and @latest.ranking.places() == @counts.places()
   claim @counts.placed() <= @counts.places()
   // `free` is the true number of free objects.
   claim @free == free_in(@counts.all)
-  claim @triggers.size == @memory.shapes.size and @kind_reports.size == @memory.shapes.size
+  claim @triggers.size == @memory.shapes.size and @report().kinds.size == @memory.shapes.size
   // Until the heap changes, nothing is stranded, and the table holds the most referenced objects.
   claim if @is_unchanged { @traces > 0 and @is_freshly_traced() }
   // `most_free` is the most of a kind that has been free since the latest trace.
@@ -154,17 +137,14 @@ pub type Heap {
     every kind in 0..@kinds() { @reserve(kind) == (old self).reserve(kind) }
   }
   claim every pub method except [data] {
-    @traces == old @traces or (@outcome is some(outcome) and (old self).is_low(outcome.started_by))
+    @traces == old @traces or (old self).is_low(@report().started_by)
   }
   // Only a trace changes a stuck count, or the report.
   claim every pub method except [data] {
     if @traces == old @traces {
-      @outcome == old @outcome
-        and @kind_reports == old @kind_reports
-        and @ranking.kept() == (old @ranking).kept()
-        and every object, count in old @counts.all {
-          count is not :stuck or @counts.all.get(object) == :stuck
-        }
+      @report() == (old self).report() and every object, count in old @counts.all {
+        count is not :stuck or @counts.all.get(object) == :stuck
+      }
     }
   }
   // Between traces, a small count is only left stuck if it has outgrown its bits and the table is
@@ -307,25 +287,28 @@ spec fn Heap.is_trace_due(self, kind: Int) -> Bool {
   @is_low(kind) and (@traces == 0 or 2 * @room(kind) <= @most_free(kind))
 }
 
+// What `last_trace` returns, once there has been a trace.
+spec fn Heap.report(self) -> Report { @latest.read() }
+
 spec fn Heap.free_after_trace(self, kind: Int) -> Int {
-  if @kind_reports.get(kind) is some(report) { report.free_before + report.freed } else { 0 }
+  if @report().kinds.get(kind) is some(share) { share.free_before + share.freed } else { 0 }
 }
 
 // What a trace leaves behind.
 spec fn Heap.is_freshly_traced(self) -> Bool {
   (every index in 0..@memory.objects { @is_in_use(index) == is_reachable(@memory, index) })
-    and are_most_referenced(@ranking.kept(), @counts.all, @targets(), @counts.places())
+    and are_most_referenced(@report().placed, @counts.all, @targets(), @counts.places())
 }
 
 // Whether the latest report is of a trace that turned `before` into this heap.
 spec fn Heap.reports_trace_of(self, before: Heap) -> Bool {
-  @outcome is some(outcome)
-    and outcome.free_before == before.free
-    and outcome.freed == @free - before.free
-    and outcome.stuck_before == stuck_in(before.counts.all)
-    and outcome.stuck == stuck_in(@counts.all)
-    and every kind, report in @kind_reports {
-      report.free_before == before.room(kind) and report.freed == @room(kind) - before.room(kind)
+  report = @report()
+  report.free_before == before.free
+    and report.freed == @free - before.free
+    and report.stuck_before == stuck_in(before.counts.all)
+    and report.stuck == stuck_in(@counts.all)
+    and every kind, share in report.kinds {
+      share.free_before == before.room(kind) and share.freed == @room(kind) - before.room(kind)
     }
 }
 
@@ -339,24 +322,19 @@ spec fn Heap.is_trace_of(self, before: Heap) -> Bool {
 
 // The report and the stuck counts are as they were, and only `made` has come into use.
 spec fn Heap.only_adds(self, before: Heap, made: Object?) -> Bool {
-  @outcome == before.outcome
-    and @kind_reports == before.kind_reports
-    and @ranking.kept() == before.ranking.kept()
-    and every index, count in before.counts.all {
-      (@counts.all.get(index) == :stuck) == (count is :stuck)
-        and if made?.index == index {
-          count is :free
-        } else {
-          count is not :free or not @is_in_use(index)
-        }
-    }
+  @report() == before.report() and every index, count in before.counts.all {
+    (@counts.all.get(index) == :stuck) == (count is :stuck)
+      and if made?.index == index {
+        count is :free
+      } else {
+        count is not :free or not @is_in_use(index)
+      }
+  }
 }
 
 // The same, but the references that a copy adds may have made small counts stick.
 spec fn Heap.adds_copy(self, before: Heap, made: Object?) -> Bool {
-  @outcome == before.outcome
-    and @kind_reports == before.kind_reports
-    and @ranking.kept() == before.ranking.kept()
+  @report() == before.report()
     and sticks_only_when_full(before.counts.all, @memory, @counts)
     and every index, count in before.counts.all {
       if made?.index == index {
@@ -377,7 +355,6 @@ spec fn Heap.is_new(self, kinds: [Kind], variables: Int, table_places: Int) -> B
     and @free == @memory.objects
     and @memory.words.all(word => word == nil)
     and @traces == 0
-    and @outcome is none
 }
 
 // Makes a heap of one kind, whose objects are all free, and whose variables are all empty.
@@ -437,8 +414,7 @@ fn empty_heap(kinds: [Kind], variables: Size, table_places: Size) -> Heap fails 
     free: objects,
     vacancies,
     triggers: kinds.map(kind => Trigger { reserve: kind.reserve }),
-    kind_reports: List.filled(kinds.size, KindReport { free_before: 0, freed: 0 }),
-    ranking: Ranking.new(places),
+    latest: LatestReport.new(kinds.size, places),
   }
 }
 
@@ -452,7 +428,7 @@ pub fn Heap.allocate(edit self, place: Place, kind: Size = 0) -> ignorable Objec
   claim never panics except [refuse, one_more_trace]
   claim terminates
   claim @traces == old @traces + Int((old self).is_trace_due(kind))
-  claim if (old self).is_trace_due(kind) { Heap.run_trace called and @outcome?.started_by == kind }
+  claim if (old self).is_trace_due(kind) { Heap.run_trace called and @report().started_by == kind }
   claim @is_unchanged == (fails and (old @is_unchanged or (old self).is_trace_due(kind)))
 
   // It refuses a kind or a place that doesn't exist, and never a place that the variables can
@@ -536,7 +512,7 @@ pub fn Heap.copy(edit self, original: Object, place: Place) -> ignorable Object 
   claim never panics except [refuse, one_more_trace]
   claim terminates
   claim @traces == old @traces + Int(is_due)
-  claim if is_due { Heap.run_trace called and @outcome?.started_by == own_kind }
+  claim if is_due { Heap.run_trace called and @report().started_by == own_kind }
   claim @is_unchanged == (fails and (old @is_unchanged or is_due))
 
   // It refuses an original or a place that isn't there. Otherwise it only refuses one that the
@@ -718,8 +694,7 @@ pub fn Heap.trace_if_low(edit self) -> ignorable Bool {
 
   // The lowest-numbered kind that's low counts as having started it.
   claim if result {
-    @outcome is some(outcome)
-      and every kind in 0..outcome.started_by { not (old self).is_low(kind) }
+    every kind in 0..@report().started_by { not (old self).is_low(kind) }
   }
 
   if @is_unchanged { return false }
@@ -732,27 +707,9 @@ pub fn Heap.trace_if_low(edit self) -> ignorable Bool {
 pub fn Heap.last_trace(self) -> Report? {
   claim never allocates
   claim never panics
-  claim (result is none) == (@outcome is none)
-  claim if result is some(report) and @outcome is some(outcome) {
-    report.free_before == outcome.free_before
-      and report.freed == outcome.freed
-      and report.stuck_before == outcome.stuck_before
-      and report.stuck == outcome.stuck
-      and report.placed == @ranking.kept()
-      and report.started_by == outcome.started_by
-      and report.kinds == @kind_reports
-  }
+  claim result == if @traces == 0 { none } else { @report() }
 
-  Outcome { free_before, freed, stuck_before, stuck, started_by } = try @outcome
-  Report {
-    free_before,
-    freed,
-    stuck,
-    placed: @ranking.winners(),
-    started_by,
-    kinds: @kind_reports,
-    stuck_before,
-  }
+  if @traces == 0 { none } else { @latest.read() }
 }
 
 pub fn Heap.footprint(self) -> Footprint {
@@ -767,7 +724,7 @@ pub fn Heap.footprint(self) -> Footprint {
   Footprint {
     objects: @memory.bytes(),
     counts: @counts.code_bytes(),
-    table: @counts.table_bytes() + @ranking.bytes(),
+    table: @counts.table_bytes() + @latest.ranking.bytes(),
     kinds: @memory.shapes.size * bytes_per_kind,
   }
 }
@@ -793,26 +750,16 @@ fn Heap.run_trace(edit self, started_by: Size) {
   proved require @is_low(started_by)
 
   claim @is_trace_of(old self) and @free >= old @free and @traces == old @traces + 1
-  claim @outcome?.started_by == started_by and @is_unchanged
+  claim @report().started_by == started_by and @is_unchanged
   claim every kind in 0..@kinds() {
     @reserve(kind) == (old self).reserve(kind) and @peak(kind) == @room(kind)
   }
 
   proof reachable_is_in_use(@memory, @counts.all)
-  stuck_before = @counts.stuck
-  live = recount(edit @memory, edit @counts, edit @ranking)
-  free = @memory.objects - live
-  @outcome = Outcome {
-    free_before: @free,
-    freed: free - @free,
-    stuck_before,
-    stuck: @counts.stuck,
-    started_by,
-  }
-
-  @free = free
-  for kind, edit report in @kind_reports { report.free_before = @vacancies.free(kind) }
-  @vacancies.restart(@memory, @counts, free)
+  @latest.begin(started_by, @free, @counts, @vacancies)
+  live = recount(edit @memory, edit @counts, edit @latest.ranking)
+  @free = @memory.objects - live
+  @vacancies.restart(@memory, @counts, @free)
   proof rooms_only_grow(
     old @memory,
     old @counts.all,
@@ -822,10 +769,7 @@ fn Heap.run_trace(edit self, started_by: Size) {
     @vacancies,
     taken_from: none,
   )
-  for kind, edit report in @kind_reports {
-    report.freed = @vacancies.free(kind) - report.free_before
-  }
-
+  @latest.finish(@free, @counts, @vacancies)
   for kind, edit trigger in @triggers { trigger.peak = @vacancies.free(kind) }
   @traces = one_more_trace(@traces)
   @is_unchanged = true
