@@ -18,6 +18,7 @@ import ./core/memory { Memory, max_words, nil }
 import ./core/ranking
 import ./core/recount { are_most_referenced, recount }
 import ./core/reporting { LatestReport }
+import ./core/schedule { Schedule }
 import ./core/shapes { are_too_large }
 import ./core/vacancies { Vacancies, rooms_are_true, still_cover }
 
@@ -85,14 +86,6 @@ Full is Shown {
   fn text(self) -> Text { "the heap has no free object of kind {@kind}" }
 }
 
-// When an allocation of one kind has to trace.
-data Trigger {
-  reserve: Size,
-  // The most that was free at the latest trace, or at an allocation of this kind since. Free space
-  // only falls at those allocations, so it has never been above both this and what it is now.
-  peak: Size = 0,
-}
-
 type Mistake =
   | no_such_kind
   | no_such_variable
@@ -107,20 +100,19 @@ pub type Heap {
   // How many objects are free, of all kinds.
   pub readonly free: Size,
   vacancies: Vacancies,
-  triggers: List<Trigger>,
   // How many traces have run.
   pub readonly traces: Size = 0,
-  // Whether there has been a trace, and no place has been set or object made since.
-  is_unchanged: Bool = false,
+  schedule: Schedule,
   latest: LatestReport,
 }
   claim is_sound(@memory, @counts.all, @vacancies) and @latest.ranking.places() == @counts.places()
   claim @counts.placed() <= @counts.places()
   // `free` is the true number of free objects.
   claim @free == free_in(@counts.all)
-  claim @triggers.size == @memory.shapes.size and @report().kinds.size == @memory.shapes.size
+  claim @schedule.has_traced == (@traces > 0)
+  claim @schedule.kinds() == @memory.shapes.size and @report().kinds.size == @memory.shapes.size
   // Until the heap changes, nothing is stranded, and the table holds the most referenced objects.
-  claim if @is_unchanged { @traces > 0 and @is_freshly_traced() }
+  claim if @schedule.is_unchanged { @traces > 0 and @is_freshly_traced() }
   // `most_free` is the most of a kind that has been free since the latest trace.
   claim every pub method except [data] {
     every kind in 0..@kinds() {
@@ -214,11 +206,9 @@ spec fn Heap.kinds(self) -> Int { @memory.shapes.size }
 // How many objects of a kind are free, as `free_of` claims.
 spec fn Heap.room(self, kind: Int) -> Int { @vacancies.room(kind) }
 
-spec fn Heap.reserve(self, kind: Int) -> Int { @triggers.get(kind)?.reserve else 0 }
+spec fn Heap.reserve(self, kind: Int) -> Int { @schedule.reserve(kind) }
 
-spec fn Heap.peak(self, kind: Int) -> Int { @triggers.get(kind)?.peak else 0 }
-
-spec fn Heap.most_free(self, kind: Int) -> Int { max(@peak(kind), @room(kind)) }
+spec fn Heap.most_free(self, kind: Int) -> Int { max(@schedule.peak(kind), @room(kind)) }
 
 spec fn Heap.is_low(self, kind: Int) -> Bool { @room(kind) < @reserve(kind) }
 
@@ -413,7 +403,7 @@ fn empty_heap(kinds: [Kind], variables: Size, table_places: Size) -> Heap fails 
     counts,
     free: objects,
     vacancies,
-    triggers: kinds.map(kind => Trigger { reserve: kind.reserve }),
+    schedule: Schedule.new(kinds),
     latest: LatestReport.new(kinds.size, places),
   }
 }
@@ -429,7 +419,8 @@ pub fn Heap.allocate(edit self, place: Place, kind: Size = 0) -> ignorable Objec
   claim terminates
   claim @traces == old @traces + Int((old self).is_trace_due(kind))
   claim if (old self).is_trace_due(kind) { Heap.run_trace called and @report().started_by == kind }
-  claim @is_unchanged == (fails and (old @is_unchanged or (old self).is_trace_due(kind)))
+  claim @schedule.is_unchanged
+    == (fails and (old @schedule.is_unchanged or (old self).is_trace_due(kind)))
 
   // It refuses a kind or a place that doesn't exist, and never a place that the variables can
   // reach.
@@ -468,7 +459,7 @@ pub fn Heap.allocate(edit self, place: Place, kind: Size = 0) -> ignorable Objec
   }
 
   @check_kind(kind)
-  if @needs_trace(kind) { @run_trace(kind) }
+  if @schedule.is_due(kind, @vacancies.free(kind)) { @run_trace(kind) }
 
   // This heap is the claim's `traced`.
   spec traced = self
@@ -482,8 +473,7 @@ pub fn Heap.allocate(edit self, place: Place, kind: Size = 0) -> ignorable Objec
   if room == 0 { fail Full { kind } }
   proof reachable_objects_are_in_use(self)
 
-  edit trigger = @triggers[kind]
-  trigger.peak = max(trigger.peak, room)
+  @schedule.note_allocation(kind, room)
   index = take_blank(edit @memory, @counts, edit @vacancies, kind)
   freed = store(edit @memory, edit @counts, edit @vacancies, slot, index)
   proof reachable_place_keeps_new(traced.memory, @memory, @counts.all, slot, index)
@@ -494,7 +484,6 @@ pub fn Heap.allocate(edit self, place: Place, kind: Size = 0) -> ignorable Objec
     traced.memory, traced.counts.all, traced.vacancies, @memory, @counts.all, @vacancies, kind,
   )
   @free += freed - 1
-  @is_unchanged = false
   object_at(index)
 }
 
@@ -513,7 +502,7 @@ pub fn Heap.copy(edit self, original: Object, place: Place) -> ignorable Object 
   claim terminates
   claim @traces == old @traces + Int(is_due)
   claim if is_due { Heap.run_trace called and @report().started_by == own_kind }
-  claim @is_unchanged == (fails and (old @is_unchanged or is_due))
+  claim @schedule.is_unchanged == (fails and (old @schedule.is_unchanged or is_due))
 
   // It refuses an original or a place that isn't there. Otherwise it only refuses one that the
   // variables can't reach, and then only if a trace is due or the copy would be freed.
@@ -556,7 +545,7 @@ pub fn Heap.copy(edit self, original: Object, place: Place) -> ignorable Object 
   }
 
   kind = @memory.kind_of(@index_of(original))
-  if @needs_trace(kind) { @run_trace(kind) }
+  if @schedule.is_due(kind, @vacancies.free(kind)) { @run_trace(kind) }
 
   // This heap is the claim's `traced`.
   spec traced = self
@@ -575,8 +564,7 @@ pub fn Heap.copy(edit self, original: Object, place: Place) -> ignorable Object 
   if room == 0 { fail Full { kind } }
   proof reachable_objects_are_in_use(self)
 
-  edit trigger = @triggers[kind]
-  trigger.peak = max(trigger.peak, room)
+  @schedule.note_allocation(kind, room)
   index = take_blank(edit @memory, @counts, edit @vacancies, kind)
   freed = store_copy(edit @memory, edit @counts, edit @vacancies, slot, source, index)
   proof reachable_place_keeps_new(traced.memory, @memory, @counts.all, slot, index)
@@ -585,7 +573,6 @@ pub fn Heap.copy(edit self, original: Object, place: Place) -> ignorable Object 
     traced.memory, traced.counts.all, traced.vacancies, @memory, @counts.all, @vacancies, kind,
   )
   @free += freed - 1
-  @is_unchanged = false
   object_at(index)
 }
 
@@ -613,7 +600,7 @@ pub inline fn Heap.set(edit self, place: Place, target: Object?) {
   claim before refuse(_) { not (old self).can_set(place, target) }
   claim @holds(place, target) and @keeps_words_of(old self, place, none) and @traces == old @traces
   claim every index in 0..@memory.objects { not @is_in_use(index) or (old self).is_in_use(index) }
-  claim not @is_unchanged
+  claim not @schedule.is_unchanged
 
   slot = @slot_of(place)
   index = if target is some(object) { @index_of(object) } else { nil }
@@ -634,7 +621,7 @@ pub inline fn Heap.set(edit self, place: Place, target: Object?) {
     taken_from: none,
   )
   @free += freed
-  @is_unchanged = false
+  @schedule.note_change()
 }
 
 // An object's data, to read or to change in place. The heap never takes it for a reference.
@@ -685,20 +672,19 @@ pub fn Heap.trace_if_low(edit self) -> ignorable Bool {
 
   claim never allocates
   claim never panics except [one_more_trace]
-  claim result == (was_low and not (old self).is_unchanged)
+  claim result == (was_low and not old @schedule.is_unchanged)
   claim @traces == old @traces + Int(result)
   claim if result { @is_trace_of(old self) } else { identical(self, old self) }
 
   // Whether it traced or not, another trace would be of no use, and asking again won't run one.
-  claim if was_low { @is_freshly_traced() and @is_unchanged }
+  claim if was_low { @is_freshly_traced() and @schedule.is_unchanged }
 
   // The lowest-numbered kind that's low counts as having started it.
   claim if result {
     every kind in 0..@report().started_by { not (old self).is_low(kind) }
   }
 
-  if @is_unchanged { return false }
-  kind = @first_low_kind() else return false
+  kind = @schedule.due_on_request(@vacancies) else return false
   @run_trace(kind)
   true
 }
@@ -729,30 +715,13 @@ pub fn Heap.footprint(self) -> Footprint {
   }
 }
 
-// After a trace, an allocation waits until half of its kind's free space is used. Otherwise a
-// program that lives near a reserve would trace at almost every allocation, and gain next to
-// nothing each time.
-fn Heap.needs_trace(self, kind: Size) -> Bool {
-  free = @vacancies.free(kind)
-  trigger = @triggers[kind]
-  free < trigger.reserve and (@traces == 0 or free <= trigger.peak / 2)
-}
-
-fn Heap.first_low_kind(self) -> Size? {
-  for kind, trigger in @triggers {
-    if @vacancies.free(kind) < trigger.reserve { return kind }
-  }
-
-  none
-}
-
 fn Heap.run_trace(edit self, started_by: Size) {
   proved require @is_low(started_by)
 
   claim @is_trace_of(old self) and @free >= old @free and @traces == old @traces + 1
-  claim @report().started_by == started_by and @is_unchanged
+  claim @report().started_by == started_by and @schedule.is_unchanged
   claim every kind in 0..@kinds() {
-    @reserve(kind) == (old self).reserve(kind) and @peak(kind) == @room(kind)
+    @reserve(kind) == (old self).reserve(kind) and @schedule.peak(kind) == @room(kind)
   }
 
   proof reachable_is_in_use(@memory, @counts.all)
@@ -770,16 +739,15 @@ fn Heap.run_trace(edit self, started_by: Size) {
     taken_from: none,
   )
   @latest.finish(@free, @counts, @vacancies)
-  for kind, edit trigger in @triggers { trigger.peak = @vacancies.free(kind) }
+  @schedule.note_trace(@vacancies)
   @traces = one_more_trace(@traces)
-  @is_unchanged = true
 }
 
 // This is apart so that its overflow can be the only panic that a trace is allowed.
 fn one_more_trace(traces: Size) -> Size { traces + 1 }
 
 fn Heap.check_kind(self, kind: Size) {
-  if kind >= @triggers.size { refuse(:no_such_kind) }
+  if kind >= @schedule.kinds() { refuse(:no_such_kind) }
 }
 
 fn Heap.index_in_heap(self, object: Object) -> u32 {
