@@ -6,12 +6,14 @@
 
 pub module
 
-import ./core/copying { is_copy, sticks_only_when_full, store_copy }
-import ./core/counting { is_sound, rooms_only_grow, sticking_keeps_counts_true, store, take_blank }
+import ./core/copying { is_copy, store_copy }
+import ./core/counting {
+  is_sound, lost_with_its_place, rooms_only_grow, sticking_keeps_counts_true, store, take_blank,
+}
 import ./core/counts { Counts }
 import ./core/graph {
   free_in, is_place_in_use, is_reachable, nothing_dangles, nothing_is_counted, reachable_is_in_use,
-  reachable_place_keeps_new, references, stuck_in, targets_of,
+  reachable_place_keeps_new, references, sticks_only_when_full, stuck_in, targets_of,
 }
 import ./core/handles { object_at }
 import ./core/memory { Memory, max_words, nil }
@@ -128,28 +130,15 @@ pub type Heap {
   claim every pub method except [data] {
     every kind in 0..@kinds() { @reserve(kind) == (old self).reserve(kind) }
   }
+  // `traces` only changes when a trace has really run, for a kind that was below its reserve.
   claim every pub method except [data] {
-    @traces == old @traces or (old self).is_low(@report().started_by)
+    @traces == old @traces or (Heap.run_trace called and (old self).is_low(@report().started_by))
   }
-  // Only a trace changes a stuck count, or the report.
+  // Only a trace changes a stuck count, or the report. Between traces, a small count is only left
+  // stuck if it has outgrown its bits and the table is full, and one that's in the table never is.
   claim every pub method except [data] {
     if @traces == old @traces {
-      @report() == (old self).report() and every object, count in old @counts.all {
-        count is not :stuck or @counts.all.get(object) == :stuck
-      }
-    }
-  }
-  // Between traces, a small count is only left stuck if it has outgrown its bits and the table is
-  // full, and one that's in the table never is.
-  claim every pub method except [data] {
-    if @traces == old @traces {
-      every object, before in old @counts.all {
-        if @counts.all.get(object) == :stuck and before is not :stuck {
-          before is :small(_)
-            and references(@targets(), object) >= 7
-            and @counts.placed() == @counts.places()
-        }
-      }
+      @report() == (old self).report() and sticks_only_when_full(old @counts.all, @memory, @counts)
     }
   }
   // The heap's kinds and the size of its table never change.
@@ -310,20 +299,36 @@ spec fn Heap.is_trace_of(self, before: Heap) -> Bool {
     and @reports_trace_of(before)
 }
 
-// The report and the stuck counts are as they were, and only `made` has come into use.
-spec fn Heap.only_adds(self, before: Heap, made: Object?) -> Bool {
-  @report() == before.report() and every index, count in before.counts.all {
-    (@counts.all.get(index) == :stuck) == (count is :stuck)
-      and if made?.index == index {
-        count is :free
-      } else {
-        count is not :free or not @is_in_use(index)
-      }
+// What `allocate` and `copy` both promise of a call for an object of a kind. `made` is the new
+// object, or none if the call failed as full.
+spec fn Heap.is_allocation_in(self, before: Heap, place: Place, kind: Int, made: Object?) -> Bool {
+  @traces_first_if_due(before, kind, made)
+    and (every other in 0..@kinds() { other == kind or @room(other) >= before.room(other) })
+    and if made is some(object) {
+      @has_made(before, place, kind, object)
+    } else {
+      @is_full(before, kind)
+    }
+}
+
+// An allocation traces just when that's due for its kind. It does so first, and leaves what the
+// trace found alone.
+spec fn Heap.traces_first_if_due(self, before: Heap, kind: Int, made: Object?) -> Bool {
+  if before.is_trace_due(kind) {
+    @traces == before.traces + 1
+      and @report().started_by == kind
+      and @schedule.is_unchanged == (made is none)
+      and any traced: Heap { traced.is_trace_of(before) and @only_adds(traced, made) }
+  } else {
+    @traces == before.traces
+      and @schedule.is_unchanged == (made is none and before.schedule.is_unchanged)
+      and @only_adds(before, made)
   }
 }
 
-// The same, but the references that a copy adds may have made small counts stick.
-spec fn Heap.adds_copy(self, before: Heap, made: Object?) -> Bool {
+// Only `made` has come into use, and it was free. The report is as it was, and no count has stuck
+// without need.
+spec fn Heap.only_adds(self, before: Heap, made: Object?) -> Bool {
   @report() == before.report()
     and sticks_only_when_full(before.counts.all, @memory, @counts)
     and every index, count in before.counts.all {
@@ -333,6 +338,25 @@ spec fn Heap.adds_copy(self, before: Heap, made: Object?) -> Bool {
         count is not :free or not @is_in_use(index)
       }
     }
+}
+
+// A new object of a kind is in use, and in its place. It isn't one that the variables could reach,
+// and it has disturbed no other.
+spec fn Heap.has_made(self, before: Heap, place: Place, kind: Int, made: Object) -> Bool {
+  @memory.layout().kind_of(made.index) == kind
+    and @is_in_use(made.index)
+    and @holds(place, made)
+    and not is_reachable(before.memory, made.index)
+    and @keeps_words_of(before, place, made)
+}
+
+// No object of a kind was free or is now, and no word has changed. Unless the kind never starts a
+// trace, every object that's in use is reachable.
+spec fn Heap.is_full(self, before: Heap, kind: Int) -> Bool {
+  @room(kind) == 0
+    and before.room(kind) == 0
+    and @memory == before.memory
+    and (@reserve(kind) == 0 or @is_freshly_traced())
 }
 
 // Whether a heap has just what was asked for, with every object free and every variable empty.
@@ -417,74 +441,21 @@ pub fn Heap.allocate(edit self, place: Place, kind: Size = 0) -> ignorable Objec
   claim never allocates
   claim never panics except [refuse, one_more_trace]
   claim terminates
-  claim @traces == old @traces + Int((old self).is_trace_due(kind))
-  claim if (old self).is_trace_due(kind) { Heap.run_trace called and @report().started_by == kind }
-  claim @schedule.is_unchanged
-    == (fails and (old @schedule.is_unchanged or (old self).is_trace_due(kind)))
+  claim @is_allocation_in(old self, place, kind, if succeeds { result } else { none })
+  claim if fails Full { kind: named } { named == kind }
 
   // It refuses a kind or a place that doesn't exist, and never a place that the variables can
   // reach.
   claim kind < @kinds() and (old self).has_place(place)
   claim before refuse(_) { kind >= (old self).kinds() or not (old self).reaches(place) }
 
-  // The object is of the kind that was asked for, and no other kind loses any room.
-  claim every other in 0..@kinds() { other == kind or @room(other) >= (old self).room(other) }
-  claim if succeeds { @memory.layout().kind_of(result.index) == kind }
-
-  // It never hands out an object that the variables could reach, and it disturbs no other.
-  claim if succeeds {
-    not is_reachable(old @memory, result.index) and @holds(place, result)
-  }
-
-  claim if succeeds { @keeps_words_of(old self, place, result) } else { @memory == old @memory }
-  claim if succeeds { @is_in_use(result.index) and @is_blank(result) }
-
-  // It only fails if no object of its kind is free, and it names that kind. Unless the kind never
-  // starts a trace, every object that's in use is then reachable.
-  claim if fails Full { kind: named } { named == kind }
-  claim if fails {
-    @room(kind) == 0
-      and (old self).room(kind) == 0
-      and (@reserve(kind) == 0 or @is_freshly_traced())
-  }
-
-  // It takes a free object, and makes no count stick. If it traces, it does so first, and leaves
-  // what the trace found alone.
-  claim if (old self).is_trace_due(kind) {
-    any traced: Heap {
-      traced.is_trace_of(old self) and @only_adds(traced, if succeeds { result } else { none })
-    }
-  } else {
-    @only_adds(old self, if succeeds { result } else { none })
-  }
+  // The object is blank, so it makes no count stick.
+  claim if succeeds { @is_blank(result) }
+  claim stuck_in(@counts.all)
+    == if @traces == old @traces { stuck_in(old @counts.all) } else { @report().stuck }
 
   @check_kind(kind)
-  if @schedule.is_due(kind, @vacancies.free(kind)) { @run_trace(kind) }
-
-  // This heap is the claim's `traced`.
-  spec traced = self
-
-  // It's just what the trace left, if there was one.
-  prove not (old self).is_trace_due(kind) or @is_trace_of(old self)
-
-  // This follows the trace, to catch a field of an object that the trace has freed.
-  slot = @slot_of(place)
-  room = @vacancies.free(kind)
-  if room == 0 { fail Full { kind } }
-  proof reachable_objects_are_in_use(self)
-
-  @schedule.note_allocation(kind, room)
-  index = take_blank(edit @memory, @counts, edit @vacancies, kind)
-  freed = store(edit @memory, edit @counts, edit @vacancies, slot, index)
-  proof reachable_place_keeps_new(traced.memory, @memory, @counts.all, slot, index)
-
-  // It can only be freed along with its place's object, so most calls needn't look.
-  if freed > 1 and @counts.is_free(index) { refuse(:new_object_freed) }
-  proof rooms_only_grow(
-    traced.memory, traced.counts.all, traced.vacancies, @memory, @counts.all, @vacancies, kind,
-  )
-  @free += freed - 1
-  object_at(index)
+  @make(place, kind, original: none)
 }
 
 // Makes an object with the same kind, data and references as another, and puts its first reference
@@ -500,9 +471,8 @@ pub fn Heap.copy(edit self, original: Object, place: Place) -> ignorable Object 
   claim never allocates
   claim never panics except [refuse, one_more_trace]
   claim terminates
-  claim @traces == old @traces + Int(is_due)
-  claim if is_due { Heap.run_trace called and @report().started_by == own_kind }
-  claim @schedule.is_unchanged == (fails and (old @schedule.is_unchanged or is_due))
+  claim @is_allocation_in(old self, place, own_kind, if succeeds { result } else { none })
+  claim if fails Full { kind: named } { named == own_kind }
 
   // It refuses an original or a place that isn't there. Otherwise it only refuses one that the
   // variables can't reach, and then only if a trace is due or the copy would be freed.
@@ -513,46 +483,29 @@ pub fn Heap.copy(edit self, original: Object, place: Place) -> ignorable Object 
       or (mistake is :new_object_freed and not (old self).reaches(place))
   }
 
-  // The copy is in use, and has the kind, the data and the references that the original had.
-  claim if succeeds { @memory.layout().kind_of(result.index) == own_kind }
+  // The copy isn't the original, and has the data and the references that the original had.
   claim if succeeds {
-    @is_in_use(result.index) and is_copy(@memory, result.index, old @memory, original.index)
+    result != original and is_copy(@memory, result.index, old @memory, original.index)
   }
 
-  // It isn't the original, or any object that the variables could reach, and it disturbs no other.
-  claim if succeeds {
-    result != original and not is_reachable(old @memory, result.index) and @holds(place, result)
+  @make(place, @memory.kind_of(@index_of(original)), original)
+}
+
+// Makes an object of a kind that exists. It's a copy if there's an original, and otherwise blank.
+inline fn Heap.make(edit self, place: Place, kind: Size, original: Object?) -> Object fails Full {
+  proved require kind < @kinds()
+  proved require if original is some(object) {
+    @is_in_use(object.index) and @memory.layout().kind_of(object.index) == kind
   }
 
-  claim if succeeds { @keeps_words_of(old self, place, result) } else { @memory == old @memory }
-
-  // It takes room and fails as an allocation of that kind does.
-  claim every other in 0..@kinds() { other == own_kind or @room(other) >= (old self).room(other) }
-  claim if fails Full { kind: named } { named == own_kind }
-  claim if fails {
-    @room(own_kind) == 0
-      and (old self).room(own_kind) == 0
-      and (@reserve(own_kind) == 0 or @is_freshly_traced())
-  }
-
-  // It takes a free object. If it traces, it does so first, and leaves the report alone.
-  claim if is_due {
-    any traced: Heap {
-      traced.is_trace_of(old self) and @adds_copy(traced, if succeeds { result } else { none })
-    }
-  } else {
-    @adds_copy(old self, if succeeds { result } else { none })
-  }
-
-  kind = @memory.kind_of(@index_of(original))
   if @schedule.is_due(kind, @vacancies.free(kind)) { @run_trace(kind) }
 
-  // This heap is the claim's `traced`.
+  // This heap is the `traced` of `traces_first_if_due`.
   spec traced = self
-  prove not is_due or @is_trace_of(old self)
+  prove not (old self).is_trace_due(kind) or @is_trace_of(old self)
 
   // These follow the trace, to catch an object that it has freed.
-  source = @index_of(original)
+  source = if original is some(object) { some(@index_of(object)) } else { none }
   slot = @slot_of(place)
 
   // A trace changes no word and brings nothing into use, so both were there when the call began.
@@ -565,15 +518,25 @@ pub fn Heap.copy(edit self, original: Object, place: Place) -> ignorable Object 
   proof reachable_objects_are_in_use(self)
 
   @schedule.note_allocation(kind, room)
-  index = take_blank(edit @memory, @counts, edit @vacancies, kind)
-  freed = store_copy(edit @memory, edit @counts, edit @vacancies, slot, source, index)
-  proof reachable_place_keeps_new(traced.memory, @memory, @counts.all, slot, index)
-  if @counts.is_free(index) { refuse(:new_object_freed) }
+  made = take_blank(edit @memory, @counts, edit @vacancies, kind)
+  freed = if source is some(index) {
+    store_copy(edit @memory, edit @counts, edit @vacancies, slot, index, made)
+  } else {
+    store(edit @memory, edit @counts, edit @vacancies, slot, made)
+  }
+
+  // It can only be freed along with its place's object, so most calls needn't look.
+  prove if @counts.all[made] is :free { freed > 1 } by {
+    lost_with_its_place(traced.counts.all, @memory, @counts.all, @vacancies, slot)
+  }
+
+  proof reachable_place_keeps_new(traced.memory, @memory, @counts.all, slot, made)
+  if freed > 1 and @counts.is_free(made) { refuse(:new_object_freed) }
   proof rooms_only_grow(
     traced.memory, traced.counts.all, traced.vacancies, @memory, @counts.all, @vacancies, kind,
   )
   @free += freed - 1
-  object_at(index)
+  object_at(made)
 }
 
 pub fn Heap.get(self, place: Place) -> Object? {

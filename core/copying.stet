@@ -16,7 +16,8 @@ import ./counting {
 }
 import ./counts { Count, Counts, max_small }
 import ./graph {
-  are_true, free_in, is_place_in_use, nothing_dangles, references, references_change, targets_of,
+  are_true, free_in, is_place_in_use, nothing_dangles, references, references_change,
+  sticks_only_when_full, targets_of,
 }
 import ./layout { same_kind_same_shape }
 import ./memory { Memory, nil }
@@ -28,20 +29,6 @@ pub spec fn is_copy(memory: Memory, made: Int, before: Memory, original: Int) ->
   offset = layout.head(made) - layout.head(original)
   every slot, word in memory.words {
     layout.owner(slot) != made or before.words.get(slot - offset) == word
-  }
-}
-
-// Stuck counts stay stuck. Another has only stuck if it was small, it now has seven references or
-// more, and the table is full.
-pub spec fn sticks_only_when_full(before: [Count], memory: Memory, counts: Counts) -> Bool {
-  counts.all.size == before.size and every object, count in counts.all {
-    if before[object] is :stuck {
-      count is :stuck
-    } else if count is :stuck {
-      before[object] is :small(_)
-        and references(targets_of(memory, counts.all), object) >= 7
-        and counts.placed() == counts.places()
-    }
   }
 }
 

@@ -124,7 +124,6 @@ pub inline fn store(
   claim is_sound_but_for(memory, counts.all, vacancies, Pending { pinned })
   claim free_in(counts.all) == free_in(before) - Int(is_blank) + result
   claim memory.words[slot] == target
-  claim if is_blank and counts.all[target] is :free { result > 1 }
   claim every other, word in memory.words {
     other == slot
       or word == (old memory.words)[other]
@@ -155,12 +154,7 @@ pub inline fn store(
     counts.all,
     [],
   )
-  freed = release(edit memory, edit counts, edit vacancies, previous, pinned)
-  prove if is_blank and counts.all[target] is :free { freed > 1 } by {
-    lost_with_its_place(before, memory, counts.all, vacancies, slot)
-  }
-
-  freed
+  release(edit memory, edit counts, edit vacancies, previous, pinned)
 }
 
 // Gives up a reference that's still counted but is in no slot, and returns how many objects that

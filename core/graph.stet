@@ -3,7 +3,7 @@
 
 part proofs/graph
 
-import ./counts { Count }
+import ./counts { Count, Counts }
 import ./layout { Layout }
 import ./memory { Memory, nil }
 
@@ -52,6 +52,20 @@ pub spec fn are_true(counts: [Count], targets: [u32]) -> Bool {
 pub spec fn free_in(counts: [Count]) -> Int { counts.count(count => count is :free) }
 
 pub spec fn stuck_in(counts: [Count]) -> Int { counts.count(count => count is :stuck) }
+
+// Stuck counts stay stuck. Another has only stuck if it was small, it now has seven references or
+// more, and the table is full.
+pub spec fn sticks_only_when_full(before: [Count], memory: Memory, counts: Counts) -> Bool {
+  counts.all.size == before.size and every object, count in counts.all {
+    if before[object] is :stuck {
+      count is :stuck
+    } else if count is :stuck {
+      before[object] is :small(_)
+        and references(targets_of(memory, counts.all), object) >= 7
+        and counts.placed() == counts.places()
+    }
+  }
+}
 
 // Whether a variable leads to an object, through any number of fields.
 pub spec fn is_reachable(memory: Memory, object: Int) -> Bool {

@@ -288,7 +288,7 @@ proof fn frees_only_grow(before: [Count], counts: [Count], from: Int, to: Int) {
 }
 
 // If a slot refers to a free object, then the slot's own object has been freed too.
-proof fn lost_with_its_place(
+pub proof fn lost_with_its_place(
   before: [Count],
   memory: Memory,
   counts: [Count],
