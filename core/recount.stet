@@ -63,7 +63,7 @@ pub spec fn are_most_referenced(
 
 // Counts every reference that the variables can reach, and gives the table's places to the most
 // referenced objects. Those are left in `ranking`. Returns how many objects are reachable.
-pub fn recount(edit memory: Memory, edit counts: Counts, edit ranking: Ranking) -> Size {
+pub fn recount(edit memory: Memory, edit counts: Counts, edit ranking: Ranking) -> u32 {
   proved require is_traceable(memory, counts.all) and ranking.places() == counts.places()
 
   claim never panics
@@ -100,7 +100,7 @@ pub fn recount(edit memory: Memory, edit counts: Counts, edit ranking: Ranking) 
     targets,
   )
   proof reachable_is_in_use(memory, counts.all)
-  live
+  u32(live)
 }
 
 // Undoes each chain, and ranks its object.

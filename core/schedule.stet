@@ -30,7 +30,9 @@ pub fn Schedule.kinds(self) -> Size { @triggers.size }
 // Whether an allocation has to trace first, when this many of its kind are free. After a trace, it
 // waits until half of the kind's free space is used. Otherwise a program that lives near a reserve
 // would trace at almost every allocation, and gain next to nothing each time.
-pub fn Schedule.is_due(self, kind: Size, free: Size) -> Bool {
+pub inline fn Schedule.is_due(self, kind: Size, free: Size) -> Bool {
+  proved require kind < @kinds()
+
   trigger = @triggers[kind]
   free < trigger.reserve and (not @has_traced or free <= trigger.peak / 2)
 }
@@ -38,6 +40,8 @@ pub fn Schedule.is_due(self, kind: Size, free: Size) -> Bool {
 // The kind that starts a trace when the program asks for one, if any does. That doesn't wait for
 // half of the free space, but only for a change.
 pub fn Schedule.due_on_request(self, vacancies: Vacancies) -> Size? {
+  proved require vacancies.kinds() == @kinds()
+
   if @is_unchanged { return none }
   for kind, trigger in @triggers {
     if vacancies.free(kind) < trigger.reserve { return kind }
@@ -47,7 +51,9 @@ pub fn Schedule.due_on_request(self, vacancies: Vacancies) -> Size? {
 }
 
 // An allocation is about to take one of a kind's free objects.
-pub fn Schedule.note_allocation(edit self, kind: Size, free: Size) {
+pub inline fn Schedule.note_allocation(edit self, kind: Size, free: Size) {
+  proved require kind < @kinds()
+
   edit trigger = @triggers[kind]
   trigger.peak = max(trigger.peak, free)
   @note_change()
@@ -56,6 +62,8 @@ pub fn Schedule.note_allocation(edit self, kind: Size, free: Size) {
 pub fn Schedule.note_change(edit self) { @is_unchanged = false }
 
 pub fn Schedule.note_trace(edit self, vacancies: Vacancies) {
+  proved require vacancies.kinds() == @kinds()
+
   for kind, edit trigger in @triggers { trigger.peak = vacancies.free(kind) }
   @has_traced = true
   @is_unchanged = true

@@ -169,7 +169,11 @@ pub fn Vacancies.restart(edit self, memory: Memory, counts: Counts, free: Size) 
 }
 
 // How many objects of a kind are free.
-pub fn Vacancies.free(self, kind: Size) -> Size { @pools[kind].free }
+pub fn Vacancies.free(self, kind: Size) -> Size {
+  proved require kind < @kinds()
+
+  @pools[kind].free
+}
 
 // Picks a free object of a kind.
 pub fn Vacancies.pick(edit self, kind: Size, memory: Memory, counts: Counts) -> u32 {
