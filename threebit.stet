@@ -19,10 +19,10 @@ import ./core/handles { object_at }
 import ./core/memory { Memory, max_words, nil }
 import ./core/ranking
 import ./core/recount { are_most_referenced, recount }
-import ./core/reporting { LatestReport }
-import ./core/schedule { Schedule }
-import ./core/shapes { are_too_large }
-import ./core/vacancies { Vacancies, rooms_are_true, still_cover }
+import ./core/reporting { LatestReport, kind_report_bytes }
+import ./core/schedule { Schedule, trigger_bytes }
+import ./core/shapes { are_too_large, shape_bytes }
+import ./core/vacancies { Vacancies, pool_bytes, rooms_are_true, still_cover }
 
 pub type Count = counts.Count
 pub type DataWords = shapes.DataWords
@@ -62,8 +62,7 @@ pub data Footprint {
   kinds: Size = bytes_per_kind,  // A fixed amount for each kind.
 }
 
-// A kind's Shape, its pool of vacancies, its Trigger and its KindReport.
-const bytes_per_kind = 20 + 12 + 16 + 16
+const bytes_per_kind = shape_bytes + pool_bytes + trigger_bytes + kind_report_bytes
 
 // The objects and variables would take more than 2^31 words, which is 8 GiB.
 pub data TooLarge {}

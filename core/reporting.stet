@@ -20,6 +20,8 @@ pub data Report {
 // One kind's share of a report's totals.
 pub data KindReport { free_before: Size, freed: Size }
 
+pub const kind_report_bytes = 2 * 8
+
 // A Report borrows its lists, so that asking for one takes no memory. This is their owner, which a
 // trace fills in by calling `begin` and `finish`.
 pub type LatestReport {

@@ -17,6 +17,8 @@ data Trigger {
   peak: Size = 0,
 }
 
+pub const trigger_bytes = 2 * 8
+
 pub spec fn Schedule.reserve(self, kind: Int) -> Int { @triggers.get(kind)?.reserve else 0 }
 
 pub spec fn Schedule.peak(self, kind: Int) -> Int { @triggers.get(kind)?.peak else 0 }

@@ -28,6 +28,8 @@ pub spec fn are_too_large(kinds: [Kind], variables: Int) -> Bool {
 pub data Shape { first: u32, end: u32, first_slot: u32, data_words: u32, stride: u32 }
   where first <= end, 1 <= data_words <= stride
 
+pub const shape_bytes = 5 * 4
+
 pub spec fn Shape.is_of(self, kind: Kind) -> Bool {
   @end - @first == kind.objects
     and @data_words == kind.data_words

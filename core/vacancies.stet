@@ -66,6 +66,8 @@ pub fn Stack.pop(edit self, memory: Memory) -> u32? {
 // The free objects of one kind.
 type Pool { recycled: Stack, cursor: u32, free: u32 }
 
+pub const pool_bytes = 3 * 4
+
 // Only free objects of its kind are recycled, and each free one is either recycled, or at or after
 // the cursor. That leaves out the `busy` ones, which are on their way into use or out of it.
 spec fn Pool.covers(self, kind: Int, memory: Memory, counts: [Count], busy: [u32]) -> Bool {
