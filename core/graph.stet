@@ -1,5 +1,5 @@
-// What a heap's words mean: which references there are, and what the variables can reach. These are
-// the terms of the heap's claims, and none of it is built into a program.
+// What a heap's words mean: which references there are, and what the variables can reach. The
+// heap's claims rest on these definitions, and none of it is built into a program.
 
 part proofs/graph
 
