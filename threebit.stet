@@ -125,9 +125,9 @@ pub type Heap {
   claim every pub method except [data] {
     every kind in 0..@kinds() { @reserve(kind) == (old self).reserve(kind) }
   }
-  // `traces` only changes when a trace has really run, for a kind that was below its reserve.
+  // A trace only starts for a kind that's below its reserve.
   claim every pub method except [data] {
-    @traces == old @traces or (Heap.run_trace called and (old self).is_low(@report().started_by))
+    @traces == old @traces or (old self).is_low(@report().started_by)
   }
   // Only a trace changes a stuck count, or the report. Between traces, a small count is only left
   // stuck if it has outgrown its bits and the table is full, and one that's in the table never is.
@@ -213,6 +213,7 @@ pub fn Heap.allocate(edit self, place: Place, kind: Size = 0) -> ignorable Objec
   claim terminates
   claim @is_allocation_in(old self, place, kind, if succeeds { result } else { none })
   claim if fails Full { kind: named } { named == kind }
+  claim if (old self).is_trace_due(kind) { Heap.run_trace called }
 
   // It refuses a kind or a place that doesn't exist, and never a place that the variables can
   // reach.
@@ -243,6 +244,7 @@ pub fn Heap.copy(edit self, original: Object, place: Place) -> ignorable Object 
   claim terminates
   claim @is_allocation_in(old self, place, own_kind, if succeeds { result } else { none })
   claim if fails Full { kind: named } { named == own_kind }
+  claim if is_due { Heap.run_trace called }
 
   // It refuses an original or a place that isn't there. Otherwise it only refuses one that the
   // variables can't reach, and then only if a trace is due or the copy would be freed.
