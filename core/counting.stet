@@ -176,6 +176,7 @@ pub inline fn release(
     and only_frees(old memory, before, memory, counts.all)
   claim is_sound_but_for(memory, counts.all, vacancies, Pending { pinned })
   claim free_in(counts.all) == free_in(before) + result
+  claim counts.placed() <= (old counts).placed()
 
   // Nothing else changes unless it was the last reference.
   claim if before.get(target) == :small(1) {
