@@ -277,16 +277,6 @@ proof fn object_is_drained(
   }
 }
 
-proof fn frees_only_grow(before: [Count], counts: [Count], from: Int, to: Int) {
-  require 0 <= from <= to <= counts.size, before.size == counts.size
-  require every object in from..to { counts[object] is :free or before[object] is not :free }
-  decreases to - from
-
-  claim free_in(counts[from..to]) >= free_in(before[from..to])
-
-  if from < to { frees_only_grow(before, counts, from, to - 1) }
-}
-
 // If a slot refers to a free object, then the slot's own object has been freed too.
 pub proof fn lost_with_its_place(
   before: [Count],
@@ -328,10 +318,6 @@ pub proof fn rooms_only_grow(
   } by {
     rooms_are_true(vacancies_before, before, counts_before)
     rooms_are_true(vacancies, memory, counts)
-    shape = memory.shapes[kind]
-    if kind != taken_from {
-      frees_only_grow(counts_before, counts, shape.first, shape.end)
-    }
   }
 }
 

@@ -22,14 +22,6 @@ spec fn find_owner(layout: Layout, slot: Int) -> Int {
   owner_in(layout.shapes[kind], slot)
 }
 
-proof fn slot_is_in_shape(shape: Shape, slot: Int) {
-  require shape.first_slot <= slot < end_slot(shape)
-
-  object = owner_in(shape, slot)
-  claim shape.first <= object < shape.end
-  claim head_in(shape, object) <= slot < head_in(shape, object) + shape.stride
-}
-
 proof fn heads_rise(shape: Shape, earlier: Int, later: Int) {
   claim if earlier < later {
     head_in(shape, earlier) + shape.stride <= head_in(shape, later)
@@ -51,10 +43,6 @@ proof fn has_an_owner(layout: Layout, slot: Int) {
     0 <= object < layout.objects and layout.head(object) <= slot < layout.end(object)
   } else {
     object == layout.objects
-  }
-
-  if layout.shapes.find_where(shape => slot < end_slot(shape)) is some(kind) {
-    slot_is_in_shape(layout.shapes[kind], slot)
   }
 }
 
